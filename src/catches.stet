@@ -1,0 +1,86 @@
+// The table of which test caught which bug. Tests and bugs are known by their positions.
+
+// What one test did.
+pub data Row {
+  passes_original: Bool,
+  steps: Int,  // This is the test's cost on the original.
+  fails_on: Set<Int>,
+}
+
+pub type Table { pub readonly rows: List<Row>, pub readonly bug_count: Size }
+
+pub fn Table.new(take rows: List<Row>, bug_count: Size) -> Table { Table { rows, bug_count } }
+
+pub fn Table.catches(self, test: Int, bug: Int) -> Bool {
+  // A test that fails on the original earns no credit.
+  claim if result { @rows[test].passes_original }
+
+  0 <= bug < @bug_count
+    and @rows.get(test) is some(row)
+    and row.passes_original
+    and row.fails_on.has(bug)
+}
+
+fn positions(count: Size) -> List<Int> {
+  claim every position in 0..count { result.has(position) }
+  claim result.size == count and every position in 0..count { result[position] == position }
+
+  List.filled_by(count, position => position)
+}
+
+pub fn Table.tests(self) -> List<Int> { positions(@rows.size) }
+
+pub fn Table.bugs(self) -> List<Int> { positions(@bug_count) }
+
+pub fn Table.caught_by(self, test: Int) -> List<Int> { @bugs().filter(bug => @catches(test, bug)) }
+
+pub fn Table.uncaught(self) -> List<Int> {
+  // A bug is listed exactly if every test either passes with it or fails on the original too.
+  claim every bug in 0..@bug_count {
+    result.has(bug) == every row in @rows { not (row.passes_original and row.fails_on.has(bug)) }
+  }
+
+  var bugs = List<Int>()
+  for bug in 0..@bug_count {
+    if not any test in 0..@rows.size { @catches(test, bug) } { bugs.push(bug) }
+  }
+
+  bugs
+}
+
+pub fn Table.are_equivalent(self, first: Int, second: Int) -> Bool {
+  every bug in 0..@bug_count { @catches(first, bug) == @catches(second, bug) }
+}
+
+// Returns the test that stands for each set of equivalent rows, which is its cheapest. They come
+// cheapest first, and in the table's order where they cost the same.
+pub fn Table.merged(self) -> List<Int> {
+  // No row is lost in merging, and no two equivalent rows are left.
+  claim every test in 0..@rows.size {
+    any leader in result { @are_equivalent(test, leader) }
+  }
+
+  claim every i in 0..result.size {
+    every j in 0..i { not @are_equivalent(result[i], result[j]) }
+  }
+
+  order = @cheapest_first()
+  var leaders = List<Int>()
+  for at, test in order {
+    invariant every done in order[..at] {
+      any leader in leaders { @are_equivalent(done, leader) }
+    }
+
+    if not leaders.any(leader => @are_equivalent(test, leader)) { leaders.push(test) }
+  }
+
+  leaders
+}
+
+pub fn Table.cheapest_first(self) -> List<Int> {
+  claim every test in 0..@rows.size { result.has(test) }
+
+  tests = @tests()
+  prove every test in 0..@rows.size { tests[test] == test }
+  tests.sorted_by(test => @rows[test].steps)
+}

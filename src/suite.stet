@@ -1,0 +1,114 @@
+// Chooses the smaller suite from the table of catches.
+import ./catches { Table }
+
+pub fn is_caught(results: Table, suite: [Int], bug: Int) -> Bool {
+  suite.any(test => results.catches(test, bug))
+}
+
+// Whether the suite would lose the bug without this test.
+pub fn depends_on(results: Table, suite: [Int], test: Int, bug: Int) -> Bool {
+  results.catches(test, bug)
+    and suite.all(other => other == test or not results.catches(other, bug))
+}
+
+fn is_needed(results: Table, suite: [Int], test: Int) -> Bool {
+  any bug in 0..results.bug_count { depends_on(results, suite, test, bug) }
+}
+
+// Returns the tests to keep, in the table's order.
+pub fn choose(results: Table) -> List<Int> {
+  // The smaller suite catches every bug that the full suite caught.
+  claim every bug in 0..results.bug_count {
+    every test in 0..results.rows.size {
+      if results.catches(test, bug) {
+        any kept in result { results.catches(kept, bug) }
+      }
+    }
+  }
+
+  // Dropping any test from it loses at least one bug.
+  claim every kept in result {
+    any bug in 0..results.bug_count {
+      results.catches(kept, bug)
+        and every other in result { other == kept or not results.catches(other, bug) }
+    }
+  }
+
+  // It has no test twice, and none that fails on the original.
+  claim every i in 1..result.size { result[i - 1] < result[i] }
+  claim every kept in result { results.rows[kept].passes_original }
+
+  leaders = results.merged()
+  prove every bug in 0..results.bug_count {
+    every test in 0..results.rows.size {
+      if results.catches(test, bug) { is_caught(results, leaders, bug) }
+    }
+  }
+
+  suite = without_spares(results, cover(results, leaders))
+  in_order = results.tests().filter(test => suite.has(test))
+  prove every test in suite { 0 <= test < results.rows.size }
+  prove every test in suite { in_order.has(test) }
+  proof fewer_tests_stay_needed(results, suite, in_order)
+  in_order
+}
+
+// Starts from the candidates that nothing can replace, and keeps adding the one that catches the
+// most bugs that are still missed. The earlier candidate wins a tie.
+fn cover(results: Table, candidates: [Int]) -> List<Int> {
+  claim every bug in 0..results.bug_count {
+    if is_caught(results, candidates, bug) { is_caught(results, result, bug) }
+  }
+
+  var suite = candidates.filter(test => is_needed(results, candidates, test))
+  var missed = results.bugs()
+    .filter(bug => is_caught(results, candidates, bug) and not is_caught(results, suite, bug))
+  while not missed.is_empty() {
+    invariant every bug in 0..results.bug_count {
+      if is_caught(results, candidates, bug) { missed.has(bug) or is_caught(results, suite, bug) }
+    }
+
+    best = candidates.max_by(test => missed.count(bug => results.catches(test, bug)))
+      else panic("a missed bug is caught by some candidate")
+    suite.push(best)
+    missed.retain(bug => not results.catches(best, bug))
+  }
+
+  suite
+}
+
+// Later picks can make an earlier one unnecessary. This drops those, trying the costliest first.
+fn without_spares(results: Table, tests: [Int]) -> List<Int> {
+  claim every bug in 0..results.bug_count {
+    if is_caught(results, tests, bug) { is_caught(results, result, bug) }
+  }
+
+  claim every test in result { is_needed(results, result, test) }
+
+  var suite = copy tests
+  order = tests.sorted_by(test => -results.rows[test].steps)
+  for at, test in order {
+    invariant every kept in suite { order[at..].has(kept) or is_needed(results, suite, kept) }
+
+    if not is_needed(results, suite, test) {
+      spec before = suite
+      suite.retain(other => other != test)
+      proof fewer_tests_stay_needed(results, before, suite)
+    }
+  }
+
+  suite
+}
+
+proof fn fewer_tests_stay_needed(results: Table, suite: [Int], fewer: [Int]) {
+  require every test in fewer { suite.has(test) }
+  claim every test in fewer {
+    if is_needed(results, suite, test) { is_needed(results, fewer, test) }
+  }
+
+  prove every test in fewer {
+    every bug in 0..results.bug_count {
+      if depends_on(results, suite, test, bug) { depends_on(results, fewer, test, bug) }
+    }
+  }
+}
