@@ -1,0 +1,68 @@
+// The altered versions of a module. Python proposes them, and each is kept only once its text has
+// been parsed again and found to differ from the original in exactly one place.
+import ./syntax { Edit, Syntax }
+
+pub type Bugs {
+  original: Text,
+  pub readonly edits: List<Edit>,
+  pub readonly left_out: Int,  // This many proposals didn't compile, or weren't one change.
+}
+
+// Fails if the original doesn't compile.
+pub fn Bugs.find(original: Str) -> Bugs {
+  outline = Syntax.outline(original)
+  proposals = Syntax.edits(original)
+  edits = proposals.filter(proposal => {
+    altered = Syntax.outline(try_apply(original, proposal) else return false) catch _ {
+      return false
+    }
+
+    is_one_change(outline, altered)
+  })
+
+  Bugs { original, edits, left_out: proposals.size - edits.size }
+}
+
+// Returns the module's source with just this bug in it.
+pub fn Bugs.version(self, bug: Int) -> Text {
+  try_apply(@original, @edits[bug]) else panic("an edit is only kept if it fits")
+}
+
+// Returns the line of the original where this bug starts.
+pub fn Bugs.line_of(self, bug: Int) -> Str {
+  @original.split('\n').get(@edits[bug].line - 1) else panic("Python counts lines by LF")
+}
+
+fn try_apply(source: Str, change: Edit) -> Text? {
+  head = try source.slice(0, change.start)
+  tail = try source.slice(change.end, source.size)
+  "{head}{change.replacement}{tail}"
+}
+
+spec fn is_replaced_at(before: [Text], after: [Text], at: Int) -> Bool {
+  after.size == before.size and every i in 0..before.size { (before[i] == after[i]) == (i != at) }
+}
+
+spec fn is_removed_at(before: [Text], after: [Text], at: Int) -> Bool {
+  after.size == before.size - 1 and every i in 0..after.size {
+    after[i] == if i < at { before[i] } else { before[i + 1] }
+  }
+}
+
+fn is_one_change(before: [Text], after: [Text]) -> Bool {
+  // One label of the outline is replaced or removed, and all the others stay as they were.
+  claim result == any at in 0..before.size {
+    is_replaced_at(before, after, at) or is_removed_at(before, after, at)
+  }
+
+  var same = 0
+  while same < before.size and same < after.size and before[same] == after[same] {
+    invariant every i in 0..same { before[i] == after[i] }
+
+    same += 1
+  }
+
+  if same == before.size { return false }
+  if after.size == before.size { return before[same + 1..] == after[same + 1..] }
+  before[same + 1..] == after[same..]
+}
