@@ -5,3 +5,5 @@ limits src/main.stet
   may run nothing
 
 foreign src/syntax sandboxed
+
+foreign src/runner sandboxed per call

@@ -1,0 +1,148 @@
+"""The Python side of runner.stet."""
+import ast
+import contextvars
+import importlib
+import importlib.util
+import os
+import random
+import resource
+import sys
+import time
+import traceback
+import types
+
+from stet import Outcome
+
+
+class OutOfSteps(BaseException):
+    pass
+
+
+def compile_with_steps(source, filename):
+    """Compiles a module so that each call and each turn of a loop begins with __step__().
+
+    sys.settrace would be shorter, but Python turns it off once it raises, so a loop around a bare
+    `except:` could go on forever.
+    """
+    tree = ast.parse(source, filename)
+
+    def step(place):
+        call = ast.Call(ast.copy_location(ast.Name("__step__", ast.Load()), place), [], [])
+        return ast.copy_location(call, place)
+
+    for node in list(ast.walk(tree)):
+        match node:
+            case ast.For() | ast.AsyncFor() | ast.While() | ast.FunctionDef() | ast.AsyncFunctionDef():
+                first = node.body[0]
+                has_docstring = isinstance(first, ast.Expr) and isinstance(first.value, ast.Constant)
+                node.body.insert(int(has_docstring), ast.copy_location(ast.Expr(step(first)), first))
+            case ast.Lambda():
+                node.body = ast.copy_location(ast.BoolOp(ast.And(), [step(node), node.body]), node)
+            case ast.comprehension():
+                node.ifs.insert(0, step(node.iter))
+    return compile(tree, filename, "exec", dont_inherit=True, optimize=0)
+
+
+class Session:
+    """Imports the given modules from memory, and counts the steps that they take."""
+
+    def __init__(self, modules, budget):
+        self.modules = modules
+        self.sources = dict(modules)
+        self.compiled = {}
+        self.step_limit = budget.steps
+        self.steps = 0
+        self.nowhere = open(os.devnull, "w", errors="ignore")
+        sys.meta_path.insert(0, self)
+
+        _, most = resource.getrlimit(resource.RLIMIT_DATA)
+        wanted = min(budget.megabytes << 20, sys.maxsize if most == resource.RLIM_INFINITY else most)
+        resource.setrlimit(resource.RLIMIT_DATA, (wanted, most))
+
+    def find_spec(self, name, path, target=None):
+        return importlib.util.spec_from_loader(name, self) if name in self.sources else None
+
+    def create_module(self, spec):
+        return None
+
+    def exec_module(self, module):
+        name = module.__spec__.name
+        module.__file__ = f"{name}.py"
+        module.__step__ = self.step
+        if name not in self.compiled:
+            self.compiled[name] = compile_with_steps(self.sources[name], module.__file__)
+        exec(self.compiled[name], vars(module))
+
+    def step(self):
+        self.steps += 1
+        if self.steps > self.step_limit:
+            raise OutOfSteps("the step limit was reached")
+        return True
+
+    def import_afresh(self, position):
+        for name in self.sources:
+            sys.modules.pop(name, None)
+        sys.stdout = sys.stderr = self.nowhere
+        random.seed(0)
+        self.steps = 0
+        return importlib.import_module(self.modules[position].name)
+
+    def describe(self, error):
+        message = "".join(traceback.format_exception_only(error)).strip()
+        for frame, line in reversed(list(traceback.walk_tb(error.__traceback__))):
+            if frame.f_code.co_filename.removesuffix(".py") in self.sources:
+                message += f" ({frame.f_code.co_filename}, line {line})"
+                break
+        return " ".join(message.split()).encode(errors="backslashreplace").decode()
+
+    def call(self, test):
+        function = getattr(self.import_afresh(test.module), test.name)
+        if self.steps <= self.step_limit:
+            self.steps = 0  # Importing has a budget of its own, and isn't part of a test's cost.
+
+        # These would seem to pass, without having run any of their checks.
+        unrun = types.CoroutineType, types.GeneratorType, types.AsyncGeneratorType
+        if isinstance(function, type) or isinstance(function(), unrun):
+            raise TypeError("only a plain function can be run as a test")
+
+    def outcome(self, test):
+        reason = None
+        try:
+            contextvars.Context().run(self.call, test)  # This resets decimal's rounding too.
+        except BaseException as error:
+            reason = self.describe(error)
+
+        if self.steps > self.step_limit:  # The test may have caught OutOfSteps.
+            return Outcome.out_of_steps
+        return Outcome.passed(self.steps) if reason is None else Outcome.failed(reason)
+
+
+def is_test(module, name, value):
+    """Classes count, though they can't be run, so that the report shows they were left out."""
+    home = sys.modules.get(getattr(value, "__module__", None), module)
+    if home is not module and getattr(home, name, None) is value:  # It was imported.
+        return False
+    if isinstance(value, type):
+        return any(base.__name__.startswith("Test") for base in value.__mro__)
+    return name.startswith("test") and callable(value)
+
+
+def list_tests(modules, module, budget):
+    session = Session(modules, budget)
+    try:
+        loaded = session.import_afresh(module)
+    except BaseException as error:
+        raise ImportError(session.describe(error)) from None
+    return [name for name, value in list(vars(loaded).items()) if is_test(loaded, name, value)]
+
+
+def run(modules, tests, budget, pause_after):
+    session = Session(modules, budget)
+    now = time.monotonic  # A test may replace the module's clock.
+    pause_at = now() + pause_after.total_seconds()
+    outcomes = []
+    for test in tests:
+        outcomes.append(session.outcome(test))
+        if now() >= pause_at:
+            break
+    return outcomes

@@ -1,0 +1,25 @@
+// Runs Python tests in memory. runner.py answers the port, in a new sandboxed process for each
+// call.
+import glue
+
+// A Python file, which the other files import by this name.
+pub data Module { name: Text, source: Text }
+
+// A function in the module at this position.
+pub data Test { module: Size, name: Text }
+
+// A step is one call of a function, or one turn of a loop, in any of the given modules.
+pub data Budget { steps: Int, megabytes: Int }
+
+pub type Outcome = passed(steps: Size) | failed(reason: Text) | out_of_steps | out_of_time | crashed
+
+pub port Runner {
+  // Imports a module and names its tests, in order.
+  list_tests(modules: [Module], module: Size, budget: Budget) within forever
+    -> ok(List<Text>) | failed(glue.LibraryError)
+
+  // Runs the tests in order, importing the modules afresh for each. It starts no more once
+  // `pause_after` has passed, so it may answer for just the first few, but always for at least one.
+  run(modules: [Module], tests: [Test], budget: Budget, pause_after: Duration) within forever
+    -> ok(List<Outcome>) | failed(glue.LibraryError)
+}

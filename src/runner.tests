@@ -1,0 +1,97 @@
+const budget = Budget { steps: 100, megabytes: 256 }
+
+fn modules(calc: Str, checks: Str) -> List<Module> {
+  [Module { name: "calc", source: calc }, Module { name: "checks", source: checks }]
+}
+
+fn names(calc: Str, checks: Str) -> List<Text> {
+  :ok(found) = Runner.list_tests(modules(calc, checks), 1, budget) else panic("it should load")
+  found
+}
+
+fn outcomes(calc: Str, checks: Str, pause_after: Duration = 1m) -> List<Outcome> {
+  tests = names(calc, checks).map(name => Test { module: 1, name })
+  :ok(found) =
+    Runner.run(modules(calc, checks), tests, budget, pause_after) else panic("it should run")
+  found
+}
+
+// Runs one test, which has this body.
+fn outcome(body: Str) -> Outcome {
+  outcomes("", "def test():\n " + body.replace("\n", "\n "))[0]
+}
+
+test "tests are found in order, without helpers or what was imported" {
+  checks = """
+    from calc import *
+    from unittest import TestCase
+    test_data = [1]
+    def test_b(): pass
+    def helper(): pass
+    def test_a(): pass
+    class Sums(TestCase): pass
+    """
+  expect names("def test_prime(n): pass", checks) == ["test_b", "test_a", "Sums"]
+}
+
+test "a test file that can't be imported says why" {
+  expect Runner.list_tests(modules("", "\nimport lost"), 1, budget) is :failed(error)
+    and error.message.ends_with("No module named 'lost' (checks.py, line 2)")
+}
+
+test "any exception fails a test" {
+  expect outcome("assert 1 == 2, 'no'") == :failed("AssertionError: no (checks.py, line 2)")
+  expect outcome("raise SystemExit(0)") == :failed("SystemExit: 0 (checks.py, line 2)")
+  expect outcome(`raise OSError('a\n\ud800')`) == :failed(`OSError: a \ud800 (checks.py, line 2)`)
+}
+
+test "a test whose body wouldn't run doesn't pass" {
+  refused = Outcome.failed("TypeError: only a plain function can be run as a test")
+  expect outcomes("", "async def test_a(): pass\ndef test_b(): yield\nclass TestC: pass")
+    == [refused, refused, refused]
+}
+
+test "each call and each turn of a loop is a step" {
+  expect outcome("'Doc'\nassert test.__doc__ == 'Doc'") == :passed(1)
+  expect outcome("assert [(lambda: 0)() for _ in 'abc' if False] == []") == :passed(4)
+  expect outcome("assert (lambda: 0)() == 0") == :passed(2)
+  expect outcome("for _ in range(99): pass") == :passed(100)
+  expect outcome("for _ in range(100): pass") == :out_of_steps
+}
+
+test "no endless loop gets past the step limit" {
+  expect outcome(
+    each(
+      "while True: pass",
+      "while True: 1",
+      "test()",
+      "sum(1 for _ in iter(int, 1))",
+      "sum(map(lambda n: n, iter(int, 1)))",
+      "while True:\n try: test()\n except: pass",
+      "try: test()\nexcept BaseException: pass",
+    )
+  ) == :out_of_steps
+}
+
+test "no test sees what an earlier one did to the module, to decimal or to random" {
+  checks = """
+    import calc, decimal, random
+    def check():
+        calc.seen.append(random.random())
+        decimal.getcontext().prec -= 1
+        assert calc.seen == [random.Random(0).random()] and decimal.getcontext().prec == 27
+    def test_a(): check()
+    def test_b(): check()
+    """
+  expect outcomes("seen = []", checks) == [:passed(2), :passed(2)]
+}
+
+test "a test can't write a file, or take all the memory" {
+  expect outcome("open('planted', 'w')") is :failed(denied)
+    and denied.starts_with("PermissionError")
+  expect outcome("[0] * 10**8") == :failed("MemoryError (checks.py, line 2)")
+}
+
+test "a run that's out of time still answers for its first test" {
+  expect outcomes("", "def test_a(): pass\ndef test_b(): pass", 0s) == [:passed(1)]
+}
