@@ -1,0 +1,143 @@
+// Runs the tests on the original module and on each altered version, to fill in the table.
+import cores
+import tasks
+import ./bugs { Bugs }
+import ./catches { Row, Table }
+import ./runner { Budget, Module, Outcome, Runner, Test }
+
+// The time limit is for work that takes no steps, such as 10 ** 10 ** 10.
+pub data Limits { budget: Budget, time: Duration }
+
+// The first module is the one under test, and the rest hold the tests and their helpers.
+pub data Project { modules: List<Module>, limits: Limits } where modules.size > 0
+
+pub data Trial { tests: List<Test>, on_original: List<Outcome>, results: Table }
+
+pub data CantImport { module: Size, reason: Text }
+
+pub fn run(project: Project, found: Bugs) -> Trial {
+  tests = project.find_tests()
+  on_original = project.run_on_original(tests)
+  var rows = on_original.map(outcome => new_row(outcome))
+
+  credited = positions_where(rows, row => row.passes_original)
+  credited_tests = credited.map(test => tests[test])
+  failures = tasks.map_index(found.edits.size, max_tasks: cores.count(), bug => {
+    outcomes = project.with_source(found.version(bug)).run_together(credited_tests)
+    positions_where(outcomes, outcome => outcome is not :passed(_))
+  })
+
+  for bug, failed in failures {
+    for at in failed { rows[credited[at]].fails_on.add(bug) }
+  }
+
+  Trial { tests, on_original, results: Table(rows, found.edits.size) }
+}
+
+fn new_row(on_original: Outcome) -> Row {
+  claim result.passes_original == (on_original is :passed(_))
+
+  match on_original {
+    :passed(steps) => Row { passes_original: true, steps, fails_on: Set() }
+    else => Row { passes_original: false, steps: 0, fails_on: Set() }
+  }
+}
+
+fn positions_where<T: Any>(items: [T], is_wanted: fn(T) -> Bool) -> List<Int> {
+  var positions = List<Int>()
+  for at, item in items {
+    if is_wanted(item) { positions.push(at) }
+  }
+
+  positions
+}
+
+fn Project.with_source(self, take source: Text) -> Project {
+  var altered = copy self
+  altered.modules[0].source = source
+  altered
+}
+
+fn Project.find_tests(self) -> List<Test> {
+  var tests = List<Test>()
+  for module in 1..@modules.size {
+    answer = tasks.isolated(
+      () => tasks.limit_waits(
+        @limits.time,
+        () => Runner.list_tests(@modules, module, @limits.budget),
+      )
+    ) catch _ {
+      :malformed
+    }
+
+    match answer {
+      :ok(names) => for name in names { tests.push(Test { module, name }) }
+      :failed(error) => fail CantImport {
+        module,
+        reason: error.message.trim_prefix("ImportError: "),
+      }
+      :timed_out | :canceled => fail CantImport { module, reason: "it ran out of time" }
+      :malformed => fail CantImport { module, reason: "it crashed Python" }
+    }
+  }
+
+  tests
+}
+
+// A test has to pass both alone and beside the others. Otherwise its failure in one of those
+// settings would later be taken for a catch.
+fn Project.run_on_original(self, tests: [Test]) -> List<Outcome> {
+  var outcomes = tasks.map(tests, max_tasks: cores.count(), test => @run_alone(test))
+  passing = positions_where(outcomes, outcome => outcome is :passed(_))
+  for at, outcome in @run_together(passing.map(test => tests[test])) {
+    if outcome is not :passed(_) { outcomes[passing[at]] = outcome }
+  }
+
+  outcomes
+}
+
+// Shares processes between the tests. If one hangs or crashes, there's no telling which test did
+// that, so the rest get a process each.
+fn Project.run_together(self, tests: [Test]) -> List<Outcome> {
+  claim result.size == tests.size
+
+  var outcomes = List<Outcome>()
+  while outcomes.size < tests.size {
+    :answered(first_few) = @run_in_one_process(tests[outcomes.size..]) else break
+    outcomes.append(first_few)
+  }
+
+  for test in tests[outcomes.size..] { outcomes.push(@run_alone(test)) }
+
+  outcomes
+}
+
+fn Project.run_alone(self, test: Test) -> Outcome {
+  match @run_in_one_process([test]) {
+    :answered(outcomes) => outcomes[0]
+    :hung => :out_of_time
+    :crashed => :crashed
+  }
+}
+
+type Process = answered(List<Outcome>) | hung | crashed
+
+fn Project.run_in_one_process(self, tests: [Test]) -> Process {
+  claim if result is :answered(outcomes) { 1 <= outcomes.size <= tests.size }
+
+  // Pausing early keeps a long suite of quick tests within the time limit.
+  answer = tasks.isolated(
+    () => tasks.limit_waits(
+      @limits.time,
+      () => Runner.run(@modules, tests, @limits.budget, @limits.time / 4),
+    )
+  ) catch _ {
+    :malformed
+  }
+
+  match answer {
+    :ok(outcomes) if 1 <= outcomes.size <= tests.size => :answered(outcomes)
+    :timed_out | :canceled => :hung
+    :ok(_) | :failed(_) | :malformed => :crashed
+  }
+}

@@ -1,0 +1,82 @@
+fn trial_of(calc: Str, checks: Str) -> Trial {
+  modules: List<Module> = [
+    Module { name: "calc", source: calc },
+    Module { name: "checks", source: "from calc import *\n{checks}" },
+  ]
+  limits = Limits { budget: Budget { steps: 1000, megabytes: 256 }, time: 30s }
+  run(Project { modules, limits }, Bugs.find(calc))
+}
+
+fn Trial.catches(self) -> List<List<Int>> { @results.tests().map(test => @results.caught_by(test)) }
+
+// Its bugs are `n <= 5`, `n >= 5` and `n < 6`.
+const small = "def is_small(n): return n < 5"
+
+test "the table says which test caught which bug" {
+  checks = """
+    def test_far(): assert is_small(0)
+    def test_edge(): assert not is_small(5)
+    def test_idle(): is_small(5)
+    """
+  expect trial_of(small, checks).catches() == [[1], [0, 1, 2], []]
+}
+
+test "a test that fails on the original catches nothing, wherever it stands" {
+  checks = """
+    def test_wrong(): assert False
+    def test_far(): assert is_small(0)
+    def test_endless():
+        while True: pass
+    """
+  trial = trial_of(small, checks)
+  expect trial.catches() == [[], [1], []]
+  expect trial.on_original is [:failed(_), :passed(2), :out_of_steps]
+}
+
+test "a test earns no credit if it needs another, or is broken by another" {
+  checks = """
+    import math
+    def test_meddles(): math.pi = 3
+    def test_needs_that(): assert math.pi == 3
+    def test_broken_by_that(): assert math.pi > 3
+    """
+  trial = trial_of(small, checks)
+  expect trial.on_original is [:passed(_), :failed(_), :failed(_)]
+  expect trial.results.uncaught() == [0, 1, 2]
+}
+
+test "a bug that loops forever is caught" {
+  expect trial_of("def wait():\n  while False: pass", "def test(): wait()").catches() == [[0]]
+}
+
+fn run_two_tests() -> List<Outcome> {
+  project = Project {
+    modules: [Module { name: "checks", source: "def a(): pass\ndef b(): a()" }],
+    limits: Limits { budget: Budget { steps: 9, megabytes: 256 }, time: 30s },
+  }
+
+  project.run_together([Test { module: 0, name: "a" }, Test { module: 0, name: "b" }])
+}
+
+// These two set the answers, since a real hang or crash of Python would stop the test itself. Only
+// the built program can be tried with real ones.
+test "a hang counts only for the test that it happened in" {
+  Runner.run.answer_next(:timed_out)
+  Runner.run.answer_next(:timed_out)
+  expect run_two_tests() == [:out_of_time, :passed(2)]
+}
+
+test "a crash counts only for the test that it happened in" {
+  Runner.run.answer_next(:malformed)
+  Runner.run.answer_next(:malformed)
+  expect run_two_tests() == [:crashed, :passed(2)]
+}
+
+test "a run that pauses goes on where it stopped" {
+  Runner.run.answer_next(:ok([:out_of_steps]))
+  expect run_two_tests() == [:out_of_steps, :passed(2)]
+}
+
+test "a test file that can't be imported stops the trial" {
+  expect trial_of(small, "while True: pass") fails CantImport { module: 1, .. }
+}
