@@ -53,28 +53,37 @@ pub fn choose(results: Table) -> List<Int> {
   in_order
 }
 
-// Starts from the candidates that nothing can replace, and keeps adding the one that catches the
-// most bugs that are still missed. The earlier candidate wins a tie.
+// Starts from the candidates that nothing can replace, and adds others for the bugs that are left.
 fn cover(results: Table, candidates: [Int]) -> List<Int> {
   claim every bug in 0..results.bug_count {
     if is_caught(results, candidates, bug) { is_caught(results, result, bug) }
   }
 
-  var suite = candidates.filter(test => is_needed(results, candidates, test))
-  var missed = results.bugs()
-    .filter(bug => is_caught(results, candidates, bug) and not is_caught(results, suite, bug))
+  needed = candidates.filter(test => is_needed(results, candidates, test))
+  missed = results.bugs().filter(bug => not is_caught(results, needed, bug))
+  needed + pick_greedily(results, candidates, missed)
+}
+
+// Keeps picking the candidate that catches the most of the bugs that are still missed. The earlier
+// candidate wins a tie.
+pub fn pick_greedily(results: Table, candidates: [Int], bugs: [Int]) -> List<Int> {
+  claim every bug in bugs {
+    if is_caught(results, candidates, bug) { is_caught(results, result, bug) }
+  }
+
+  var picks = List<Int>(), missed = bugs.filter(bug => is_caught(results, candidates, bug))
   while not missed.is_empty() {
-    invariant every bug in 0..results.bug_count {
-      if is_caught(results, candidates, bug) { missed.has(bug) or is_caught(results, suite, bug) }
+    invariant every bug in bugs {
+      if is_caught(results, candidates, bug) { missed.has(bug) or is_caught(results, picks, bug) }
     }
 
     best = candidates.max_by(test => missed.count(bug => results.catches(test, bug)))
       else panic("a missed bug is caught by some candidate")
-    suite.push(best)
+    picks.push(best)
     missed.retain(bug => not results.catches(best, bug))
   }
 
-  suite
+  picks
 }
 
 // Later picks can make an earlier one unnecessary. This drops those, trying the costliest first.
