@@ -1,0 +1,116 @@
+import system { FakeDisk, FakeEnv, FakeLog, FakeStdout }
+
+const calc = "def is_small(n):\n  return n < 5 or n == 9\n"
+
+const checks = """
+  from calc import is_small
+  def test_slow(): assert all(is_small(n) for n in [0, 1])
+  def test_zero(): assert is_small(0)
+  def test_five(): assert not is_small(5)
+  def test_six(): assert not is_small(6)
+  def test_idle(): print(is_small(1))
+  def test_wrong(): assert is_small(7), '\\x1b[2J'
+  """
+
+fn project_files() -> FakeDisk {
+  files: List<(Text, Text)> = [
+    ("lib/calc.py", calc),
+    ("checks.py", checks),
+    ("more.py", "from helper import nine\ndef test_zero(): assert nine()"),
+    ("helper.py", "import calc\ndef nine(): return calc.is_small(9)"),
+    ("calc.py", ""),
+    ("bad.py", "def f(:"),
+  ]
+  var disk = FakeDisk.new()
+  for (path, text) in files { disk.files[path] = text.bytes }
+  disk.files["latin.py"] = [0xa3]
+  disk
+}
+
+with Env = FakeEnv.new(),
+  Fs, Disk = project_files(),
+  Log = FakeLog.new(),
+  Stdout, Console = FakeStdout.new()
+
+fn exit_code(arguments: Str) -> u8 {
+  Env.arguments = arguments.words().map(word => "{word}")
+  main()
+}
+
+const expected_report = """
+  The full suite catches 5 of 6 bugs, with 6 tests and 13 steps.
+  The smaller suite catches the same, with 2 tests and 4 steps.
+
+  Keep (2):
+    test_zero  catches 2 bugs  dropping it loses #1
+    test_five  catches 4 bugs  dropping it loses #2 #4 #5
+
+  Redundant (3):
+    test_slow  catches the same bugs as test_zero
+    test_six   is covered by test_five
+    test_idle  catches nothing
+
+  No credit, for failing on the original (1):
+    test_wrong  AssertionError: \u{fffd}[2J (checks.py, line 7)
+
+  Bugs that nothing caught (1):
+    #6  calc.py:2:24  `9` -> `10` in `return n < 5 or n == 9`
+
+  """
+
+test "the whole report" {
+  expect exit_code("lib/calc.py checks.py") == 0
+  expect Stdout.out == expected_report
+}
+
+test "the table follows the report" {
+  listing = """
+    Catches, with equivalent tests merged (4):
+      test_slow, test_zero: #1 #3
+      test_five: #2 #3 #4 #5
+      test_six: #3 #5
+      test_idle: nothing
+
+    All bugs (6):
+      #1  calc.py:2:10  `n < 5 or n == 9` -> `n < 5 and n == 9` in `return n < 5 or n == 9`
+      #2  calc.py:2:10  `n < 5` -> `n <= 5` in `return n < 5 or n == 9`
+      #3  calc.py:2:10  `n < 5` -> `n >= 5` in `return n < 5 or n == 9`
+      #4  calc.py:2:14  `5` -> `6` in `return n < 5 or n == 9`
+      #5  calc.py:2:19  `n == 9` -> `n != 9` in `return n < 5 or n == 9`
+      #6  calc.py:2:24  `9` -> `10` in `return n < 5 or n == 9`
+    """
+  expect exit_code("lib/calc.py checks.py --table") == 0
+  expect Stdout.out == "{expected_report}\n{listing}\n"
+}
+
+test "tests may come from several files, and use a helper" {
+  expect exit_code("lib/calc.py checks.py more.py helper.py") == 0
+  expect Stdout.out.contains("catches 6 of 6 bugs")
+  expect Stdout.out.contains("more.py::test_zero    catches 3 bugs  dropping it loses #1 #6\n")
+}
+
+test "a test that needs more steps says which option to raise" {
+  expect exit_code("lib/calc.py checks.py --steps 2") == 0
+  expect Stdout.out.contains("test_slow   ran out of steps (see --steps)\n")
+}
+
+table Mistake  | arguments: Str          | message: Str {
+  missing      | "lost.py checks.py"     | "lost.py: no such file"
+  not_python   | "notes.txt checks.py"   | "notes.txt: the name has to end in .py"
+  not_utf8     | "latin.py checks.py"    | "latin.py: SyntaxError: invalid or missing"
+  same_name    | "lib/calc.py calc.py"   | "two of the files are named calc.py"
+  bad_module   | "bad.py checks.py"      | "bad.py: SyntaxError: invalid syntax"
+  bad_tests    | "lib/calc.py bad.py"    | "can't import bad.py: "
+  wrong_module | "lib/calc.py more.py"   | "No module named 'helper' (more.py, line 1)"
+  no_tests     | "lib/calc.py helper.py" | "there are no tests"
+}
+
+test "input that can't be used is refused, with the reason" {
+  mistake = each(Mistake.all)
+  expect exit_code(mistake.arguments) == 1 and Stdout.out == ""
+  expect Log.lines.join("\n").contains(mistake.message)
+}
+
+test "a wrong command line exits with 2" {
+  expect exit_code(each("calc.py", "a.py b.py --steps 0", "a.py b.py --timeout 0s")) == 2
+}

@@ -1,0 +1,105 @@
+// Words the findings for the user.
+import unicode
+import ./bugs { Bugs }
+import ./runner { Module, Outcome }
+import ./trial { Trial }
+import ./verdicts
+
+pub data Report { modules: [Module], found: read Bugs, trial: read Trial }
+
+pub fn Report.text(self) -> Text {
+  var kept = List<List<Text>>(), redundant = List<List<Text>>(), broken = List<List<Text>>()
+  var kept_steps = 0
+  for test, verdict in verdicts.judge(@trial.results) {
+    name = @name(test)
+    match verdict {
+      :keep(only_catches) => {
+        caught = @trial.results.caught_by(test).size.with_noun("bug")
+        kept.push([name, "catches {caught}", "dropping it loses {numbers(only_catches)}"])
+        kept_steps += @trial.results.rows[test].steps
+      }
+      :same_as(other) => redundant.push([name, "catches the same bugs as {@name(other)}"])
+      :covered_by(others) => redundant.push([name, "is covered by {@names(others)}"])
+      :catches_nothing => redundant.push([name, "catches nothing"])
+      :no_credit => broken.push([name, why_no_credit(@trial.on_original[test])])
+    }
+  }
+
+  uncaught = @trial.results.uncaught()
+  @summary(uncaught.size, kept.size, kept_steps)
+    + section("Keep", kept)
+    + section("Redundant", redundant)
+    + section("No credit, for failing on the original", broken)
+    + section("Bugs that nothing caught", uncaught.map(bug => @bug_row(bug)))
+}
+
+fn Report.summary(self, uncaught: Int, kept: Int, kept_steps: Int) -> Text {
+  bug_count = @trial.results.bug_count
+  all_steps = @trial.results.rows.sum(row => Int(row.steps))
+  var text = "The full suite catches {(bug_count - uncaught).with_commas()} of "
+    + "{bug_count.with_noun("bug")}, with {@trial.tests.size.with_noun("test")} and "
+    + "{all_steps.with_noun("step")}.\n"
+    + "The smaller suite catches the same, with {kept.with_noun("test")} and "
+    + "{kept_steps.with_noun("step")}.\n"
+  if @found.left_out > 0 {
+    text.add("Left out: {@found.left_out.with_noun("change")} that didn't make a valid version.\n")
+  }
+
+  text
+}
+
+// Lists what each merged row catches, and then what each bug is.
+pub fn Report.table(self) -> Text {
+  results = @trial.results
+  credited = results.tests().filter(test => results.rows[test].passes_original)
+  groups =
+    results.merged().map(leader => credited.filter(test => results.are_equivalent(test, leader)))
+  rows = groups.filter(group => not group.is_empty()).sorted().map(group => @group_row(group))
+
+  section("Catches, with equivalent tests merged", rows)
+    + section("All bugs", results.bugs().map(bug => @bug_row(bug)))
+}
+
+fn Report.group_row(self, group: [Int]) -> List<Text> {
+  caught = @trial.results.caught_by(group[0])
+  ["{@names(group)}: {if caught.is_empty() { "nothing" } else { numbers(caught) }}"]
+}
+
+fn Report.bug_row(self, bug: Int) -> List<Text> {
+  change = @found.edits[bug]
+  line = @found.line_of(bug).trim()
+  [
+    numbers([bug]),
+    "{@modules[0].name}.py:{change.line}:{change.column}",
+    "`{change.before}` -> `{change.after}`{if line == change.before { "" } else { " in `{line}`" }}",
+  ]
+}
+
+// A test's file is only named if the tests come from several.
+fn Report.name(self, position: Int) -> Text {
+  test = @trial.tests[position]
+  if @trial.tests.all(other => other.module == test.module) { return test.name }
+  "{@modules[test.module].name}.py::{test.name}"
+}
+
+fn Report.names(self, tests: [Int]) -> Text { tests.map(test => @name(test)).join(", ") }
+
+fn numbers(positions: [Int]) -> Text { positions.map(bug => "#{bug + 1}").join(" ") }
+
+fn why_no_credit(outcome: Outcome) -> Text {
+  match outcome {
+    :failed(reason) => reason
+    :out_of_steps => "ran out of steps (see --steps)"
+    :out_of_time => "ran out of time (see --timeout)"
+    :crashed => "crashed Python"
+    :passed(_) => panic("a test that passes on the original has credit")
+  }
+}
+
+fn section(title: Str, rows: [List<Text>]) -> Text {
+  var text = ""
+  if rows.is_empty() { return text }
+  text.add("\n{title} ({rows.size.with_commas()}):\n")
+  for line in unicode.format_table(rows, []).lines() { text.add("  {line}\n") }
+  text
+}
