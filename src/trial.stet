@@ -4,6 +4,7 @@ import tasks
 import ./bugs { Bugs }
 import ./catches { Row, Table }
 import ./runner { Budget, Module, Outcome, Runner, Test }
+import ./suite
 
 // The time limit is for work that takes no steps, such as 10 ** 10 ** 10.
 pub data Limits { budget: Budget, time: Duration }
@@ -31,7 +32,57 @@ pub fn run(project: Project, found: Bugs) -> Trial {
     for at in failed { rows[credited[at]].fails_on.add(bug) }
   }
 
-  Trial { tests, on_original, results: Table(rows, found.edits.size) }
+  Trial { tests, on_original, results: project.confirmed_table(found, tests, rows) }
+}
+
+data Catch { test: Int, bug: Int }
+
+// Tests that share a process can still affect each other through the standard library, and then
+// one gets credit for what another did. So each bug's catch by the smaller suite is repeated with
+// the test alone, and the ones that don't repeat are struck from the table.
+fn Project.confirmed_table(self, found: Bugs, tests: [Test], take rows: List<Row>) -> Table {
+  var confirmed = Set<Catch>(), suspect_bugs = Set<Int>()
+  loop {
+    results = Table(rows, found.edits.size)
+    doubts = catches_to_repeat(results, confirmed, suspect_bugs)
+    if doubts.is_empty() { return results }
+
+    outcomes = tasks.map(
+      doubts,
+      max_tasks: cores.count(),
+      doubt => @with_source(found.version(doubt.bug)).run_alone(tests[doubt.test]),
+    )
+    for at, doubt in doubts {
+      if outcomes[at] is :passed(_) {
+        rows[doubt.test].fails_on.swap_remove(doubt.bug)
+        suspect_bugs.add(doubt.bug)
+      } else {
+        confirmed.add(doubt)
+      }
+    }
+  }
+}
+
+// One catch is enough for a bug, unless one of its catches has already proved false.
+fn catches_to_repeat(results: Table, confirmed: Set<Catch>, suspect_bugs: Set<Int>) -> List<Catch> {
+  kept = suite.choose(results)
+  var doubts = List<Catch>()
+  for bug in results.bugs() {
+    if suspect_bugs.has(bug) {
+      doubts.append(
+        catches_of(results, results.tests(), bug).filter(each => not confirmed.has(each))
+      )
+    } else {
+      by_kept = catches_of(results, kept, bug)
+      if not by_kept.any(each => confirmed.has(each)) { doubts.extend(by_kept.first_items(1)) }
+    }
+  }
+
+  doubts
+}
+
+fn catches_of(results: Table, tests: [Int], bug: Int) -> List<Catch> {
+  tests.filter(test => results.catches(test, bug)).map(test => Catch { test, bug })
 }
 
 fn new_row(on_original: Outcome) -> Row {

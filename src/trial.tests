@@ -45,6 +45,28 @@ test "a test earns no credit if it needs another, or is broken by another" {
   expect trial.results.uncaught() == [0, 1, 2]
 }
 
+test "a test isn't kept for failing in the mess that another left behind" {
+  checks = """
+    import math
+    def test_messy():
+        pi, math.pi = math.pi, 3
+        assert is_small(0) and is_small(1)
+        math.pi = pi
+    def test_bystander(): assert math.pi > 3
+    def test_another_bystander(): assert math.pi > 3
+    """
+  expect trial_of(small, checks).catches() == [[1], [], []]
+}
+
+test "a bug is uncaught if no test catches it alone" {
+  checks = """
+    import math
+    def test_messy(): math.pi = math.pi if is_small(0) else 3
+    def test_bystander(): assert math.pi > 3
+    """
+  expect trial_of(small, checks).results.uncaught() == [0, 1, 2]
+}
+
 test "a bug that loops forever is caught" {
   expect trial_of("def wait():\n  while False: pass", "def test(): wait()").catches() == [[0]]
 }
