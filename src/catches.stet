@@ -64,23 +64,16 @@ pub fn Table.merged(self) -> List<Int> {
     every j in 0..i { not @are_equivalent(result[i], result[j]) }
   }
 
-  order = @cheapest_first()
   var leaders = List<Int>()
-  for at, test in order {
-    invariant every done in order[..at] {
-      any leader in leaders { @are_equivalent(done, leader) }
-    }
-
+  for test in @cheapest_first() {
     if not leaders.any(leader => @are_equivalent(test, leader)) { leaders.push(test) }
   }
 
   leaders
 }
 
-pub fn Table.cheapest_first(self) -> List<Int> {
+fn Table.cheapest_first(self) -> List<Int> {
   claim every test in 0..@rows.size { result.has(test) }
 
-  tests = @tests()
-  prove every test in 0..@rows.size { tests[test] == test }
-  tests.sorted_by(test => @rows[test].steps)
+  @tests().sorted_by(test => @rows[test].steps)
 }

@@ -114,10 +114,4 @@ proof fn fewer_tests_stay_needed(results: Table, suite: [Int], fewer: [Int]) {
   claim every test in fewer {
     if is_needed(results, suite, test) { is_needed(results, fewer, test) }
   }
-
-  prove every test in fewer {
-    every bug in 0..results.bug_count {
-      if depends_on(results, suite, test, bug) { depends_on(results, fewer, test, bug) }
-    }
-  }
 }
