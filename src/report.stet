@@ -68,10 +68,11 @@ fn Report.group_row(self, group: [Int]) -> List<Text> {
 fn Report.bug_row(self, bug: Int) -> List<Text> {
   change = @found.edits[bug]
   line = @found.line_of(bug).trim()
+  context = if line == change.before { "" } else { " in `{line}`" }
   [
     numbers([bug]),
     "{@modules[0].name}.py:{change.line}:{change.column}",
-    "`{change.before}` -> `{change.after}`{if line == change.before { "" } else { " in `{line}`" }}",
+    "`{change.before}` -> `{change.after}`{context}",
   ]
 }
 

@@ -32,10 +32,11 @@ def compile_with_steps(source, filename):
 
     for node in list(ast.walk(tree)):
         match node:
-            case ast.For() | ast.AsyncFor() | ast.While() | ast.FunctionDef() | ast.AsyncFunctionDef():
-                first = node.body[0]
-                has_docstring = isinstance(first, ast.Expr) and isinstance(first.value, ast.Constant)
-                node.body.insert(int(has_docstring), ast.copy_location(ast.Expr(step(first)), first))
+            case ast.For() | ast.AsyncFor() | ast.While():
+                node.body.insert(0, ast.copy_location(ast.Expr(step(node)), node))
+            case ast.FunctionDef() | ast.AsyncFunctionDef():
+                at = 0 if ast.get_docstring(node) is None else 1
+                node.body.insert(at, ast.copy_location(ast.Expr(step(node)), node))
             case ast.Lambda():
                 node.body = ast.copy_location(ast.BoolOp(ast.And(), [step(node), node.body]), node)
             case ast.comprehension():
@@ -56,8 +57,8 @@ class Session:
         sys.meta_path.insert(0, self)
 
         _, most = resource.getrlimit(resource.RLIMIT_DATA)
-        wanted = min(budget.megabytes << 20, sys.maxsize if most == resource.RLIM_INFINITY else most)
-        resource.setrlimit(resource.RLIMIT_DATA, (wanted, most))
+        allowed = sys.maxsize if most == resource.RLIM_INFINITY else most
+        resource.setrlimit(resource.RLIMIT_DATA, (min(budget.megabytes << 20, allowed), most))
 
     def find_spec(self, name, path, target=None):
         return importlib.util.spec_from_loader(name, self) if name in self.sources else None
