@@ -15,6 +15,11 @@ pub fn Table.catches(self, test: Int, bug: Int) -> Bool {
   // A test that fails on the original earns no credit.
   claim if result { @rows[test].passes_original }
 
+  // Any other test catches just the bugs that it fails on.
+  claim if 0 <= test < @rows.size and 0 <= bug < @bug_count and @rows[test].passes_original {
+    result == @rows[test].fails_on.has(bug)
+  }
+
   0 <= bug < @bug_count
     and @rows.get(test) is some(row)
     and row.passes_original
@@ -32,7 +37,11 @@ pub fn Table.tests(self) -> List<Int> { positions(@rows.size) }
 
 pub fn Table.bugs(self) -> List<Int> { positions(@bug_count) }
 
-pub fn Table.caught_by(self, test: Int) -> List<Int> { @bugs().filter(bug => @catches(test, bug)) }
+pub fn Table.caught_by(self, test: Int) -> List<Int> {
+  claim every bug: Int { result.has(bug) == @catches(test, bug) }
+
+  @bugs().filter(bug => @catches(test, bug))
+}
 
 pub fn Table.uncaught(self) -> List<Int> {
   // A bug is listed exactly if every test either passes with it or fails on the original too.

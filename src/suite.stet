@@ -71,6 +71,8 @@ pub fn pick_greedily(results: Table, candidates: [Int], bugs: [Int]) -> List<Int
     if is_caught(results, candidates, bug) { is_caught(results, result, bug) }
   }
 
+  claim every pick in result { candidates.has(pick) }
+
   var picks = List<Int>(), missed = bugs.filter(bug => is_caught(results, candidates, bug))
   while not missed.is_empty() {
     invariant every bug in bugs {

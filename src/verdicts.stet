@@ -9,10 +9,81 @@ pub type Verdict =
   | same_as(test: Int)
   | covered_by(tests: List<Int>)
 
+// Whether this test catches the bug, and no other on the Keep list does.
+spec fn is_only_catch(results: Table, verdicts: [Verdict], test: Int, bug: Int) -> Bool {
+  results.catches(test, bug) and every other in 0..verdicts.size {
+    if other != test and verdicts[other] is :keep(_) { not results.catches(other, bug) }
+  }
+}
+
+// Returns each test's verdict, which is what the report prints.
 pub fn judge(results: Table) -> List<Verdict> {
+  claim result.size == results.rows.size
+
+  // Deleting every test that isn't on the Keep list loses no bug.
+  claim every test in 0..result.size {
+    every bug in 0..results.bug_count {
+      if results.catches(test, bug) {
+        any other in 0..result.size { result[other] is :keep(_) and results.catches(other, bug) }
+      }
+    }
+  }
+
+  // "Dropping it loses" names at least one bug, and just those that no other kept test catches.
+  claim every test in 0..result.size {
+    if result[test] is :keep(lost) {
+      lost.size > 0
+        and every bug: Int { lost.has(bug) == is_only_catch(results, result, test, bug) }
+    }
+  }
+
+  // "Is covered by" names only kept tests, which between them catch all that this one does.
+  claim every test in 0..result.size {
+    if result[test] is :covered_by(others) {
+      (every other in others { 0 <= other < result.size and result[other] is :keep(_) })
+        and every bug in 0..results.bug_count {
+          if results.catches(test, bug) {
+            any other in others { results.catches(other, bug) }
+          }
+        }
+    }
+  }
+
+  // "Catches the same bugs as" is exact, and the test that it names is kept or covered.
+  claim every test in 0..result.size {
+    if result[test] is :same_as(other) {
+      0 <= other < result.size
+        and result[other] is :keep(_) | :covered_by(_)
+        and every bug in 0..results.bug_count {
+          results.catches(test, bug) == results.catches(other, bug)
+        }
+    }
+  }
+
+  // "Catches nothing" is said of just the tests that pass on the original and with every bug.
+  claim every test in 0..result.size {
+    row = results.rows[test]
+    (result[test] is :catches_nothing)
+      == (row.passes_original and every bug in 0..results.bug_count { not row.fails_on.has(bug) })
+  }
+
+  // A test that fails on the original is never kept or called redundant.
+  claim every test in 0..result.size {
+    (result[test] is :no_credit) == not results.rows[test].passes_original
+  }
+
   kept = suite.choose(results)
   leaders = results.merged()
-  results.tests().map(test => verdict(results, kept, leaders, test))
+  all = List.filled_by(results.rows.size, test => verdict(results, kept, leaders, test))
+  prove every test in 0..all.size { (all[test] is :keep(_)) == kept.has(test) }
+  prove every test in kept { 0 <= test < all.size and all[test] is :keep(_) }
+  prove every test in 0..all.size {
+    every bug: Int {
+      suite.depends_on(results, kept, test, bug) == is_only_catch(results, all, test, bug)
+    }
+  }
+
+  all
 }
 
 fn verdict(results: Table, kept: [Int], leaders: [Int], test: Int) -> Verdict {
@@ -25,6 +96,26 @@ fn verdict(results: Table, kept: [Int], leaders: [Int], test: Int) -> Verdict {
     }
   }
 
+  claim if result is :same_as(other) { leaders.has(other) and not leaders.has(test) }
+
+  claim if result is :keep(lost) {
+    every bug: Int { lost.has(bug) == suite.depends_on(results, kept, test, bug) }
+  }
+
+  claim if result is :covered_by(others) {
+    (every other in others { kept.has(other) }) and every bug in 0..results.bug_count {
+      if results.catches(test, bug) and suite.is_caught(results, kept, bug) {
+        suite.is_caught(results, others, bug)
+      }
+    }
+  }
+
+  claim (result is :no_credit) == (not kept.has(test) and not results.rows[test].passes_original)
+  claim (result is :catches_nothing)
+    == (not kept.has(test)
+      and results.rows[test].passes_original
+      and every bug in 0..results.bug_count { not results.catches(test, bug) })
+
   caught = results.caught_by(test)
   if kept.has(test) {
     return :keep(caught.filter(bug => suite.depends_on(results, kept, test, bug)))
@@ -33,11 +124,11 @@ fn verdict(results: Table, kept: [Int], leaders: [Int], test: Int) -> Verdict {
   if not results.rows[test].passes_original { return :no_credit }
   if caught.is_empty() { return :catches_nothing }
 
+  if leaders.has(test) {
+    return :covered_by(suite.pick_greedily(results, kept, caught).sorted())
+  }
+
   leader = leaders.first_where(leader => results.are_equivalent(test, leader))
     else panic("merging loses no row")
-  if leader != test {
-    :same_as(leader)
-  } else {
-    :covered_by(suite.pick_greedily(results, kept, caught).sorted())
-  }
+  :same_as(leader)
 }
