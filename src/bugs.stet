@@ -3,24 +3,42 @@
 import ./syntax { Edit, Syntax }
 
 pub type Bugs {
-  original: Text,
+  pub readonly original: Text,
   pub readonly edits: List<Edit>,
   pub readonly left_out: Int,  // This many proposals didn't compile, or weren't one change.
 }
 
 // Fails if the original doesn't compile.
 pub fn Bugs.find(original: Str) -> Bugs {
+  claim if succeeds { result.original == original }
+
+  // The very text that `version` returns was parsed, and its outline is one change from the
+  // original's.
+  claim if succeeds {
+    any Syntax.outline(source) returned outline {
+      source == original
+        and every bug in 0..result.edits.size { was_one_change(outline, result.version(bug)) }
+    }
+  }
+
   outline = Syntax.outline(original)
   proposals = Syntax.edits(original)
-  edits = proposals.filter(proposal => {
-    altered = Syntax.outline(try_apply(original, proposal) else return false) catch _ {
-      return false
+  var edits = List<Edit>()
+  for proposal in proposals {
+    invariant every kept in edits {
+      try_apply(original, kept) is some(text) and was_one_change(outline, text)
     }
 
-    is_one_change(outline, altered)
-  })
+    text = try_apply(original, proposal) else continue
+    altered = Syntax.outline(text) catch _ { continue }
+    if is_one_change(outline, altered) { edits.push(proposal) }
+  }
 
   Bugs { original, edits, left_out: proposals.size - edits.size }
+}
+
+spec fn was_one_change(outline: [Text], text: Str) -> Bool {
+  any Syntax.outline(source) returned altered { source == text and differs_once(outline, altered) }
 }
 
 // Returns the module's source with just this bug in it.
@@ -49,11 +67,15 @@ spec fn is_removed_at(before: [Text], after: [Text], at: Int) -> Bool {
   }
 }
 
-fn is_one_change(before: [Text], after: [Text]) -> Bool {
-  // One label of the outline is replaced or removed, and all the others stay as they were.
-  claim result == any at in 0..before.size {
+// One label of the outline is replaced or removed, and all the others stay as they were.
+spec fn differs_once(before: [Text], after: [Text]) -> Bool {
+  any at in 0..before.size {
     is_replaced_at(before, after, at) or is_removed_at(before, after, at)
   }
+}
+
+fn is_one_change(before: [Text], after: [Text]) -> Bool {
+  claim result == differs_once(before, after)
 
   var same = 0
   while same < before.size and same < after.size and before[same] == after[same] {
