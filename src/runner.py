@@ -53,7 +53,7 @@ class Session:
         self.compiled = {}
         self.step_limit = budget.steps
         self.steps = 0
-        self.nowhere = open(os.devnull, "w", errors="ignore")
+        self.nowhere = os.open(os.devnull, os.O_WRONLY)
         sys.meta_path.insert(0, self)
 
         _, most = resource.getrlimit(resource.RLIMIT_DATA)
@@ -80,10 +80,16 @@ class Session:
             raise OutOfSteps("the step limit was reached")
         return True
 
+    def drop_output(self):
+        """Covers sys.__stdout__ and os.write too. An earlier test may have closed sys.stdout."""
+        os.dup2(self.nowhere, 1)
+        os.dup2(self.nowhere, 2)
+        sys.stdout = sys.stderr = open(self.nowhere, "w", errors="ignore", closefd=False)
+
     def import_afresh(self, position):
         for name in self.sources:
             sys.modules.pop(name, None)
-        sys.stdout = sys.stderr = self.nowhere
+        self.drop_output()
         random.seed(0)
         self.steps = 0
         return importlib.import_module(self.modules[position].name)
