@@ -23,8 +23,11 @@
 - `a and b and c` has one operator in Python's tree, so turning it into `a or b or c` is one change.
 - A float that's too large to change by adding 1 becomes 0.0.
 - A change that doesn't compile, or fails the one-change check, is left out. The report counts those.
-- Each test gets freshly imported modules, a fresh decimal context and `random.seed(0)`. What it
-  prints is dropped. It can't reach the user's files or the network, or start a program.
+- Each test gets freshly imported modules, a fresh decimal context, a fresh `os.environ` and
+  `random.seed(0)`. What it prints is dropped. It can't reach the user's files or the network, or
+  start a program.
+- Before a bug is listed as uncaught, the tests are run with it again in the opposite order, in case
+  an earlier test hid a later one's catch.
 - A test only has credit if it passes on the original both alone and beside the other tests.
 - Test classes, async tests and generators aren't run. They're listed with no credit, as are tests
   that need arguments, so that nobody takes them for redundant.

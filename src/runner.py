@@ -54,6 +54,7 @@ class Session:
         self.step_limit = budget.steps
         self.steps = 0
         self.nowhere = os.open(os.devnull, os.O_WRONLY)
+        self.environ, self.variables = os.environ, dict(os.environ)
         sys.meta_path.insert(0, self)
 
         _, most = resource.getrlimit(resource.RLIMIT_DATA)
@@ -86,10 +87,17 @@ class Session:
         os.dup2(self.nowhere, 2)
         sys.stdout = sys.stderr = open(self.nowhere, "w", errors="ignore", closefd=False)
 
+    def restore_environment(self):
+        os.environ = self.environ
+        if os.environ != self.variables:
+            os.environ.clear()
+            os.environ.update(self.variables)
+
     def import_afresh(self, position):
         for name in self.sources:
             sys.modules.pop(name, None)
         self.drop_output()
+        self.restore_environment()
         random.seed(0)
         self.steps = 0
         return importlib.import_module(self.modules[position].name)

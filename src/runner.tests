@@ -73,6 +73,20 @@ test "no endless loop gets past the step limit" {
   ) == :out_of_steps
 }
 
+test "no test sees an environment variable that an earlier one set or removed" {
+  checks = """
+    import os
+    def check():
+        assert "FAST" not in os.environ and "PATH" in os.environ
+        os.environ["FAST"] = "1"
+        del os.environ["PATH"]
+    def test_a(): check()
+    def test_b(): check(); os.environ = \{}
+    def test_c(): check()
+    """
+  expect outcomes("", checks) == [:passed(2), :passed(2), :passed(2)]
+}
+
 test "no test sees what an earlier one did to the module, to decimal or to random" {
   checks = """
     import calc, decimal, random

@@ -21,15 +21,9 @@ pub fn run(project: Project, found: Bugs) -> Trial {
   on_original = project.run_on_original(tests)
   var rows = on_original.map(outcome => new_row(outcome))
 
-  credited = positions_where(rows, row => row.passes_original)
-  credited_tests = credited.map(test => tests[test])
-  failures = tasks.map_index(found.edits.size, max_tasks: cores.count(), bug => {
-    outcomes = project.with_source(found.version(bug)).run_together(credited_tests)
-    positions_where(outcomes, outcome => outcome is not :passed(_))
-  })
-
-  for bug, failed in failures {
-    for at in failed { rows[credited[at]].fails_on.add(bug) }
+  all_bugs = List.filled_by(found.edits.size, bug => bug)
+  for each in project.find_catches(found, tests, credited(rows), all_bugs) {
+    rows[each.test].fails_on.add(each.bug)
   }
 
   Trial { tests, on_original, results: project.confirmed_table(found, tests, rows) }
@@ -37,15 +31,45 @@ pub fn run(project: Project, found: Bugs) -> Trial {
 
 data Catch { test: Int, bug: Int }
 
+fn credited(rows: [Row]) -> List<Int> { positions_where(rows, row => row.passes_original) }
+
+// Runs the tests that are at the positions in `order` with each of the bugs.
+fn Project.find_catches(
+  self,
+  found: Bugs,
+  tests: [Test],
+  order: [Int],
+  bugs: [Int],
+) -> List<Catch> {
+  to_run = order.map(test => tests[test])
+  by_bug = tasks.map(bugs, max_tasks: cores.count(), bug => {
+    outcomes = @with_source(found.version(bug)).run_together(to_run)
+    failed = positions_where(outcomes, outcome => outcome is not :passed(_))
+    failed.map(at => Catch { test: order[at], bug })
+  })
+
+  by_bug.flat_map(catches => catches)
+}
+
 // Tests that share a process can still affect each other through the standard library, and then
 // one gets credit for what another did. So each bug's catch by the smaller suite is repeated with
 // the test alone, and the ones that don't repeat are struck from the table.
+//
+// One test can also hide another's catch. Repeating each miss alone would take a process for each
+// test and bug, so an uncaught bug gets one more run, with the tests in the opposite order.
 fn Project.confirmed_table(self, found: Bugs, tests: [Test], take rows: List<Row>) -> Table {
-  var confirmed = Set<Catch>(), suspect_bugs = Set<Int>()
+  var confirmed = Set<Catch>(), suspect_bugs = Set<Int>(), retried_bugs = Set<Int>()
   loop {
     results = Table(rows, found.edits.size)
     doubts = catches_to_repeat(results, confirmed, suspect_bugs)
-    if doubts.is_empty() { return results }
+    missed = results.uncaught().filter(bug => not retried_bugs.has(bug))
+    if doubts.is_empty() and missed.is_empty() { return results }
+
+    retried_bugs.extend(missed)
+    for each in @find_catches(found, tests, credited(rows).reversed(), missed) {
+      rows[each.test].fails_on.add(each.bug)
+      suspect_bugs.add(each.bug)
+    }
 
     outcomes = tasks.map(
       doubts,
@@ -63,7 +87,7 @@ fn Project.confirmed_table(self, found: Bugs, tests: [Test], take rows: List<Row
   }
 }
 
-// One catch is enough for a bug, unless one of its catches has already proved false.
+// One catch is enough for a bug, unless its runs have disagreed.
 fn catches_to_repeat(results: Table, confirmed: Set<Catch>, suspect_bugs: Set<Int>) -> List<Catch> {
   kept = suite.choose(results)
   var doubts = List<Catch>()

@@ -67,6 +67,46 @@ test "a bug is uncaught if no test catches it alone" {
   expect trial_of(small, checks).results.uncaught() == [0, 1, 2]
 }
 
+test "a catch isn't hidden by an environment variable that other tests set" {
+  checks = """
+    import os
+    def test_first(): os.environ["FAST"] = "1"
+    def test_second(): assert "FAST" in os.environ or rate() == 2
+    def test_third(): os.environ["FAST"] = "1"
+    """
+  expect trial_of("def rate(): return 2", checks).catches() == [[], [0], []]
+}
+
+test "a bug isn't called uncaught because an earlier test hid the catch" {
+  checks = """
+    import math
+    def test_first(): math.fast = True
+    def test_second(): assert hasattr(math, "fast") or rate() == 2
+    """
+  expect trial_of("def rate(): return 2", checks).catches() == [[], [0]]
+}
+
+test "a hidden catch is found after a false one is struck" {
+  checks = """
+    import math
+    def test_messy(): math.pi = math.pi if rate() == 2 else 3
+    def test_bystander(): assert math.pi > 3
+    def test_hidden(): assert math.pi == 3 or rate() == 2
+    """
+  expect trial_of("def rate(): return 2", checks).catches() == [[], [], [0]]
+}
+
+test "a test doesn't catch a bug by failing in the other order" {
+  checks = """
+    import math
+    def test_bystander(): assert math.pi > 3
+    def test_another_bystander(): assert math.pi > 3
+    def test_meddles(): math.pi = 3
+    def test_hidden(): assert math.pi == 3 or rate() == 2
+    """
+  expect trial_of("def rate(): return 2", checks).catches() == [[], [], [], [0]]
+}
+
 test "a bug that loops forever is caught" {
   expect trial_of("def wait():\n  while False: pass", "def test(): wait()").catches() == [[0]]
 }
