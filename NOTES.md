@@ -28,13 +28,17 @@
   start a program.
 - Before a bug is listed as uncaught, the tests are run with it again in the opposite order, in case
   an earlier test hid a later one's catch.
-- A test only has credit if it passes on the original both alone and beside the other tests.
+- A test only has credit if it passes on the original both alone and beside the other tests. It loses
+  its credit if it fails there later, when one of its catches is repeated, unless that only comes of
+  a mess that it left by failing with the bug.
 - Test classes, async tests and generators aren't run. They're listed with no credit, as are tests
   that need arguments, so that nobody takes them for redundant.
 - A bug that crashes Python is caught by the test that it crashed in. The runtime also logs the crash
   on standard error.
 - Importing has a step limit of its own, and doesn't count towards a test's steps.
 - Between tests that are equally useful, the one with fewer steps is kept, and then the earlier.
-- Tests are assumed to give the same result each time. One that depends on the clock, or on the order
-  of a set of strings, can make two reports differ.
+- A test that depends on the order of a set of strings is never kept for a failure that the bug didn't
+  cause. It can still make two reports differ, since it passes on the original in only some runs.
+- Otherwise tests are assumed to give the same result each time. One that depends on the clock can be
+  kept for a failure by chance.
 - The files can't be part of a package, and no two may have the same name.

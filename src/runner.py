@@ -75,6 +75,10 @@ class Session:
             self.compiled[name] = compile_with_steps(self.sources[name], module.__file__)
         exec(self.compiled[name], vars(module))
 
+    def replace_source(self, name, source):
+        self.sources[name] = source
+        self.compiled.pop(name, None)
+
     def step(self):
         self.steps += 1
         if self.steps > self.step_limit:
@@ -161,3 +165,10 @@ def run(modules, tests, budget, pause_after):
         if now() >= pause_at:
             break
     return outcomes
+
+
+def run_twice(modules, test, second_source, budget):
+    session = Session(modules, budget)
+    first = session.outcome(test)
+    session.replace_source(modules[0].name, second_source)
+    return first, session.outcome(test)

@@ -22,4 +22,8 @@ pub port Runner {
   // `pause_after` has passed, so it may answer for just the first few, but always for at least one.
   run(modules: [Module], tests: [Test], budget: Budget, pause_after: Duration) within forever
     -> ok(List<Outcome>) | failed(glue.LibraryError)
+
+  // Runs a test, and then again in the same process with another source for the first module.
+  run_twice(modules: [Module], test: Test, second_source: Str, budget: Budget) within forever
+    -> ok((Outcome, Outcome)) | failed(glue.LibraryError)
 }

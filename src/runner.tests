@@ -106,6 +106,18 @@ test "a test can't write a file, or take all the memory" {
   expect outcome("[0] * 10**8") == :failed("MemoryError (checks.py, line 2)")
 }
 
+test "a test can be run with two sources in one process" {
+  checks = """
+    import calc, math
+    def test():
+        math.seen = getattr(math, "seen", "") + calc.letter
+        assert math.seen == "a", math.seen
+    """
+  test = Test { module: 1, name: "test" }
+  expect Runner.run_twice(modules("letter = 'a'", checks), test, "letter = 'b'", budget)
+    == :ok((:passed(1), :failed("AssertionError: ab (checks.py, line 4)")))
+}
+
 test "a run that's out of time still answers for its first test" {
   expect outcomes("", "def test_a(): pass\ndef test_b(): pass", 0s) == [:passed(1)]
 }

@@ -18,20 +18,25 @@ pub data CantImport { module: Size, reason: Text }
 
 pub fn run(project: Project, found: Bugs) -> Trial {
   tests = project.find_tests()
-  on_original = project.run_on_original(tests)
-  var rows = on_original.map(outcome => new_row(outcome))
-
+  var on_original = project.run_on_original(tests)
   all_bugs = List.filled_by(found.edits.size, bug => bug)
-  for each in project.find_catches(found, tests, credited(rows), all_bugs) {
-    rows[each.test].fails_on.add(each.bug)
-  }
-
-  Trial { tests, on_original, results: project.confirmed_table(found, tests, rows) }
+  catches = project.find_catches(found, tests, credited(on_original), all_bugs)
+  results = project.confirmed_table(found, tests, edit on_original, Set.of(catches))
+  Trial { tests, on_original, results }
 }
 
 data Catch { test: Int, bug: Int }
 
-fn credited(rows: [Row]) -> List<Int> { positions_where(rows, row => row.passes_original) }
+fn credited(on_original: [Outcome]) -> List<Int> {
+  positions_where(on_original, outcome => outcome is :passed(_))
+}
+
+fn table_of(on_original: [Outcome], catches: Set<Catch>, bug_count: Size) -> Table {
+  var rows = on_original.map(outcome => new_row(outcome))
+  for each in catches { rows[each.test].fails_on.add(each.bug) }
+
+  Table(rows, bug_count)
+}
 
 // Runs the tests that are at the positions in `order` with each of the bugs.
 fn Project.find_catches(
@@ -57,34 +62,67 @@ fn Project.find_catches(
 //
 // One test can also hide another's catch. Repeating each miss alone would take a process for each
 // test and bug, so an uncaught bug gets one more run, with the tests in the opposite order.
-fn Project.confirmed_table(self, found: Bugs, tests: [Test], take rows: List<Row>) -> Table {
+fn Project.confirmed_table(
+  self,
+  found: Bugs,
+  tests: [Test],
+  edit on_original: List<Outcome>,
+  take catches: Set<Catch>,
+) -> Table {
   var confirmed = Set<Catch>(), suspect_bugs = Set<Int>(), retried_bugs = Set<Int>()
   loop {
-    results = Table(rows, found.edits.size)
+    results = table_of(on_original, catches, found.edits.size)
     doubts = catches_to_repeat(results, confirmed, suspect_bugs)
     missed = results.uncaught().filter(bug => not retried_bugs.has(bug))
     if doubts.is_empty() and missed.is_empty() { return results }
 
     retried_bugs.extend(missed)
-    for each in @find_catches(found, tests, credited(rows).reversed(), missed) {
-      rows[each.test].fails_on.add(each.bug)
+    for each in @find_catches(found, tests, credited(on_original).reversed(), missed) {
+      catches.add(each)
       suspect_bugs.add(each.bug)
     }
 
-    outcomes = tasks.map(
+    repeats = tasks.map(
       doubts,
       max_tasks: cores.count(),
-      doubt => @with_source(found.version(doubt.bug)).run_alone(tests[doubt.test]),
+      doubt => @repeat(tests[doubt.test], found.version(doubt.bug)),
     )
     for at, doubt in doubts {
-      if outcomes[at] is :passed(_) {
-        rows[doubt.test].fails_on.swap_remove(doubt.bug)
-        suspect_bugs.add(doubt.bug)
-      } else {
-        confirmed.add(doubt)
+      match repeats[at] {
+        :caught => confirmed.add(doubt)
+        :missed => {
+          catches.swap_remove(doubt)
+          suspect_bugs.add(doubt.bug)
+        }
+        :fails_on_original(outcome) => {
+          on_original[doubt.test] = outcome
+          suspect_bugs.add(doubt.bug)
+        }
       }
     }
   }
+}
+
+type Repeat = caught | missed | fails_on_original(Outcome)
+
+// Runs a test with a bug in a new process, and then on the original in that same process. Each
+// process orders sets of strings in its own way, so a test can fail in one with or without the bug.
+fn Project.repeat(self, test: Test, version: Str) -> Repeat {
+  altered = @with_source(version)
+  (with_bug, on_original) = altered.run_twice(test, @modules[0].source)
+    else return if altered.run_alone(test) is :passed(_) { :missed } else { :caught }
+
+  if with_bug is :passed(_) { return :missed }
+  if on_original is :passed(_) { return :caught }
+
+  // The first failure may have left a mess that caused the second, so try the original first.
+  if @run_twice(test, version) is some((before, after))
+      and before is :passed(_)
+      and after is not :passed(_) {
+    return :caught
+  }
+
+  :fails_on_original(on_original)
 }
 
 // One catch is enough for a bug, unless its runs have disagreed.
@@ -215,4 +253,18 @@ fn Project.run_in_one_process(self, tests: [Test]) -> Process {
     :timed_out | :canceled => :hung
     :ok(_) | :failed(_) | :malformed => :crashed
   }
+}
+
+// Returns none if the process hangs or crashes.
+fn Project.run_twice(self, test: Test, second_source: Str) -> (Outcome, Outcome)? {
+  answer = tasks.isolated(
+    () => tasks.limit_waits(
+      @limits.time,
+      () => Runner.run_twice(@modules, test, second_source, @limits.budget),
+    )
+  ) catch _ {
+    :malformed
+  }
+
+  if answer is :ok(outcomes) { outcomes } else { none }
 }

@@ -107,6 +107,46 @@ test "a test doesn't catch a bug by failing in the other order" {
   expect trial_of("def rate(): return 2", checks).catches() == [[], [], [], [0]]
 }
 
+// Each of these tests passes in about half of all processes, whatever the bug.
+test "a test that depends on the order of a set of strings catches nothing by that" {
+  calc = "def used(): return 2\ndef unused(a): return a + 1 < 3"
+  erratic = List.filled_by(16, n => "def test_{n}(): assert list(\{'a{n}', 'b{n}'})[0] < 'b'")
+  trial = trial_of(calc, "def test_used(): assert used() == 2\n" + erratic.join("\n"))
+  expect trial.catches() == [[0]] + List.filled(16, List<Int>())
+}
+
+test "a test that fails on the original when its catch is repeated loses all its credit" {
+  failure = Outcome.failed("by chance")
+  Runner.run_twice.answer_next(:ok((failure, failure)))
+  Runner.run_twice.answer_next(:ok((each(failure, :passed(2)), :passed(2))))
+  trial = trial_of("def rate(): return 2", "def test(): assert rate() == 2")
+  expect trial.on_original == [failure] and trial.results.uncaught() == [0]
+}
+
+test "a test keeps its credit if it only fails on the original in its own mess" {
+  checks = """
+    import math
+    def test():
+        pi, math.pi = math.pi, 3
+        assert pi > 3 and rate() == 2
+        math.pi = pi
+    """
+  expect trial_of("def rate(): return 2", checks).catches() == [[0]]
+}
+
+test "a repeat that hangs or crashes is only a catch if the test fails alone" {
+  checks = """
+    import math
+    def test_messy(): math.pi = math.pi if rate() == 2 else 3
+    def test_bystander(): assert math.pi > 3
+    """
+  Runner.run_twice.answer_next(each(:timed_out, :malformed))
+  expect trial_of("def rate(): return 2", checks).catches() == [[], []]
+
+  Runner.run_twice.answer_next(:timed_out)
+  expect trial_of("def rate(): return 2", "def test(): assert rate() == 2").catches() == [[0]]
+}
+
 test "a bug that loops forever is caught" {
   expect trial_of("def wait():\n  while False: pass", "def test(): wait()").catches() == [[0]]
 }
