@@ -5,10 +5,11 @@ import cli
 import io
 import system
 import ./bugs { Bugs }
+import ./projects { Limits, Project }
 import ./report { Report }
 import ./runner { Budget, Module }
 import ./syntax { Syntax }
-import ./trial { Limits, Project }
+import ./trial
 
 // Runs a Python module's tests against small deliberate bugs, and picks a smaller suite that
 // catches as many.

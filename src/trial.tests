@@ -1,3 +1,6 @@
+import ./projects { CantImport, Limits }
+import ./runner { Budget, Module, Runner }
+
 fn trial_of(calc: Str, checks: Str) -> Trial {
   modules: List<Module> = [
     Module { name: "calc", source: calc },
@@ -149,34 +152,6 @@ test "a repeat that hangs or crashes is only a catch if the test fails alone" {
 
 test "a bug that loops forever is caught" {
   expect trial_of("def wait():\n  while False: pass", "def test(): wait()").catches() == [[0]]
-}
-
-fn run_two_tests() -> List<Outcome> {
-  project = Project {
-    modules: [Module { name: "checks", source: "def a(): pass\ndef b(): a()" }],
-    limits: Limits { budget: Budget { steps: 9, megabytes: 256 }, time: 30s },
-  }
-
-  project.run_together([Test { module: 0, name: "a" }, Test { module: 0, name: "b" }])
-}
-
-// These two set the answers, since a real hang or crash of Python would stop the test itself. Only
-// the built program can be tried with real ones.
-test "a hang counts only for the test that it happened in" {
-  Runner.run.answer_next(:timed_out)
-  Runner.run.answer_next(:timed_out)
-  expect run_two_tests() == [:out_of_time, :passed(2)]
-}
-
-test "a crash counts only for the test that it happened in" {
-  Runner.run.answer_next(:malformed)
-  Runner.run.answer_next(:malformed)
-  expect run_two_tests() == [:crashed, :passed(2)]
-}
-
-test "a run that pauses goes on where it stopped" {
-  Runner.run.answer_next(:ok([:out_of_steps]))
-  expect run_two_tests() == [:out_of_steps, :passed(2)]
 }
 
 test "a test file that can't be imported stops the trial" {
