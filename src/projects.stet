@@ -36,23 +36,69 @@ pub fn Project.find_tests(self) -> List<Test> {
   tests
 }
 
+// Whether a process has run the test with this source, and it passed or didn't, as `passes` says.
+pub spec fn was_seen(source: Str, test: Test, passes: Bool) -> Bool {
+  any Project.run_in_one_process(_, given, tests) returned process {
+    given == source and shows(process, tests, test, passes)
+  }
+}
+
+// The same, of a process that ran no other test.
+pub spec fn was_seen_alone(source: Str, test: Test, passes: Bool) -> Bool {
+  any Project.run_in_one_process(_, given, tests) returned process {
+    given == source and tests.size == 1 and shows(process, tests, test, passes)
+  }
+}
+
+// A hang or a crash only counts against a test that had the process to itself.
+spec fn shows(process: Process, tests: [Test], test: Test, passes: Bool) -> Bool {
+  if process is :answered(outcomes) {
+    any at in 0..outcomes.size {
+      at < tests.size and tests[at] == test and (outcomes[at] is :passed(_)) == passes
+    }
+  } else {
+    tests.size == 1 and tests[0] == test and not passes
+  }
+}
+
+// Whether these are the project's own modules, but for the first one's source.
+pub spec fn Project.is_sent_as(self, modules: [Module], source: Str) -> Bool {
+  modules.size == @modules.size
+    and modules[0].name == @modules[0].name
+    and modules[0].source == source
+    and every at in 1..modules.size { modules[at] == @modules[at] }
+}
+
 // Shares processes between the tests. If one hangs or crashes, there's no telling which test did
 // that, so the rest get a process each.
 pub fn Project.run_together(self, source: Str, tests: [Test]) -> List<Outcome> {
   claim result.size == tests.size
+  claim every at in 0..tests.size { was_seen(source, tests[at], result[at] is :passed(_)) }
 
   var outcomes = List<Outcome>()
   while outcomes.size < tests.size {
+    invariant every at in 0..outcomes.size {
+      was_seen(source, tests[at], outcomes[at] is :passed(_))
+    }
+
     :answered(first_few) = @run_in_one_process(source, tests[outcomes.size..]) else break
     outcomes.append(first_few)
   }
 
-  for test in tests[outcomes.size..] { outcomes.push(@run_alone(source, test)) }
+  while outcomes.size < tests.size {
+    invariant every at in 0..outcomes.size {
+      was_seen(source, tests[at], outcomes[at] is :passed(_))
+    }
+
+    outcomes.push(@run_alone(source, tests[outcomes.size]))
+  }
 
   outcomes
 }
 
 pub fn Project.run_alone(self, source: Str, test: Test) -> Outcome {
+  claim was_seen_alone(source, test, result is :passed(_))
+
   match @run_in_one_process(source, [test]) {
     :answered(outcomes) => outcomes[0]
     :hung => :out_of_time
@@ -64,6 +110,13 @@ type Process = answered(List<Outcome>) | hung | crashed
 
 fn Project.run_in_one_process(self, source: Str, tests: [Test]) -> Process {
   claim if result is :answered(outcomes) { 1 <= outcomes.size <= tests.size }
+
+  // Python is asked about just this source and these tests, and its answer is passed on unchanged.
+  claim before Runner.run(modules, sent, budget, _) {
+    @is_sent_as(modules, source) and sent == tests and budget == @limits.budget
+  }
+
+  claim if result is :answered(outcomes) { Runner.run returned :ok(outcomes) }
 
   // Pausing early keeps a long suite of quick tests within the time limit.
   answer = tasks.isolated(
@@ -84,6 +137,15 @@ fn Project.run_in_one_process(self, source: Str, tests: [Test]) -> Process {
 
 // Runs the test with each source, in one process. Returns none if that hangs or crashes.
 pub fn Project.run_twice(self, first: Str, second: Str, test: Test) -> (Outcome, Outcome)? {
+  claim before Runner.run_twice(modules, sent, second_source, budget) {
+    @is_sent_as(modules, first)
+      and second_source == second
+      and sent == test
+      and budget == @limits.budget
+  }
+
+  claim if result is some(outcomes) { Runner.run_twice returned :ok(outcomes) }
+
   answer = tasks.isolated(
     () => tasks.limit_waits(
       @limits.time,
