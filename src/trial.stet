@@ -3,30 +3,102 @@ import cores
 import tasks
 import ./bugs { Bugs }
 import ./catches { Row, Table }
-import ./projects { Project }
+import ./projects { Project, was_seen, was_seen_alone, was_seen_in_pair }
 import ./runner { Outcome, Test }
 import ./suite
 
 pub data Trial { tests: List<Test>, on_original: List<Outcome>, results: Table }
 
+spec fn was_ever_seen(source: Str, test: Test, passes: Bool) -> Bool {
+  was_seen(source, test, passes) or was_seen_in_pair(source, test, passes)
+}
+
+// Whether the test at this position was seen to fail with this bug's version.
+spec fn was_caught(found: Bugs, tests: [Test], test: Int, bug: Int) -> Bool {
+  0 <= test < tests.size
+    and 0 <= bug < found.edits.size
+    and was_seen(found.version(bug), tests[test], false)
+}
+
+// Whether it was seen to pass with it.
+spec fn was_missed(found: Bugs, tests: [Test], test: Int, bug: Int) -> Bool {
+  0 <= test < tests.size
+    and 0 <= bug < found.edits.size
+    and was_ever_seen(found.version(bug), tests[test], true)
+}
+
+// Whether the table has a row for each outcome, with credit for just the passes.
+spec fn has_rows_for(results: Table, on_original: [Outcome]) -> Bool {
+  results.rows.size == on_original.size
+    and every test, row in results.rows { row.passes_original == (on_original[test] is :passed(_)) }
+}
+
 pub fn run(project: Project, found: Bugs) -> Trial {
+  claim if succeeds {
+    result.results.bug_count == found.edits.size
+      and result.on_original.size == result.tests.size
+      and has_rows_for(result.results, result.on_original)
+  }
+
+  // A test only has credit if it passed alone on the original, and only lacks it for failing there.
+  claim if succeeds {
+    every at, test in result.tests {
+      if result.results.rows[at].passes_original {
+        was_seen_alone(found.original, test, true)
+      } else {
+        was_ever_seen(found.original, test, false)
+      }
+    }
+  }
+
+  // Each catch is entered under the test and the bug that it came from, and so is each miss.
+  claim if succeeds {
+    every test, row in result.results.rows {
+      every bug in 0..found.edits.size {
+        if result.results.catches(test, bug) {
+          was_caught(found, result.tests, test, bug)
+        } else {
+          not row.passes_original or was_missed(found, result.tests, test, bug)
+        }
+      }
+    }
+  }
+
   tests = project.find_tests()
   var on_original = run_on_original(project, found.original, tests)
   all_bugs = List.filled_by(found.edits.size, bug => bug)
   catches = find_catches(project, found, tests, credited(on_original), all_bugs)
-  results = confirmed_table(project, found, tests, edit on_original, Set.of(catches))
+  results = confirmed_table(project, found, tests, edit on_original, catches)
   Trial { tests, on_original, results }
 }
 
 data Catch { test: Int, bug: Int }
 
 fn credited(on_original: [Outcome]) -> List<Int> {
+  claim every test: Int {
+    result.has(test) == (0 <= test < on_original.size and on_original[test] is :passed(_))
+  }
+
   positions_where(on_original, outcome => outcome is :passed(_))
 }
 
 fn table_of(on_original: [Outcome], catches: Set<Catch>, bug_count: Size) -> Table {
+  claim result.bug_count == bug_count and has_rows_for(result, on_original)
+  claim every test, row in result.rows {
+    every bug: Int { row.fails_on.has(bug) == catches.has(Catch { test, bug }) }
+  }
+
   var rows = on_original.map(outcome => new_row(outcome))
-  for each in catches { rows[each.test].fails_on.add(each.bug) }
+  for each in catches {
+    invariant rows.size == on_original.size and every test, row in rows {
+      row.passes_original == (on_original[test] is :passed(_)) and every bug: Int {
+        row.fails_on.has(bug)
+          == (catches.has(Catch { test, bug }) and not _rest.has(Catch { test, bug }))
+      }
+    }
+
+    rows[each.test].fails_on.add(each.bug)
+  }
 
   Table(rows, bug_count)
 }
@@ -38,15 +110,52 @@ fn find_catches(
   tests: [Test],
   order: [Int],
   bugs: [Int],
-) -> List<Catch> {
-  to_run = order.map(test => tests[test])
-  by_bug = tasks.map(bugs, max_tasks: cores.count(), bug => {
-    outcomes = project.run_together(found.version(bug), to_run)
-    failed = positions_where(outcomes, outcome => outcome is not :passed(_))
-    failed.map(at => Catch { test: order[at], bug })
-  })
+) -> Set<Catch> {
+  claim every each in result { was_caught(found, tests, each.test, each.bug) }
+  claim every bug in bugs {
+    every test in order {
+      result.has(Catch { test, bug }) or was_missed(found, tests, test, bug)
+    }
+  }
 
-  by_bug.flat_map(catches => catches)
+  failures =
+    tasks.map(bugs, max_tasks: cores.count(), bug => failing(project, found, tests, order, bug))
+  prove every at, bug in bugs {
+    every test in failures[at] { was_caught(found, tests, test, bug) }
+  }
+
+  prove every at, bug in bugs {
+    every test in order {
+      failures[at].has(test) or was_missed(found, tests, test, bug)
+    }
+  }
+
+  var catches = Set<Catch>()
+  for at, bug in bugs {
+    invariant every each in catches { was_caught(found, tests, each.test, each.bug) }
+    invariant every done in 0..at {
+      every test in failures[done] { catches.has(Catch { test, bug: bugs[done] }) }
+    }
+
+    catches.extend(failures[at].map(test => Catch { test, bug }))
+  }
+
+  catches
+}
+
+// Runs the tests that are at the positions in `order`, and returns the positions of those that
+// fail.
+fn failing(project: Project, found: Bugs, tests: [Test], order: [Int], bug: Int) -> List<Int> {
+  claim every test in result { was_caught(found, tests, test, bug) }
+  claim every test in order { result.has(test) or was_missed(found, tests, test, bug) }
+
+  outcomes = project.run_together(found.version(bug), order.map(test => tests[test]))
+  var failed = List<Int>()
+  for at, test in order {
+    if outcomes[at] is not :passed(_) { failed.push(test) }
+  }
+
+  failed
 }
 
 // Tests that share a process can still affect each other through the standard library, and then
@@ -60,27 +169,45 @@ fn confirmed_table(
   found: Bugs,
   tests: [Test],
   edit on_original: List<Outcome>,
-  take catches: Set<Catch>,
+  first_catches: Set<Catch>,
 ) -> Table {
+  proved require on_original.size == tests.size
+  claim result.bug_count == found.edits.size and has_rows_for(result, on_original)
+  claim only_loses_credit(found.original, tests, old on_original, on_original)
+  claim every test, row in result.rows {
+    every bug in 0..found.edits.size {
+      was_there = first_catches.has(Catch { test, bug })
+      if row.fails_on.has(bug) {
+        was_there or was_caught(found, tests, test, bug)
+      } else {
+        not was_there or was_missed(found, tests, test, bug)
+      }
+    }
+  }
+
+  var catches = copy first_catches
   var confirmed = Set<Catch>(), suspect_bugs = Set<Int>(), retried_bugs = Set<Int>()
   loop {
+    invariant only_loses_credit(found.original, tests, old on_original, on_original)
+    invariant only_follows_runs(found, tests, first_catches, catches)
+
     results = table_of(on_original, catches, found.edits.size)
     doubts = catches_to_repeat(results, confirmed, suspect_bugs)
     missed = results.uncaught().filter(bug => not retried_bugs.has(bug))
     if doubts.is_empty() and missed.is_empty() { return results }
 
     retried_bugs.extend(missed)
-    for each in find_catches(project, found, tests, credited(on_original).reversed(), missed) {
-      catches.add(each)
-      suspect_bugs.add(each.bug)
-    }
+    hidden = find_catches(project, found, tests, credited(on_original).reversed(), missed)
+    catches.add_all(hidden)
+    for each in hidden { suspect_bugs.add(each.bug) }
 
-    repeats = tasks.map(
-      doubts,
-      max_tasks: cores.count(),
-      doubt => repeat(project, found.original, found.version(doubt.bug), tests[doubt.test]),
-    )
+    repeats =
+      tasks.map(doubts, max_tasks: cores.count(), doubt => repeat(project, found, tests, doubt))
+    prove every at, doubt in doubts { is_borne_out(found, tests, doubt, repeats[at]) }
     for at, doubt in doubts {
+      invariant only_loses_credit(found.original, tests, old on_original, on_original)
+      invariant only_follows_runs(found, tests, first_catches, catches)
+
       match repeats[at] {
         :caught => confirmed.add(doubt)
         :missed => {
@@ -96,19 +223,62 @@ fn confirmed_table(
   }
 }
 
+// An outcome on the original is only ever replaced by a failure that was seen there.
+spec fn only_loses_credit(
+  original: Str,
+  tests: [Test],
+  before: [Outcome],
+  after: [Outcome],
+) -> Bool {
+  after.size == before.size and every test in 0..after.size {
+    after[test] == before[test]
+      or (test < tests.size
+        and after[test] is not :passed(_)
+        and was_ever_seen(original, tests[test], false))
+  }
+}
+
+// A catch is only added if the test was seen to fail, and only struck if it was seen to pass.
+spec fn only_follows_runs(
+  found: Bugs,
+  tests: [Test],
+  before: Set<Catch>,
+  after: Set<Catch>,
+) -> Bool {
+  (every each in after {
+    before.has(each) or was_caught(found, tests, each.test, each.bug)
+  })
+    and every each in before {
+      after.has(each) or was_missed(found, tests, each.test, each.bug)
+    }
+}
+
 type Repeat = caught | missed | fails_on_original(Outcome)
+
+spec fn is_borne_out(found: Bugs, tests: [Test], doubt: Catch, repeated: Repeat) -> Bool {
+  0 <= doubt.test < tests.size and match repeated {
+    :caught => true
+    :missed => was_missed(found, tests, doubt.test, doubt.bug)
+    :fails_on_original(outcome) =>
+      outcome is not :passed(_) and was_ever_seen(found.original, tests[doubt.test], false)
+  }
+}
 
 // Runs a test with a bug in a new process, and then on the original in that same process. Each
 // process orders sets of strings in its own way, so a test can fail in one with or without the bug.
-fn repeat(project: Project, original: Str, version: Str, test: Test) -> Repeat {
-  (with_bug, on_original) = project.run_twice(version, original, test)
+fn repeat(project: Project, found: Bugs, tests: [Test], doubt: Catch) -> Repeat {
+  claim is_borne_out(found, tests, doubt, result)
+
+  test = tests[doubt.test]
+  version = found.version(doubt.bug)
+  (with_bug, on_original) = project.run_twice(version, found.original, test)
     else return if project.run_alone(version, test) is :passed(_) { :missed } else { :caught }
 
   if with_bug is :passed(_) { return :missed }
   if on_original is :passed(_) { return :caught }
 
   // The first failure may have left a mess that caused the second, so try the original first.
-  if project.run_twice(original, version, test) is some((before, after))
+  if project.run_twice(found.original, version, test) is some((before, after))
       and before is :passed(_)
       and after is not :passed(_) {
     return :caught
@@ -160,6 +330,15 @@ fn positions_where<T: Any>(items: [T], is_wanted: fn(T) -> Bool) -> List<Int> {
 // A test has to pass both alone and beside the others. Otherwise its failure in one of those
 // settings would later be taken for a catch.
 fn run_on_original(project: Project, original: Str, tests: [Test]) -> List<Outcome> {
+  claim result.size == tests.size
+  claim every at, test in tests {
+    if result[at] is :passed(_) {
+      was_seen_alone(original, test, true)
+    } else {
+      was_seen(original, test, false)
+    }
+  }
+
   var outcomes =
     tasks.map(tests, max_tasks: cores.count(), test => project.run_alone(original, test))
   passing = positions_where(outcomes, outcome => outcome is :passed(_))
