@@ -27,6 +27,38 @@ spec fn was_missed(found: Bugs, tests: [Test], test: Int, bug: Int) -> Bool {
     and was_ever_seen(found.version(bug), tests[test], true)
 }
 
+// Whether the test failed with the bug at the start of a new process. Unless that hung or crashed,
+// it also passed on the original and failed with the bug in one and the same process.
+spec fn was_repeated(original: Str, version: Str, test: Test) -> Bool {
+  any Project.run_twice(_, first, _, given) returned pair {
+    first == version
+      and given == test
+      and if pair is some((with_bug, _)) {
+        with_bug is not :passed(_) and was_told_apart(original, version, test)
+      } else {
+        was_seen_alone(version, test, false)
+      }
+  }
+}
+
+spec fn was_told_apart(original: Str, version: Str, test: Test) -> Bool {
+  any Project.run_twice(_, first, second, given) returned pair {
+    given == test
+      and pair is some((one, two))
+      and if one is :passed(_) {
+        first == original and second == version and two is not :passed(_)
+      } else {
+        first == version and second == original and two is :passed(_)
+      }
+  }
+}
+
+spec fn was_confirmed(found: Bugs, tests: [Test], test: Int, bug: Int) -> Bool {
+  0 <= test < tests.size
+    and 0 <= bug < found.edits.size
+    and was_repeated(found.original, found.version(bug), tests[test])
+}
+
 // Whether the table has a row for each outcome, with credit for just the passes.
 spec fn has_rows_for(results: Table, on_original: [Outcome]) -> Bool {
   results.rows.size == on_original.size
@@ -59,6 +91,18 @@ pub fn run(project: Project, found: Bugs) -> Trial {
           was_caught(found, result.tests, test, bug)
         } else {
           not row.passes_original or was_missed(found, result.tests, test, bug)
+        }
+      }
+    }
+  }
+
+  // Each bug that the smaller suite catches was caught again by one of its tests alone.
+  claim if succeeds {
+    every bug in 0..found.edits.size {
+      kept = suite.choose(result.results)
+      if suite.is_caught(result.results, kept, bug) {
+        any test in kept {
+          result.results.catches(test, bug) and was_confirmed(found, result.tests, test, bug)
         }
       }
     }
@@ -185,11 +229,21 @@ fn confirmed_table(
     }
   }
 
+  claim every bug in 0..found.edits.size {
+    kept = suite.choose(result)
+    if suite.is_caught(result, kept, bug) {
+      any test in kept {
+        result.catches(test, bug) and was_confirmed(found, tests, test, bug)
+      }
+    }
+  }
+
   var catches = copy first_catches
   var confirmed = Set<Catch>(), suspect_bugs = Set<Int>(), retried_bugs = Set<Int>()
   loop {
     invariant only_loses_credit(found.original, tests, old on_original, on_original)
     invariant only_follows_runs(found, tests, first_catches, catches)
+    invariant every each in confirmed { was_confirmed(found, tests, each.test, each.bug) }
 
     results = table_of(on_original, catches, found.edits.size)
     doubts = catches_to_repeat(results, confirmed, suspect_bugs)
@@ -207,6 +261,7 @@ fn confirmed_table(
     for at, doubt in doubts {
       invariant only_loses_credit(found.original, tests, old on_original, on_original)
       invariant only_follows_runs(found, tests, first_catches, catches)
+      invariant every each in confirmed { was_confirmed(found, tests, each.test, each.bug) }
 
       match repeats[at] {
         :caught => confirmed.add(doubt)
@@ -257,7 +312,7 @@ type Repeat = caught | missed | fails_on_original(Outcome)
 
 spec fn is_borne_out(found: Bugs, tests: [Test], doubt: Catch, repeated: Repeat) -> Bool {
   0 <= doubt.test < tests.size and match repeated {
-    :caught => true
+    :caught => was_confirmed(found, tests, doubt.test, doubt.bug)
     :missed => was_missed(found, tests, doubt.test, doubt.bug)
     :fails_on_original(outcome) =>
       outcome is not :passed(_) and was_ever_seen(found.original, tests[doubt.test], false)
@@ -287,26 +342,58 @@ fn repeat(project: Project, found: Bugs, tests: [Test], doubt: Catch) -> Repeat 
   :fails_on_original(on_original)
 }
 
-// One catch is enough for a bug, unless its runs have disagreed.
+// Whether the bug, if the kept tests catch it at all, has a confirmed catch by one of them.
+spec fn is_settled(results: Table, kept: [Int], confirmed: Set<Catch>, bug: Int) -> Bool {
+  not suite.is_caught(results, kept, bug) or any test in kept {
+    results.catches(test, bug) and confirmed.has(Catch { test, bug })
+  }
+}
+
 fn catches_to_repeat(results: Table, confirmed: Set<Catch>, suspect_bugs: Set<Int>) -> List<Catch> {
+  claim if result.is_empty() {
+    every bug in 0..results.bug_count { is_settled(results, suite.choose(results), confirmed, bug) }
+  }
+
   kept = suite.choose(results)
   var doubts = List<Catch>()
-  for bug in results.bugs() {
-    if suspect_bugs.has(bug) {
-      doubts.append(
-        catches_of(results, results.tests(), bug).filter(each => not confirmed.has(each))
-      )
-    } else {
-      by_kept = catches_of(results, kept, bug)
-      if not by_kept.any(each => confirmed.has(each)) { doubts.extend(by_kept.first_items(1)) }
+  for bug in 0..results.bug_count {
+    invariant if doubts.is_empty() {
+      every done in 0..bug { is_settled(results, kept, confirmed, done) }
     }
+
+    doubts.append(doubts_about(results, kept, confirmed, suspect_bugs.has(bug), bug))
   }
 
   doubts
 }
 
-fn catches_of(results: Table, tests: [Int], bug: Int) -> List<Catch> {
-  tests.filter(test => results.catches(test, bug)).map(test => Catch { test, bug })
+// One catch is enough for a bug, unless its runs have disagreed, which makes it suspect.
+fn doubts_about(
+  results: Table,
+  kept: [Int],
+  confirmed: Set<Catch>,
+  is_suspect: Bool,
+  bug: Int,
+) -> List<Catch> {
+  claim if result.is_empty() { is_settled(results, kept, confirmed, bug) }
+
+  if is_suspect {
+    catchers = results.tests().filter(test => results.catches(test, bug))
+    prove every test in kept {
+      if results.catches(test, bug) { catchers.has(test) }
+    }
+
+    return catchers
+      .filter(test => not confirmed.has(Catch { test, bug }))
+      .map(test => Catch { test, bug })
+  }
+
+  if kept.any(test => results.catches(test, bug) and confirmed.has(Catch { test, bug })) {
+    return []
+  }
+
+  test = kept.first_where(test => results.catches(test, bug)) else return []
+  [Catch { test, bug }]
 }
 
 fn new_row(on_original: Outcome) -> Row {

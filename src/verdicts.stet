@@ -20,6 +20,11 @@ spec fn is_only_catch(results: Table, verdicts: [Verdict], test: Int, bug: Int) 
 pub fn judge(results: Table) -> List<Verdict> {
   claim result.size == results.rows.size
 
+  // The Keep list is the smaller suite, whose catches trial.stet has repeated.
+  claim every test in 0..result.size {
+    (result[test] is :keep(_)) == suite.choose(results).has(test)
+  }
+
   // Deleting every test that isn't on the Keep list loses no bug.
   claim every test in 0..result.size {
     every bug in 0..results.bug_count {
