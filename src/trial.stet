@@ -4,7 +4,7 @@ import tasks
 import ./bugs { Bugs }
 import ./catches { Row, Table }
 import ./projects { Project, was_seen, was_seen_alone, was_seen_in_pair }
-import ./runner { Outcome, Test }
+import ./runner { Module, Outcome, Runner, Test }
 import ./suite
 
 pub data Trial { tests: List<Test>, on_original: List<Outcome>, results: Table }
@@ -59,6 +59,16 @@ spec fn was_confirmed(found: Bugs, tests: [Test], test: Int, bug: Int) -> Bool {
     and was_repeated(found.original, found.version(bug), tests[test])
 }
 
+spec fn is_original_or_version(found: Bugs, source: Str) -> Bool {
+  source == found.original or any bug in 0..found.edits.size { source == found.version(bug) }
+}
+
+spec fn is_allowed(project: Project, found: Bugs, modules: [Module]) -> Bool {
+  modules.size > 0
+    and project.is_sent_as(modules, modules[0].source)
+    and is_original_or_version(found, modules[0].source)
+}
+
 // Whether the table has a row for each outcome, with credit for just the passes.
 spec fn has_rows_for(results: Table, on_original: [Outcome]) -> Bool {
   results.rows.size == on_original.size
@@ -66,6 +76,14 @@ spec fn has_rows_for(results: Table, on_original: [Outcome]) -> Bool {
 }
 
 pub fn run(project: Project, found: Bugs) -> Trial {
+  proved require found.original == project.modules[0].source
+
+  // The tests only ever run on the original, or on a version that passed the one-change check.
+  claim before Runner.run(modules, _, _, _) { is_allowed(project, found, modules) }
+  claim before Runner.run_twice(modules, _, second, _) {
+    is_allowed(project, found, modules) and is_original_or_version(found, second)
+  }
+
   claim if succeeds {
     result.results.bug_count == found.edits.size
       and result.on_original.size == result.tests.size
@@ -123,7 +141,12 @@ fn credited(on_original: [Outcome]) -> List<Int> {
     result.has(test) == (0 <= test < on_original.size and on_original[test] is :passed(_))
   }
 
-  positions_where(on_original, outcome => outcome is :passed(_))
+  var tests = List<Int>()
+  for test, outcome in on_original {
+    if outcome is :passed(_) { tests.push(test) }
+  }
+
+  tests
 }
 
 fn table_of(on_original: [Outcome], catches: Set<Catch>, bug_count: Size) -> Table {
@@ -405,15 +428,6 @@ fn new_row(on_original: Outcome) -> Row {
   }
 }
 
-fn positions_where<T: Any>(items: [T], is_wanted: fn(T) -> Bool) -> List<Int> {
-  var positions = List<Int>()
-  for at, item in items {
-    if is_wanted(item) { positions.push(at) }
-  }
-
-  positions
-}
-
 // A test has to pass both alone and beside the others. Otherwise its failure in one of those
 // settings would later be taken for a catch.
 fn run_on_original(project: Project, original: Str, tests: [Test]) -> List<Outcome> {
@@ -426,10 +440,31 @@ fn run_on_original(project: Project, original: Str, tests: [Test]) -> List<Outco
     }
   }
 
+  claim any Project.run_together(_, source, batch) returned together {
+    source == original and every at, test in tests {
+      if result[at] is :passed(_) {
+        any turn in 0..batch.size {
+          batch[turn] == test and together.get(turn) is some(:passed(_))
+        }
+      }
+    }
+  }
+
   var outcomes =
     tasks.map(tests, max_tasks: cores.count(), test => project.run_alone(original, test))
-  passing = positions_where(outcomes, outcome => outcome is :passed(_))
-  for at, outcome in project.run_together(original, passing.map(test => tests[test])) {
+  passing = credited(outcomes)
+  candidates = passing.map(test => tests[test])
+  beside = project.run_together(original, candidates)
+  for at, outcome in beside {
+    invariant outcomes.size == tests.size
+    invariant every test in 0..tests.size {
+      if outcomes[test] is :passed(_) { passing.has(test) }
+    }
+
+    invariant every done in 0..at {
+      beside[done] is :passed(_) or outcomes[passing[done]] is not :passed(_)
+    }
+
     if outcome is not :passed(_) { outcomes[passing[at]] = outcome }
   }
 
