@@ -50,16 +50,6 @@ pub spec fn was_seen_alone(source: Str, test: Test, passes: Bool) -> Bool {
   }
 }
 
-// The same, of either run in a process that ran the test twice.
-pub spec fn was_seen_in_pair(source: Str, test: Test, passes: Bool) -> Bool {
-  any Project.run_twice(_, first, second, given) returned pair {
-    given == test
-      and pair is some((one, two))
-      and ((first == source and (one is :passed(_)) == passes)
-        or (second == source and (two is :passed(_)) == passes))
-  }
-}
-
 // A hang or a crash only counts against a test that had the process to itself.
 spec fn shows(process: Process, tests: [Test], test: Test, passes: Bool) -> Bool {
   if process is :answered(outcomes) {

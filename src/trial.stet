@@ -3,71 +3,14 @@ import cores
 import tasks
 import ./bugs { Bugs }
 import ./catches { Row, Table }
-import ./projects { Project, was_seen, was_seen_alone, was_seen_in_pair }
-import ./runner { Module, Outcome, Runner, Test }
+import ./evidence {
+  is_allowed, is_original_or_version, was_caught, was_confirmed, was_ever_seen, was_missed,
+}
+import ./projects { Project, was_seen, was_seen_alone }
+import ./runner { Outcome, Runner, Test }
 import ./suite
 
 pub data Trial { tests: List<Test>, on_original: List<Outcome>, results: Table }
-
-spec fn was_ever_seen(source: Str, test: Test, passes: Bool) -> Bool {
-  was_seen(source, test, passes) or was_seen_in_pair(source, test, passes)
-}
-
-// Whether the test at this position was seen to fail with this bug's version.
-spec fn was_caught(found: Bugs, tests: [Test], test: Int, bug: Int) -> Bool {
-  0 <= test < tests.size
-    and 0 <= bug < found.edits.size
-    and was_seen(found.version(bug), tests[test], false)
-}
-
-// Whether it was seen to pass with it.
-spec fn was_missed(found: Bugs, tests: [Test], test: Int, bug: Int) -> Bool {
-  0 <= test < tests.size
-    and 0 <= bug < found.edits.size
-    and was_ever_seen(found.version(bug), tests[test], true)
-}
-
-// Whether the test failed with the bug at the start of a new process. Unless that hung or crashed,
-// it also passed on the original and failed with the bug in one and the same process.
-spec fn was_repeated(original: Str, version: Str, test: Test) -> Bool {
-  any Project.run_twice(_, first, _, given) returned pair {
-    first == version
-      and given == test
-      and if pair is some((with_bug, _)) {
-        with_bug is not :passed(_) and was_told_apart(original, version, test)
-      } else {
-        was_seen_alone(version, test, false)
-      }
-  }
-}
-
-spec fn was_told_apart(original: Str, version: Str, test: Test) -> Bool {
-  any Project.run_twice(_, first, second, given) returned pair {
-    given == test
-      and pair is some((one, two))
-      and if one is :passed(_) {
-        first == original and second == version and two is not :passed(_)
-      } else {
-        first == version and second == original and two is :passed(_)
-      }
-  }
-}
-
-spec fn was_confirmed(found: Bugs, tests: [Test], test: Int, bug: Int) -> Bool {
-  0 <= test < tests.size
-    and 0 <= bug < found.edits.size
-    and was_repeated(found.original, found.version(bug), tests[test])
-}
-
-spec fn is_original_or_version(found: Bugs, source: Str) -> Bool {
-  source == found.original or any bug in 0..found.edits.size { source == found.version(bug) }
-}
-
-spec fn is_allowed(project: Project, found: Bugs, modules: [Module]) -> Bool {
-  modules.size > 0
-    and project.is_sent_as(modules, modules[0].source)
-    and is_original_or_version(found, modules[0].source)
-}
 
 // Whether the table has a row for each outcome, with credit for just the passes.
 spec fn has_rows_for(results: Table, on_original: [Outcome]) -> Bool {

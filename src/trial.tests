@@ -1,5 +1,5 @@
 import ./projects { CantImport, Limits }
-import ./runner { Budget, Module, Runner }
+import ./runner { Budget, Module }
 
 fn trial_of(calc: Str, checks: Str) -> Trial {
   modules: List<Module> = [
