@@ -1,14 +1,17 @@
+import sim
 import ./projects { CantImport, Limits }
 import ./runner { Budget, Module }
 
-fn trial_of(calc: Str, checks: Str) -> Trial {
+fn project_of(calc: Str, checks: Str) -> Project {
   modules: List<Module> = [
     Module { name: "calc", source: calc },
     Module { name: "checks", source: "from calc import *\n{checks}" },
   ]
   limits = Limits { budget: Budget { steps: 1000, megabytes: 256 }, time: 30s }
-  run(Project { modules, limits }, Bugs.find(calc))
+  Project { modules, limits }
 }
+
+fn trial_of(calc: Str, checks: Str) -> Trial { run(project_of(calc, checks), Bugs.find(calc)) }
 
 fn Trial.catches(self) -> List<List<Int>> { @results.tests().map(test => @results.caught_by(test)) }
 
@@ -156,4 +159,83 @@ test "a bug that loops forever is caught" {
 
 test "a test file that can't be imported stops the trial" {
   expect trial_of(small, "while True: pass") fails CantImport { module: 1, .. }
+}
+
+// What a made-up test does with one source.
+type Deed = passes | fails_plainly | hangs | crashes
+
+// Its deeds are for the original of `small`, and then for each of its three bugs. One that meddles
+// makes each later test in its process fail with any bug.
+data MadeUp { deeds: [Deed; 4], meddles: Bool }
+type MadeUpSuite = List<MadeUp> where it.size <= 6
+
+// Answers for at most `batch` tests at a time. A test's name is its position.
+shared type FakeRunner { sources: List<Text>, tests: List<MadeUp>, batch: Int }
+
+fn FakeRunner.deed(self, source: Str, test: Test) -> Deed {
+  @made_up(test).deeds[@sources.find(source) else panic("it's the original or a version")]
+}
+
+fn FakeRunner.made_up(self, test: Test) -> MadeUp {
+  @tests[test.name.to_int() else panic("a name is a position")]
+}
+
+fn outcome_of(deed: Deed) -> Outcome {
+  if deed is :passes { :passed(1) } else { :failed("no") }
+}
+
+FakeRunner is Runner {
+  fn list_tests(self, _modules: [Module], _module: Size, _budget: Budget) -> Runner.list_tests {
+    :ok(List.filled_by(@tests.size, test => "{test}"))
+  }
+
+  fn run(self, modules: [Module], tests: [Test], _budget: Budget, _pause: Duration) -> Runner.run {
+    var outcomes = List<Outcome>(), is_spoiled = false
+    for test in tests.first_items(@batch) {
+      deed = @deed(modules[0].source, test)
+      if deed is :hangs { Sim.delay(60_000) }
+      if deed is :crashes { return :malformed }
+      outcomes.push(outcome_of(if is_spoiled { :fails_plainly } else { deed }))
+      if @made_up(test).meddles and modules[0].source != small { is_spoiled = true }
+    }
+
+    :ok(outcomes)
+  }
+
+  fn run_twice(
+    self,
+    modules: [Module],
+    test: Test,
+    second: Str,
+    _budget: Budget,
+  ) -> Runner.run_twice {
+    deeds = [@deed(modules[0].source, test), @deed(second, test)]
+    if deeds.has(:hangs) { Sim.delay(60_000) }
+    if deeds.has(:crashes) { return :malformed }
+    :ok((outcome_of(deeds[0]), outcome_of(deeds[1])))
+  }
+}
+
+test "the kept tests catch what any test would alone, however the runs overlap" (
+  tests: MadeUpSuite,
+  pauses: Bool,
+) {
+  found = Bugs.find(small)
+  sources: List<Text> = [small, found.version(0), found.version(1), found.version(2)]
+  with Runner = FakeRunner { sources, tests, batch: if pauses { 2 } else { 6 } } {
+    trial = simulate(only: [], () => run(project_of(small, ""), found))
+    kept = suite.choose(trial.results)
+    for test, made_up in tests {
+      expect trial.results.rows[test].passes_original == (made_up.deeds[0] is :passes)
+    }
+
+    for bug in 0..3 {
+      catchers = trial.results.tests().filter(
+        test => tests[test].deeds[0] is :passes and tests[test].deeds[bug + 1] is not :passes
+      )
+      expect catchers.all(test => trial.results.catches(test, bug))
+      expect trial.results.uncaught().has(bug) == catchers.is_empty()
+      expect catchers.is_empty() or catchers.any(test => kept.has(test))
+    }
+  }
 }
