@@ -1,4 +1,5 @@
 import system { FakeDisk, FakeEnv, FakeLog, FakeStdout }
+import ./runner { Runner }
 
 const calc = "def is_small(n):\n  return n < 5 or n == 9\n"
 
@@ -20,6 +21,8 @@ fn project_files() -> FakeDisk {
     ("helper.py", "import calc\ndef nine(): return calc.is_small(9)"),
     ("calc.py", ""),
     ("bad.py", "def f(:"),
+    ("cases.py", "match 'a':\n  case \{1: b, 2: c}: pass"),
+    ("idle.py", "def test_idle(): pass"),
   ]
   var disk = FakeDisk.new()
   for (path, text) in files { disk.files[path] = text.bytes }
@@ -92,6 +95,26 @@ test "tests may come from several files, and use a helper" {
 test "a test that needs more steps says which option to raise" {
   expect exit_code("lib/calc.py checks.py --steps 2") == 0
   expect Stdout.out.contains("test_slow   ran out of steps (see --steps)\n")
+}
+
+test "a test that hangs or crashes on the original says which it did" {
+  hangs = each(true, false)
+  Runner.run.answer_next(if hangs { :timed_out } else { :malformed })
+  reason = if hangs { "ran out of time (see --timeout)" } else { "crashed Python" }
+  expect exit_code("calc.py idle.py") == 0
+  expect Stdout.out.ends_with("failing on the original (1):\n  test_idle  {reason}\n")
+}
+
+test "a file that crashes Python as it's imported is refused, and not skipped" {
+  Runner.list_tests.answer_next(:malformed)
+  expect exit_code("lib/calc.py checks.py idle.py") == 1 and Stdout.out == ""
+  expect Log.lines.join("\n").contains("can't import checks.py: it crashed Python")
+}
+
+test "the report counts the changes that were left out" {
+  expect exit_code("cases.py idle.py") == 0
+  expect Stdout.out.contains("catches 0 of 1 bug,")
+  expect Stdout.out.contains("\nLeft out: 1 change that didn't make a valid version.\n")
 }
 
 table Mistake  | arguments: Str          | message: Str {
