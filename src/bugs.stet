@@ -43,6 +43,12 @@ spec fn was_one_change(outline: [Text], text: Str) -> Bool {
 
 // Returns the module's source with just this bug in it.
 pub fn Bugs.version(self, bug: Int) -> Text {
+  // It has the edit that the report lists under this bug, and the rest of the text is untouched.
+  claim result.bytes
+    == @original.bytes[..@edits[bug].start]
+      + @edits[bug].replacement.bytes
+      + @original.bytes[@edits[bug].end..]
+
   try_apply(@original, @edits[bug]) else panic("an edit is only kept if it fits")
 }
 
