@@ -8,6 +8,9 @@
   caught.
 - **Must the smaller suite be the smallest?** The spec only asks that no test can be dropped from
   it, so it isn't always the smallest possible.
+- **Must each test run alone with each bug?** Only that would stop one test from ever hiding
+  another's catch, but it would take over ten times as long. Here tests share a process, and
+  README.md says what can still be hidden.
 
 ## Rules that must always hold
 1. The smaller suite catches every bug that my full suite caught.
@@ -26,19 +29,13 @@
 - Each test gets freshly imported modules, a fresh decimal context, a fresh `os.environ` and
   `random.seed(0)`. What it prints is dropped. It can't reach the user's files or the network, or
   start a program.
-- Before a bug is listed as uncaught, the tests are run with it again in the opposite order, in case
-  an earlier test hid a later one's catch.
 - A test only has credit if it passes on the original both alone and beside the other tests. It loses
-  its credit if it fails there later, when one of its catches is repeated, unless that only comes of
-  a mess that it left by failing with the bug.
+  its credit if, when a catch is repeated, it fails both with the bug and on the original, unless the
+  second failure only comes of a mess that the first one left.
 - Test classes, async tests and generators aren't run. They're listed with no credit, as are tests
   that need arguments, so that nobody takes them for redundant.
 - A bug that crashes Python is caught by the test that it crashed in. The runtime also logs the crash
   on standard error.
 - Importing has a step limit of its own, and doesn't count towards a test's steps.
 - Between tests that are equally useful, the one with fewer steps is kept, and then the earlier.
-- A test that depends on the order of a set of strings is never kept for a failure that the bug didn't
-  cause. It can still make two reports differ, since it passes on the original in only some runs.
-- Otherwise tests are assumed to give the same result each time. One that depends on the clock can be
-  kept for a failure by chance.
 - The files can't be part of a package, and no two may have the same name.

@@ -44,7 +44,7 @@ name starts with `test`, and it fails by raising. Only the standard library is t
 | `--memory MB` | 1024 | Limits the memory of the process that a test runs in |
 
 It exits with 0 after a report, 1 if the files can't be used, and 2 for a wrong command line. On
-four cores, 260 bugs and 200 tests took 8 seconds, and 1,300 bugs and 500 tests took 85.
+four cores, 240 bugs and 200 tests took 17 seconds, and 1,200 bugs and 500 tests took 190.
 
 ## The bugs
 | Code | Becomes |
@@ -59,22 +59,58 @@ four cores, 260 bugs and 200 tests took 8 seconds, and 1,300 bugs and 500 tests 
 Some bugs make no difference that any test could see, so read the uncaught ones before you write
 tests for them. And a redundant test may still catch a kind of bug that isn't in this table.
 
+## Tests that affect each other, or vary
+To save time, your tests share a process for each bug. Each gets your modules imported afresh, and a
+fresh `os.environ`, but what it changes elsewhere in the standard library stays for the next one.
+- **A false catch.** One catch of each bug, by a kept test, is repeated alone. The others usually
+  aren't, so a count such as "catches 4 bugs" can be too high, but "dropping it loses" can't.
+- **A hidden catch.** Misses aren't repeated alone. A bug that nothing caught is only run again with
+  the tests in the opposite order. So if tests both before and after yours patch the library in a way
+  that hides a bug from it, that bug is listed as uncaught. And if another test catches the bug, one
+  earlier patch is enough to hide your test's catch. Either way it can seem to catch nothing, so
+  have tests undo their patches.
+- **The order of a set of strings** differs from one process to the next. The repeat also runs the
+  test on the original, in the same process, so a test isn't kept for failing by that order alone.
+  But it may have credit in one report and none in the next.
+- **The clock,** or anything else that varies within a process, can still get a test kept by chance.
+
 ## What's proved
-For any table of catches:
-- The smaller suite catches every bug that the full suite caught, and dropping any test from it
-  loses at least one.
-- A test that's recorded as failing on the original catches nothing, and is never kept.
+These hold whatever Python answers, if the command gets as far as a report.
+
+Of the verdicts that the report prints, for any table of catches:
+- The tests on the Keep list catch every bug that the full suite caught.
+- "Dropping it loses" names at least one bug, and exactly those that no other kept test catches.
+- "Is covered by" names only kept tests, which between them catch all that the test does.
+- "Catches the same bugs as" is exact, and names a test that's kept or covered.
+- "Catches nothing" is said of exactly the tests that have credit and no catch.
+- A test without credit catches nothing, and is never kept or called redundant.
 - The uncaught bugs are exactly those that no test with credit fails on.
-- Merging loses no row and leaves no two equivalent ones, and tests are only called the same if
-  they catch exactly the same bugs.
+- Merging loses no row and leaves no two equivalent ones.
+
+Of the table:
+- A test only has credit if it passed on the original, both alone and beside the others, and only
+  lacks credit if it failed there.
+- Each catch comes from a run in which that test failed with that bug, and each miss by a test with
+  credit from one in which it passed. A hang or a crash only counts against a test that ran alone.
+- The tests only ever run on your own files, with the module either as it is or as one bug's
+  version, which is the original with just that bug's piece of text replaced.
+
+The proofs start at Python's answers, and stop at the verdicts, before they're put into words. They
+don't show that the command ends.
 
 ## What's checked on every run
-- Each altered version has exactly one change. Its text is parsed again, and it's only used if the
-  outline of its syntax tree differs from the original's in one entry. That comparison is proved,
-  and Python's making of the outline is only tested.
-- Each caught bug is caught again by a test of the smaller suite, alone in a new process.
+It's proved that nothing gets past these two checks.
+- Each altered version has exactly one change. The very text that the tests get is parsed again, and
+  is only used if the outline of its syntax tree differs from the original's in one entry. Python's
+  making of the outline is only tested, and so is that good versions aren't left out.
+- Each caught bug is caught again by a test on the Keep list, alone in a new process. Unless that
+  hangs or crashes, the test also has to pass on the original and fail with the bug in one process.
 
 ## What's only tested
-All of the Python, which proposes the bugs, finds the tests and runs them. So are filling in the
-table, the limits and the sandbox, preferring cheaper tests, the lists after "is covered by" and
-"dropping it loses", and printing the report.
+- All of the Python, which proposes the bugs, finds the tests, runs them and says whether they passed.
+- The limits, and telling a hang or a crash from an answer.
+- The sandbox: that a test can't reach your files or the network, or start a program, and that what
+  it prints is dropped.
+- Running uncaught bugs again in the opposite order, and preferring cheaper tests.
+- Reading the files, and wording the report: its names, numbers and counts, the code that it shows
+  for each bug, and `--table`.
