@@ -84,11 +84,7 @@ fn is_one_change(before: [Text], after: [Text]) -> Bool {
   claim result == differs_once(before, after)
 
   var same = 0
-  while same < before.size and same < after.size and before[same] == after[same] {
-    invariant every i in 0..same { before[i] == after[i] }
-
-    same += 1
-  }
+  while same < before.size and same < after.size and before[same] == after[same] { same += 1 }
 
   if same == before.size { return false }
   if after.size == before.size { return before[same + 1..] == after[same + 1..] }

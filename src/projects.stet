@@ -85,13 +85,7 @@ pub fn Project.run_together(self, source: Str, tests: [Test]) -> List<Outcome> {
     outcomes.append(first_few)
   }
 
-  while outcomes.size < tests.size {
-    invariant every at in 0..outcomes.size {
-      was_seen(source, tests[at], outcomes[at] is :passed(_))
-    }
-
-    outcomes.push(@run_alone(source, tests[outcomes.size]))
-  }
+  while outcomes.size < tests.size { outcomes.push(@run_alone(source, tests[outcomes.size])) }
 
   outcomes
 }

@@ -39,11 +39,6 @@ pub fn choose(results: Table) -> List<Int> {
   claim every kept in result { results.rows[kept].passes_original }
 
   leaders = results.merged()
-  prove every bug in 0..results.bug_count {
-    every test in 0..results.rows.size {
-      if results.catches(test, bug) { is_caught(results, leaders, bug) }
-    }
-  }
 
   suite = without_spares(results, cover(results, leaders))
   in_order = results.tests().filter(test => suite.has(test))

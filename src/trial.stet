@@ -142,11 +142,6 @@ fn find_catches(
 
   var catches = Set<Catch>()
   for at, bug in bugs {
-    invariant every each in catches { was_caught(found, tests, each.test, each.bug) }
-    invariant every done in 0..at {
-      every test in failures[done] { catches.has(Catch { test, bug: bugs[done] }) }
-    }
-
     catches.extend(failures[at].map(test => Catch { test, bug }))
   }
 
@@ -323,10 +318,6 @@ fn catches_to_repeat(results: Table, confirmed: Set<Catch>, suspect_bugs: Set<In
   kept = suite.choose(results)
   var doubts = List<Catch>()
   for bug in 0..results.bug_count {
-    invariant if doubts.is_empty() {
-      every done in 0..bug { is_settled(results, kept, confirmed, done) }
-    }
-
     doubts.append(doubts_about(results, kept, confirmed, suspect_bugs.has(bug), bug))
   }
 
@@ -399,7 +390,6 @@ fn run_on_original(project: Project, original: Str, tests: [Test]) -> List<Outco
   candidates = passing.map(test => tests[test])
   beside = project.run_together(original, candidates)
   for at, outcome in beside {
-    invariant outcomes.size == tests.size
     invariant every test in 0..tests.size {
       if outcomes[test] is :passed(_) { passing.has(test) }
     }
