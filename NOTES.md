@@ -25,17 +25,18 @@
 - Type hints, strings, f-strings and the body of `if __name__ == "__main__":` are never altered.
 - `a and b and c` has one operator in Python's tree, so turning it into `a or b or c` is one change.
 - A float that's too large to change by adding 1 becomes 0.0.
-- A change that doesn't compile, or fails the one-change check, is left out. The report counts those.
+- A change that doesn't compile, or fails the one-change check, is left out. The report counts
+  those.
 - Each test gets freshly imported modules, a fresh decimal context, a fresh `os.environ` and
   `random.seed(0)`. What it prints is dropped. It can't reach the user's files or the network, or
   start a program.
-- A test only has credit if it passes on the original both alone and beside the other tests. It loses
-  its credit if, when a catch is repeated, it fails both with the bug and on the original, unless the
-  second failure only comes of a mess that the first one left.
+- A test only has credit if it passes on the original both alone and beside the other tests. It
+  loses its credit if, when a catch is repeated, it fails both with the bug and on the original,
+  unless the second failure only comes of a mess that the first one left.
 - Test classes, async tests and generators aren't run. They're listed with no credit, as are tests
   that need arguments, so that nobody takes them for redundant.
-- A bug that crashes Python is caught by the test that it crashed in. The runtime also logs the crash
-  on standard error.
+- A bug that crashes Python is caught by the test that it crashed in. The runtime also logs the
+  crash on standard error.
 - Importing has a step limit of its own, and doesn't count towards a test's steps.
 - Between tests that are equally useful, the one with fewer steps is kept, and then the earlier.
 - The files can't be part of a package, and no two may have the same name.

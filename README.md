@@ -65,9 +65,9 @@ fresh `os.environ`, but what it changes elsewhere in the standard library stays 
 - **A false catch.** One catch of each bug, by a kept test, is repeated alone. The others usually
   aren't, so a count such as "catches 4 bugs" can be too high, but "dropping it loses" can't.
 - **A hidden catch.** Misses aren't repeated alone. A bug that nothing caught is only run again with
-  the tests in the opposite order. So if tests both before and after yours patch the library in a way
-  that hides a bug from it, that bug is listed as uncaught. And if another test catches the bug, one
-  earlier patch is enough to hide your test's catch. Either way it can seem to catch nothing, so
+  the tests in the opposite order. So if tests both before and after yours patch the library in a
+  way that hides a bug from it, that bug is listed as uncaught. And if another test catches the bug,
+  one earlier patch is enough to hide your test's catch. Either way it can seem to catch nothing, so
   have tests undo their patches.
 - **The order of a set of strings** differs from one process to the next. The repeat also runs the
   test on the original, in the same process, so a test isn't kept for failing by that order alone.
@@ -107,7 +107,8 @@ It's proved that nothing gets past these two checks.
   hangs or crashes, the test also has to pass on the original and fail with the bug in one process.
 
 ## What's only tested
-- All of the Python, which proposes the bugs, finds the tests, runs them and says whether they passed.
+- All of the Python, which proposes the bugs, finds the tests, runs them and says whether they
+  passed.
 - The limits, and telling a hang or a crash from an answer.
 - The sandbox: that a test can't reach your files or the network, or start a program, and that what
   it prints is dropped.

@@ -2,7 +2,7 @@
 // built.
 import ./bugs { Bugs }
 import ./projects { Project, was_seen, was_seen_alone }
-import ./runner { Module, Test }
+import ./runner { Module, Outcome, Test }
 
 // Like was_seen, of either run in a process that ran the test twice.
 spec fn was_seen_in_pair(source: Str, test: Test, passes: Bool) -> Bool {
@@ -16,6 +16,19 @@ spec fn was_seen_in_pair(source: Str, test: Test, passes: Bool) -> Bool {
 
 pub spec fn was_ever_seen(source: Str, test: Test, passes: Bool) -> Bool {
   was_seen(source, test, passes) or was_seen_in_pair(source, test, passes)
+}
+
+// Whether all the tests that are recorded as passing did so when they were run beside each other.
+pub spec fn passed_together(source: Str, tests: [Test], recorded: [Outcome]) -> Bool {
+  any Project.run_together(_, given, batch) returned outcomes {
+    given == source and every at, test in tests {
+      if recorded.get(at) is some(:passed(_)) {
+        any turn in 0..batch.size {
+          batch[turn] == test and outcomes.get(turn) is some(:passed(_))
+        }
+      }
+    }
+  }
 }
 
 // Whether the test at this position was seen to fail with this bug's version.

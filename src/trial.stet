@@ -4,7 +4,8 @@ import tasks
 import ./bugs { Bugs }
 import ./catches { Row, Table }
 import ./evidence {
-  is_allowed, is_original_or_version, was_caught, was_confirmed, was_ever_seen, was_missed,
+  passed_together, is_allowed, is_original_or_version, was_caught, was_confirmed, was_ever_seen,
+  was_missed,
 }
 import ./projects { Project, was_seen, was_seen_alone }
 import ./runner { Outcome, Runner, Test }
@@ -42,6 +43,10 @@ pub fn run(project: Project, found: Bugs) -> Trial {
         was_ever_seen(found.original, test, false)
       }
     }
+  }
+
+  claim if succeeds {
+    passed_together(found.original, result.tests, result.on_original)
   }
 
   // Each catch is entered under the test and the bug that it came from, and so is each miss.
@@ -216,9 +221,7 @@ fn confirmed_table(
     catches.add_all(hidden)
     for each in hidden { suspect_bugs.add(each.bug) }
 
-    repeats =
-      tasks.map(doubts, max_tasks: cores.count(), doubt => repeat(project, found, tests, doubt))
-    prove every at, doubt in doubts { is_borne_out(found, tests, doubt, repeats[at]) }
+    repeats = repeat_all(project, found, tests, doubts)
     for at, doubt in doubts {
       invariant only_loses_credit(found.original, tests, old on_original, on_original)
       invariant only_follows_runs(found, tests, first_catches, catches)
@@ -278,6 +281,13 @@ spec fn is_borne_out(found: Bugs, tests: [Test], doubt: Catch, repeated: Repeat)
     :fails_on_original(outcome) =>
       outcome is not :passed(_) and was_ever_seen(found.original, tests[doubt.test], false)
   }
+}
+
+fn repeat_all(project: Project, found: Bugs, tests: [Test], doubts: [Catch]) -> List<Repeat> {
+  claim result.size == doubts.size
+  claim every at, doubt in doubts { is_borne_out(found, tests, doubt, result[at]) }
+
+  tasks.map(doubts, max_tasks: cores.count(), doubt => repeat(project, found, tests, doubt))
 }
 
 // Runs a test with a bug in a new process, and then on the original in that same process. Each
@@ -374,15 +384,7 @@ fn run_on_original(project: Project, original: Str, tests: [Test]) -> List<Outco
     }
   }
 
-  claim any Project.run_together(_, source, batch) returned together {
-    source == original and every at, test in tests {
-      if result[at] is :passed(_) {
-        any turn in 0..batch.size {
-          batch[turn] == test and together.get(turn) is some(:passed(_))
-        }
-      }
-    }
-  }
+  claim passed_together(original, tests, result)
 
   var outcomes =
     tasks.map(tests, max_tasks: cores.count(), test => project.run_alone(original, test))
