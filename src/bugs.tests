@@ -59,3 +59,8 @@ test "an original that doesn't compile is refused" {
 test "a sum of many terms can be altered" {
   expect Bugs.find("a" + " + a".repeat(400)).edits.size == 400
 }
+
+test "a comparison that touches its keyword is still flipped" {
+  found = Bugs.find("if(a)>b: pass")
+  expect found.left_out == 0 and found.edits.map(each => each.after) == ["a >= b", "a <= b"]
+}
