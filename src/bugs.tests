@@ -64,3 +64,25 @@ test "a comparison that touches its keyword is still flipped" {
   found = Bugs.find("if(a)>b: pass")
   expect found.left_out == 0 and found.edits.map(each => each.after) == ["a >= b", "a <= b"]
 }
+
+fn trees(source: Str) -> List<List<Text>> { versions(source).map(text => Syntax.outline(text)) }
+
+test "code has the same bugs however tightly it's written" {
+  (before, after) = each(
+    ("return", ""),
+    ("while", ": pass"),
+    ("x = y if", "else z"),
+    ("assert not", "and y"),
+    ("x = [y for y in", "if z]"),
+  )
+  code = each("(a)<(b)", "a==(b)", "(a)+(b)", "(a)or(b)", "-(a)", "~1.", ".5", "[0xf.real]")
+  tight = "def f():\n {before}{code}{after}"
+  loose = "def f():\n {before} {code.replace(".real", " .real")} {after}"
+  expect Bugs.find(tight).left_out == 0 and trees(tight) == trees(loose)
+}
+
+test "a number in a pattern is altered wherever it stands" {
+  number = each("2", "-2", "-2.5")
+  pattern = each(number, "[{number}]", "\{{number}: b}", "\{'b': {number}}", "C(b={number})")
+  expect Bugs.find("match a:\n case {pattern}: pass").left_out == 0
+}
