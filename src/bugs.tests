@@ -75,7 +75,7 @@ test "code has the same bugs however tightly it's written" {
     ("assert not", "and y"),
     ("x = [y for y in", "if z]"),
   )
-  code = each("(a)<(b)", "a==(b)", "(a)+(b)", "(a)or(b)", "-(a)", "~1.", ".5", "[0xf.real]")
+  code = each("(a)<(b)", "(a)==(b)", "(a)+(b)", "(a)or(b)", "-(a)", "~1.", ".5", "[0xf.real]")
   tight = "def f():\n {before}{code}{after}"
   loose = "def f():\n {before} {code.replace(".real", " .real")} {after}"
   expect Bugs.find(tight).left_out == 0 and trees(tight) == trees(loose)

@@ -100,18 +100,30 @@ def nodes_to_alter(tree):
         pending.extend(reversed(parts_to_alter(node)))
 
 
+def fitted(text, preceding, following):
+    """Keeps new text from running into the bytes beside it, as in `if(a)>b` or `0xf.real`."""
+    left = " " if preceding.isalpha() else ""
+    right = " " if following.isalpha() or following == b"." else ""
+    return left + text + right
+
+
 def edits(source):
-    lines = source.encode().split(b"\n")
+    encoded = source.encode()
+    lines = encoded.split(b"\n")
     line_starts = list(itertools.accumulate((len(line) + 1 for line in lines), initial=0))
 
     def edit(node, wrong):
         after = ast.unparse(wrong)
-        # The new operator may bind less tightly than the old one did.
-        needs_brackets = isinstance(node, (ast.BinOp, ast.BoolOp, ast.UnaryOp))
+        start = line_starts[node.lineno - 1] + node.col_offset
+        end = line_starts[node.end_lineno - 1] + node.end_col_offset
+        # The new operator may bind less tightly than the old one did. A lone number has none, and
+        # can't have brackets as a pattern's key.
+        is_operation = isinstance(node, (ast.BinOp, ast.BoolOp, ast.UnaryOp))
+        text = f"({after})" if is_operation and not isinstance(wrong, ast.Constant) else after
         return Edit(
-            start=line_starts[node.lineno - 1] + node.col_offset,
-            end=line_starts[node.end_lineno - 1] + node.end_col_offset,
-            replacement=f"({after})" if needs_brackets else after,
+            start=start,
+            end=end,
+            replacement=fitted(text, encoded[start - 1 : start], encoded[end : end + 1]),
             line=node.lineno,
             column=len(lines[node.lineno - 1][: node.col_offset].decode()) + 1,
             before=ast.unparse(node),
