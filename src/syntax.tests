@@ -55,3 +55,7 @@ test "an outline shows the tree, and not how it's laid out" {
   expect Syntax.outline("1") != Syntax.outline("1.0")
   expect Syntax.outline("return 1") fails glue.LibraryError { .. }
 }
+
+test "True is turned into False in a pattern too" {
+  expect changes("match a:\n case True: pass") == ["False"]
+}
