@@ -59,3 +59,26 @@ test "an outline shows the tree, and not how it's laid out" {
 test "True is turned into False in a pattern too" {
   expect changes("match a:\n case True: pass") == ["False"]
 }
+
+test "a value is altered wherever it stands" {
+  (value, wrong) = each(("True", "False"), ("False", "True"), ("2", "3"), ("2.5", "3.5"))
+  source = each(
+    "a = X",
+    "f(a=X)",
+    "a[X:]",
+    "\{X: a}",
+    "lambda a=X: a",
+    "[a for a in b if X]",
+    "@f(X)\ndef g(): pass",
+    "class C(a=X): pass",
+    "a: b = X",
+    "with f(X): pass",
+    "try: pass\nexcept f(X): pass",
+    "match a:\n case X: pass",
+    "match a:\n case [X] | None: pass",
+    "match a:\n case C(b=X): pass",
+    "match a:\n case \{X: b}: pass",
+    "match a:\n case b if X: pass",
+  )
+  expect changes(source.replace("X", value)) == [wrong]
+}
