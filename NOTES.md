@@ -22,7 +22,8 @@
 7. No bug, even an endless loop, hangs the command or touches my files.
 
 ## Other rules
-- Type hints, strings, f-strings and the body of `if __name__ == "__main__":` are never altered.
+- Type hints, strings, f-strings, imaginary numbers and the body of `if __name__ == "__main__":` are
+  never altered.
 - `a and b and c` has one operator in Python's tree, so turning it into `a or b or c` is one change.
 - A float that's too large to change by adding 1 becomes 0.0.
 - A change that doesn't compile, or fails the one-change check, is left out. The report counts

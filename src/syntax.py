@@ -67,7 +67,7 @@ def alterations(node):
             yield node, changed(node, op=OPERATORS[type(op)]())
         case ast.UnaryOp(op=ast.Not() | ast.USub() | ast.Invert()):
             yield node, node.operand
-        case ast.Constant(value=bool(value)):
+        case ast.Constant(value=bool(value)) | ast.MatchSingleton(value=bool(value)):
             yield node, changed(node, value=not value)
         case ast.Constant(value=int(value) | float(value)):
             # Adding 1 doesn't change a very large float.
