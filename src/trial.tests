@@ -153,6 +153,14 @@ test "a repeat that hangs or crashes is only a catch if the test fails alone" {
   expect trial_of("def rate(): return 2", "def test(): assert rate() == 2").catches() == [[0]]
 }
 
+test "a test that's named after a value doesn't catch a bug by changing its name" {
+  checks = """
+    for rate in RATES: globals()[f"test_\{rate}"] = lambda: None
+    def test_rates(): assert RATES == [5]
+    """
+  expect trial_of("RATES = [5]", checks).catches() == [[], [0]]
+}
+
 test "a bug that loops forever is caught" {
   expect trial_of("def wait():\n  while False: pass", "def test(): wait()").catches() == [[0]]
 }
