@@ -161,6 +161,27 @@ test "a test that's named after a value doesn't catch a bug by changing its name
   expect trial_of("RATES = [5]", checks).catches() == [[], [0]]
 }
 
+// Each of these defines a test that only runs if RUNS is true, and that never fails.
+const optional_tests: List<Text> = [
+  "if RUNS:\n def test(): pass",
+  "def test():\n if not RUNS: raise unittest.SkipTest('no')",
+  "@unittest.skipUnless(RUNS, 'no')\ndef test(): pass",
+  "def test(): return None if RUNS else (n for n in [])",
+  "test = (lambda: None) if RUNS else unittest.TestCase",
+  "test = (lambda: None) if RUNS else None",
+]
+
+test "a test catches nothing if the bug keeps it from running" {
+  checks = each(optional_tests + ["if not RUNS: raise unittest.SkipTest('no')\ndef test(): pass"])
+  trial = trial_of("RUNS = True", "import unittest\n{checks}")
+  expect trial.results.rows[0].passes_original and trial.results.uncaught() == [0]
+}
+
+test "a test has no credit if it doesn't run on the original" {
+  trial = trial_of("RUNS = False", "import unittest\n{each(optional_tests)}")
+  expect trial.results.rows.all(row => not row.passes_original)
+}
+
 test "a bug that loops forever is caught" {
   expect trial_of("def wait():\n  while False: pass", "def test(): wait()").catches() == [[0]]
 }
