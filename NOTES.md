@@ -36,6 +36,8 @@
   unless the second failure only comes of a mess that the first one left.
 - Test classes, async tests and generators aren't run. They're listed with no credit, as are tests
   that need arguments, so that nobody takes them for redundant.
+- A test that a bug skips or removes, as by changing a value that its name is made from, doesn't
+  catch that bug. One that's skipped on the original has no credit.
 - A bug that crashes Python is caught by the test that it crashed in. The runtime also logs the
   crash on standard error.
 - Importing has a step limit of its own, and doesn't count towards a test's steps.

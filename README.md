@@ -34,7 +34,8 @@ Bugs that nothing caught (3):
 
 The first file is the module to alter. The others hold tests, or anything else that has to be
 imported, and `shipping.py` is imported as `shipping`. A test is a function with no arguments whose
-name starts with `test`, and it fails by raising. Only the standard library is there, so no pytest.
+name starts with `test`, and it fails by raising anything but `unittest.SkipTest`. Only the standard
+library is there, so no pytest.
 
 | Option | Default | What it does |
 |-|-|-|
@@ -89,9 +90,10 @@ Of the verdicts that the report prints, for any table of catches:
 
 Of the table:
 - A test only has credit if it passed on the original, both alone and beside the others, and only
-  lacks credit if it failed there.
+  lacks credit if it failed there or didn't run.
 - Each catch comes from a run in which that test failed with that bug, and each miss by a test with
-  credit from one in which it passed. A hang or a crash only counts against a test that ran alone.
+  credit from one in which it passed or didn't run. A hang or a crash only counts against a test
+  that ran alone.
 - The tests only ever run on your own files, with the module either as it is or as one bug's
   version, which is the original with just that bug's piece of text replaced.
 

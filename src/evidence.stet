@@ -1,21 +1,21 @@
 // The terms in which trial.stet's claims say which runs lie behind the table. None of this is
 // built.
 import ./bugs { Bugs }
-import ./projects { Project, was_seen, was_seen_alone }
+import ./projects { Ending, Project, ending_of, was_seen, was_seen_alone }
 import ./runner { Module, Outcome, Test }
 
 // Like was_seen, of either run in a process that ran the test twice.
-spec fn was_seen_in_pair(source: Str, test: Test, passes: Bool) -> Bool {
+spec fn was_seen_in_pair(source: Str, test: Test, ending: Ending) -> Bool {
   any Project.run_twice(_, first, second, given) returned pair {
     given == test
       and pair is some((one, two))
-      and ((first == source and (one is :passed(_)) == passes)
-        or (second == source and (two is :passed(_)) == passes))
+      and ((first == source and ending_of(one) == ending)
+        or (second == source and ending_of(two) == ending))
   }
 }
 
-pub spec fn was_ever_seen(source: Str, test: Test, passes: Bool) -> Bool {
-  was_seen(source, test, passes) or was_seen_in_pair(source, test, passes)
+pub spec fn was_ever_seen(source: Str, test: Test, ending: Ending) -> Bool {
+  was_seen(source, test, ending) or was_seen_in_pair(source, test, ending)
 }
 
 // Whether all the tests that are recorded as passing did so when they were run beside each other.
@@ -35,14 +35,15 @@ pub spec fn passed_together(source: Str, tests: [Test], recorded: [Outcome]) -> 
 pub spec fn was_caught(found: Bugs, tests: [Test], test: Int, bug: Int) -> Bool {
   0 <= test < tests.size
     and 0 <= bug < found.edits.size
-    and was_seen(found.version(bug), tests[test], false)
+    and was_seen(found.version(bug), tests[test], :failure)
 }
 
-// Whether it was seen to pass with it.
+// Whether it was seen to pass with it, or not to run.
 pub spec fn was_missed(found: Bugs, tests: [Test], test: Int, bug: Int) -> Bool {
   0 <= test < tests.size
     and 0 <= bug < found.edits.size
-    and was_ever_seen(found.version(bug), tests[test], true)
+    and (was_ever_seen(found.version(bug), tests[test], :pass)
+      or was_ever_seen(found.version(bug), tests[test], :no_run))
 }
 
 // Whether the test failed with the bug at the start of a new process. Unless that hung or crashed,
@@ -52,9 +53,9 @@ spec fn was_repeated(original: Str, version: Str, test: Test) -> Bool {
     first == version
       and given == test
       and if pair is some((with_bug, _)) {
-        with_bug is not :passed(_) and was_told_apart(original, version, test)
+        ending_of(with_bug) is :failure and was_told_apart(original, version, test)
       } else {
-        was_seen_alone(version, test, false)
+        was_seen_alone(version, test, :failure)
       }
   }
 }
@@ -64,9 +65,9 @@ spec fn was_told_apart(original: Str, version: Str, test: Test) -> Bool {
     given == test
       and pair is some((one, two))
       and if one is :passed(_) {
-        first == original and second == version and two is not :passed(_)
+        first == original and second == version and ending_of(two) is :failure
       } else {
-        first == version and second == original and two is :passed(_)
+        first == version and second == original and ending_of(one) is :failure and two is :passed(_)
       }
   }
 }

@@ -36,28 +36,39 @@ pub fn Project.find_tests(self) -> List<Test> {
   tests
 }
 
-// Whether a process has run the test with this source, and it passed or didn't, as `passes` says.
-pub spec fn was_seen(source: Str, test: Test, passes: Bool) -> Bool {
+// What the claims tell apart in an outcome.
+pub type Ending = pass | no_run | failure
+
+pub spec fn ending_of(outcome: Outcome) -> Ending {
+  match outcome {
+    :passed(_) => :pass
+    :not_run(_) => :no_run
+    :failed(_) | :out_of_steps | :out_of_time | :crashed => :failure
+  }
+}
+
+// Whether a process was given the test with this source, and the test ended in this way.
+pub spec fn was_seen(source: Str, test: Test, ending: Ending) -> Bool {
   any Project.run_in_one_process(_, given, tests) returned process {
-    given == source and shows(process, tests, test, passes)
+    given == source and shows(process, tests, test, ending)
   }
 }
 
 // The same, of a process that ran no other test.
-pub spec fn was_seen_alone(source: Str, test: Test, passes: Bool) -> Bool {
+pub spec fn was_seen_alone(source: Str, test: Test, ending: Ending) -> Bool {
   any Project.run_in_one_process(_, given, tests) returned process {
-    given == source and tests.size == 1 and shows(process, tests, test, passes)
+    given == source and tests.size == 1 and shows(process, tests, test, ending)
   }
 }
 
 // A hang or a crash only counts against a test that had the process to itself.
-spec fn shows(process: Process, tests: [Test], test: Test, passes: Bool) -> Bool {
+spec fn shows(process: Process, tests: [Test], test: Test, ending: Ending) -> Bool {
   if process is :answered(outcomes) {
     any at in 0..outcomes.size {
-      at < tests.size and tests[at] == test and (outcomes[at] is :passed(_)) == passes
+      at < tests.size and tests[at] == test and ending_of(outcomes[at]) == ending
     }
   } else {
-    tests.size == 1 and tests[0] == test and not passes
+    tests.size == 1 and tests[0] == test and ending is :failure
   }
 }
 
@@ -73,13 +84,11 @@ pub spec fn Project.is_sent_as(self, modules: [Module], source: Str) -> Bool {
 // that, so the rest get a process each.
 pub fn Project.run_together(self, source: Str, tests: [Test]) -> List<Outcome> {
   claim result.size == tests.size
-  claim every at in 0..tests.size { was_seen(source, tests[at], result[at] is :passed(_)) }
+  claim every at in 0..tests.size { was_seen(source, tests[at], ending_of(result[at])) }
 
   var outcomes = List<Outcome>()
   while outcomes.size < tests.size {
-    invariant every at in 0..outcomes.size {
-      was_seen(source, tests[at], outcomes[at] is :passed(_))
-    }
+    invariant every at in 0..outcomes.size { was_seen(source, tests[at], ending_of(outcomes[at])) }
 
     :answered(first_few) = @run_in_one_process(source, tests[outcomes.size..]) else break
     outcomes.append(first_few)
@@ -91,7 +100,7 @@ pub fn Project.run_together(self, source: Str, tests: [Test]) -> List<Outcome> {
 }
 
 pub fn Project.run_alone(self, source: Str, test: Test) -> Outcome {
-  claim was_seen_alone(source, test, result is :passed(_))
+  claim was_seen_alone(source, test, ending_of(result))
 
   match @run_in_one_process(source, [test]) {
     :answered(outcomes) => outcomes[0]

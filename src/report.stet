@@ -89,7 +89,7 @@ fn numbers(positions: [Int]) -> Text { positions.map(bug => "#{bug + 1}").join("
 
 fn why_no_credit(outcome: Outcome) -> Text {
   match outcome {
-    :failed(reason) => reason
+    :failed(reason) | :not_run(reason) => reason
     :out_of_steps => "ran out of steps (see --steps)"
     :out_of_time => "ran out of time (see --timeout)"
     :crashed => "crashed Python"

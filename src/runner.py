@@ -115,25 +115,35 @@ class Session:
         return " ".join(message.split()).encode(errors="backslashreplace").decode()
 
     def call(self, test):
-        function = getattr(self.import_afresh(test.module), test.name)
+        """Runs the test, or returns why it can't be run."""
+        function = getattr(self.import_afresh(test.module), test.name, None)
         if self.steps <= self.step_limit:
             self.steps = 0  # Importing has a budget of its own, and isn't part of a test's cost.
+
+        if not callable(function):
+            return "there is no such function"
 
         # These would seem to pass, without having run any of their checks.
         unrun = types.CoroutineType, types.GeneratorType, types.AsyncGeneratorType
         if isinstance(function, type) or isinstance(function(), unrun):
-            raise TypeError("only a plain function can be run as a test")
+            return "only a plain function can be run as a test"
+        return None
 
     def outcome(self, test):
-        reason = None
         try:
-            contextvars.Context().run(self.call, test)  # This resets decimal's rounding too.
+            reason = contextvars.Context().run(self.call, test)  # This resets decimal's rounding.
+            outcome = Outcome.passed(self.steps) if reason is None else Outcome.not_run(reason)
         except BaseException as error:
             reason = self.describe(error)
+            outcome = Outcome.not_run(reason) if is_skip(error) else Outcome.failed(reason)
 
-        if self.steps > self.step_limit:  # The test may have caught OutOfSteps.
-            return Outcome.out_of_steps
-        return Outcome.passed(self.steps) if reason is None else Outcome.failed(reason)
+        # The test may have caught OutOfSteps.
+        return Outcome.out_of_steps if self.steps > self.step_limit else outcome
+
+
+def is_skip(error):
+    """Importing unittest here would slow down each process, and only its users can skip."""
+    return isinstance(error, getattr(sys.modules.get("unittest"), "SkipTest", ()))
 
 
 def is_test(module, name, value):

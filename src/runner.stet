@@ -11,7 +11,16 @@ pub data Test { module: Size, name: Text }
 // A step is one call of a function, or one turn of a loop, in any of the given modules.
 pub data Budget { steps: Int, megabytes: Int }
 
-pub type Outcome = passed(steps: Size) | failed(reason: Text) | out_of_steps | out_of_time | crashed
+pub type Outcome =
+  | passed(steps: Size)
+  | not_run(reason: Text)  // It was skipped or missing, or isn't a plain function.
+  | failed(reason: Text)
+  | out_of_steps
+  | out_of_time
+  | crashed
+
+// Only a failure can be a catch, and only a pass can earn credit.
+pub fn Outcome.is_failure(self) -> Bool { self is not :passed(_) | :not_run(_) }
 
 pub port Runner {
   // Imports a module and names its tests, in order.

@@ -46,7 +46,7 @@ test "any exception fails a test" {
 }
 
 test "a test whose body wouldn't run doesn't pass" {
-  refused = Outcome.failed("TypeError: only a plain function can be run as a test")
+  refused = Outcome.not_run("only a plain function can be run as a test")
   expect outcomes("", "async def test_a(): pass\ndef test_b(): yield\nclass TestC: pass")
     == [refused, refused, refused]
 }

@@ -7,7 +7,7 @@ import ./evidence {
   passed_together, is_allowed, is_original_or_version, was_caught, was_confirmed, was_ever_seen,
   was_missed,
 }
-import ./projects { Project, was_seen, was_seen_alone }
+import ./projects { Project, ending_of, was_seen, was_seen_alone }
 import ./runner { Outcome, Runner, Test }
 import ./suite
 
@@ -34,13 +34,14 @@ pub fn run(project: Project, found: Bugs) -> Trial {
       and has_rows_for(result.results, result.on_original)
   }
 
-  // A test only has credit if it passed alone on the original, and only lacks it for failing there.
+  // A test only has credit if it passed alone on the original, and only lacks it for not passing
+  // there.
   claim if succeeds {
     every at, test in result.tests {
       if result.results.rows[at].passes_original {
-        was_seen_alone(found.original, test, true)
+        was_seen_alone(found.original, test, :pass)
       } else {
-        was_ever_seen(found.original, test, false)
+        was_ever_seen(found.original, test, ending_of(result.on_original[at]))
       }
     }
   }
@@ -162,7 +163,7 @@ fn failing(project: Project, found: Bugs, tests: [Test], order: [Int], bug: Int)
   outcomes = project.run_together(found.version(bug), order.map(test => tests[test]))
   var failed = List<Int>()
   for at, test in order {
-    if outcomes[at] is not :passed(_) { failed.push(test) }
+    if outcomes[at].is_failure() { failed.push(test) }
   }
 
   failed
@@ -242,7 +243,7 @@ fn confirmed_table(
   }
 }
 
-// An outcome on the original is only ever replaced by a failure that was seen there.
+// An outcome on the original is only ever replaced by one that was seen there, and isn't a pass.
 spec fn only_loses_credit(
   original: Str,
   tests: [Test],
@@ -253,11 +254,11 @@ spec fn only_loses_credit(
     after[test] == before[test]
       or (test < tests.size
         and after[test] is not :passed(_)
-        and was_ever_seen(original, tests[test], false))
+        and was_ever_seen(original, tests[test], ending_of(after[test])))
   }
 }
 
-// A catch is only added if the test was seen to fail, and only struck if it was seen to pass.
+// A catch is only added if the test was seen to fail, and only struck if it was seen not to.
 spec fn only_follows_runs(
   found: Bugs,
   tests: [Test],
@@ -278,8 +279,8 @@ spec fn is_borne_out(found: Bugs, tests: [Test], doubt: Catch, repeated: Repeat)
   0 <= doubt.test < tests.size and match repeated {
     :caught => was_confirmed(found, tests, doubt.test, doubt.bug)
     :missed => was_missed(found, tests, doubt.test, doubt.bug)
-    :fails_on_original(outcome) =>
-      outcome is not :passed(_) and was_ever_seen(found.original, tests[doubt.test], false)
+    :fails_on_original(outcome) => outcome is not :passed(_)
+      and was_ever_seen(found.original, tests[doubt.test], ending_of(outcome))
   }
 }
 
@@ -298,15 +299,15 @@ fn repeat(project: Project, found: Bugs, tests: [Test], doubt: Catch) -> Repeat 
   test = tests[doubt.test]
   version = found.version(doubt.bug)
   (with_bug, on_original) = project.run_twice(version, found.original, test)
-    else return if project.run_alone(version, test) is :passed(_) { :missed } else { :caught }
+    else return if project.run_alone(version, test).is_failure() { :caught } else { :missed }
 
-  if with_bug is :passed(_) { return :missed }
+  if not with_bug.is_failure() { return :missed }
   if on_original is :passed(_) { return :caught }
 
   // The first failure may have left a mess that caused the second, so try the original first.
   if project.run_twice(found.original, version, test) is some((before, after))
       and before is :passed(_)
-      and after is not :passed(_) {
+      and after.is_failure() {
     return :caught
   }
 
@@ -378,9 +379,9 @@ fn run_on_original(project: Project, original: Str, tests: [Test]) -> List<Outco
   claim result.size == tests.size
   claim every at, test in tests {
     if result[at] is :passed(_) {
-      was_seen_alone(original, test, true)
+      was_seen_alone(original, test, :pass)
     } else {
-      was_seen(original, test, false)
+      was_seen(original, test, ending_of(result[at]))
     }
   }
 

@@ -191,7 +191,7 @@ test "a test file that can't be imported stops the trial" {
 }
 
 // What a made-up test does with one source.
-type Deed = passes | fails_plainly | hangs | crashes
+type Deed = passes | skips | fails_plainly | hangs | crashes
 
 // Its deeds are for the original of `small`, and then for each of its three bugs. One that meddles
 // makes each later test in its process fail with any bug.
@@ -210,7 +210,11 @@ fn FakeRunner.made_up(self, test: Test) -> MadeUp {
 }
 
 fn outcome_of(deed: Deed) -> Outcome {
-  if deed is :passes { :passed(1) } else { :failed("no") }
+  match deed {
+    :passes => :passed(1)
+    :skips => :not_run("no")
+    else => :failed("no")
+  }
 }
 
 FakeRunner is Runner {
@@ -260,7 +264,8 @@ test "the kept tests catch what any test would alone, however the runs overlap" 
 
     for bug in 0..3 {
       catchers = trial.results.tests().filter(
-        test => tests[test].deeds[0] is :passes and tests[test].deeds[bug + 1] is not :passes
+        test => tests[test].deeds[0] is :passes
+          and tests[test].deeds[bug + 1] is not :passes | :skips
       )
       expect catchers.all(test => trial.results.catches(test, bug))
       expect trial.results.uncaught().has(bug) == catchers.is_empty()
