@@ -182,6 +182,10 @@ test "a test has no credit if it doesn't run on the original" {
   expect trial.results.rows.all(row => not row.passes_original)
 }
 
+test "an idle test doesn't catch a change to a huge number" {
+  expect trial_of("MASK = 0x" + "f".repeat(4000), "def test(): pass").catches() == [[]]
+}
+
 test "a bug that loops forever is caught" {
   expect trial_of("def wait():\n  while False: pass", "def test(): wait()").catches() == [[0]]
 }
