@@ -186,6 +186,28 @@ test "an idle test doesn't catch a change to a huge number" {
   expect trial_of("MASK = 0x" + "f".repeat(4000), "def test(): pass").catches() == [[]]
 }
 
+test "the runner can load any module and version that passed the check, however large" {
+  large = each(
+    "return 0x" + "f".repeat(4000),
+    "return 0b" + "1".repeat(20_000),
+    "return a" + " @ a".repeat(2000),
+    "return a" + ".b()".repeat(1000),
+    "if a: pass" + "\n elif a: pass".repeat(1200),
+    "return " + "[".repeat(150) + "]".repeat(150),
+  )
+  trial = trial_of("RATE = 2\ndef unused(a):\n {large}", "def test(): assert RATE == 2")
+  expect trial.catches() == [[0]]
+}
+
+// The runner lifts these limits while it compiles.
+test "a test has Python's usual limits" {
+  checks = """
+    import sys
+    def test(): assert (sys.getrecursionlimit(), sys.get_int_max_str_digits()) == (1000, 4300)
+    """
+  expect trial_of("", checks).on_original == [:passed(1)]
+}
+
 test "a bug that loops forever is caught" {
   expect trial_of("def wait():\n  while False: pass", "def test(): wait()").catches() == [[0]]
 }
