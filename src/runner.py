@@ -1,5 +1,6 @@
 """The Python side of runner.stet."""
 import ast
+import contextlib
 import contextvars
 import importlib
 import importlib.util
@@ -18,6 +19,20 @@ class OutOfSteps(BaseException):
     pass
 
 
+@contextlib.contextmanager
+def wider_limits():
+    """These are syntax.py's. A version that only compiled there would fail every test here."""
+    depth, digits = sys.getrecursionlimit(), sys.get_int_max_str_digits()
+    sys.setrecursionlimit(5000)
+    sys.set_int_max_str_digits(0)
+    try:
+        yield
+    finally:
+        sys.setrecursionlimit(depth)
+        sys.set_int_max_str_digits(digits)
+
+
+@wider_limits()
 def compile_with_steps(source, filename):
     """Compiles a module so that each call and each turn of a loop begins with __step__().
 
