@@ -121,3 +121,8 @@ test "a test can be run with two sources in one process" {
 test "a run that's out of time still answers for its first test" {
   expect outcomes("", "def test_a(): pass\ndef test_b(): pass", 0s) == [:passed(1)]
 }
+
+test "an import inside a test doesn't use up the test's steps" {
+  checks = "def test():\n import calc\n for _ in range(60): pass"
+  expect outcomes("for _ in range(60): pass", checks) == [:passed(61)]
+}
