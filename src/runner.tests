@@ -126,3 +126,25 @@ test "an import inside a test doesn't use up the test's steps" {
   checks = "def test():\n import calc\n for _ in range(60): pass"
   expect outcomes("for _ in range(60): pass", checks) == [:passed(61)]
 }
+
+test "importing and testing each have the whole step limit, wherever the import is" {
+  checks = each(
+    "import calc\ndef test():\n WORK",
+    "def test():\n import calc\n WORK",
+    "def test():\n WORK\n from calc import __name__",
+    "def test():\n try: import calc\n except BaseException: pass\n WORK",
+    "import calc, importlib\ndef test():\n WORK\n importlib.reload(calc)",
+  )
+  (to_import, to_test) = each((0, 0), (100, 99), (101, 0), (100, 100))
+  project = modules(
+    "for _ in range({to_import}): pass",
+    checks.replace("WORK", "for _ in range({to_test}): pass"),
+  )
+  expected: Outcome = if to_import > 100 or to_test + 1 > 100 {
+    :out_of_steps
+  } else {
+    :passed(to_test + 1)
+  }
+
+  expect Runner.run(project, [Test { module: 1, name: "test" }], budget, 1m) == :ok([expected])
+}
