@@ -40,6 +40,6 @@
   catch that bug. One that's skipped on the original has no credit.
 - A bug that crashes Python is caught by the test that it crashed in. The runtime also logs the
   crash on standard error.
-- Importing has a step limit of its own, and doesn't count towards a test's steps.
+- Importing a file has a step limit of its own, and doesn't count towards a test's steps.
 - Between tests that are equally useful, the one with fewer steps is kept, and then the earlier.
 - The files can't be part of a package, and no two may have the same name.

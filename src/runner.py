@@ -88,7 +88,14 @@ class Session:
         module.__step__ = self.step
         if name not in self.compiled:
             self.compiled[name] = compile_with_steps(self.sources[name], module.__file__)
-        exec(self.compiled[name], vars(module))
+
+        # An import has a budget of its own, and isn't part of a test's cost unless it runs out.
+        outside, self.steps = self.steps, 0
+        try:
+            exec(self.compiled[name], vars(module))
+        finally:
+            if self.steps <= self.step_limit:
+                self.steps = outside
 
     def replace_source(self, name, source):
         self.sources[name] = source
@@ -132,9 +139,6 @@ class Session:
     def call(self, test):
         """Runs the test, or returns why it can't be run."""
         function = getattr(self.import_afresh(test.module), test.name, None)
-        if self.steps <= self.step_limit:
-            self.steps = 0  # Importing has a budget of its own, and isn't part of a test's cost.
-
         if not callable(function):
             return "there is no such function"
 
