@@ -148,3 +148,9 @@ test "importing and testing each have the whole step limit, wherever the import 
 
   expect Runner.run(project, [Test { module: 1, name: "test" }], budget, 1m) == :ok([expected])
 }
+
+test "a module that reopens standard output doesn't break the later tests" {
+  calc = "import sys\nsys.stdout = open(sys.stdout.fileno(), 'w', encoding='utf8')"
+  checks = "import calc\ndef test_a(): print(1)\ndef test_b(): print(2)\ndef test_c(): print(3)"
+  expect outcomes(calc, checks) == [:passed(1), :passed(1), :passed(1)]
+}
