@@ -154,3 +154,26 @@ test "a module that reopens standard output doesn't break the later tests" {
   checks = "import calc\ndef test_a(): print(1)\ndef test_b(): print(2)\ndef test_c(): print(3)"
   expect outcomes(calc, checks) == [:passed(1), :passed(1), :passed(1)]
 }
+
+test "a test can print, whatever the one before did to the streams" {
+  stream = each("sys.stdout", "sys.stderr")
+  deed = each(
+    "STREAM.close()",
+    "STREAM.detach()",
+    "STREAM = None",
+    "del STREAM",
+    "STREAM = io.TextIOWrapper(STREAM.buffer)",
+    "STREAM = open(STREAM.fileno(), 'w')",
+    "os.close(STREAM.fileno())",
+    "os.close(1); os.close(2)",
+    "builtins.open = None",
+  )
+  checks = """
+    import builtins, io, os, sys
+    def test_meddles(): {deed.replace("STREAM", stream)}
+    def test_prints():
+        print(1, flush=True); print(2, file=sys.stderr, flush=True)
+        os.write(1, b"3"); os.write(2, b"4")
+    """
+  expect outcomes("", checks) == [:passed(1), :passed(1)]
+}
