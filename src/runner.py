@@ -4,6 +4,7 @@ import contextlib
 import contextvars
 import importlib
 import importlib.util
+import io
 import os
 import random
 import resource
@@ -108,10 +109,11 @@ class Session:
         return True
 
     def drop_output(self):
-        """Covers sys.__stdout__ and os.write too. An earlier test may have closed sys.stdout."""
+        """Covers sys.__stdout__ and os.write too. An earlier test may have closed any of them."""
+        sys.stdout = sys.stderr = None  # Dropping a test's own stream can close its descriptor.
         os.dup2(self.nowhere, 1)
         os.dup2(self.nowhere, 2)
-        sys.stdout = sys.stderr = open(self.nowhere, "w", errors="ignore", closefd=False)
+        sys.stdout, sys.stderr = (io.open(n, "w", errors="ignore", closefd=False) for n in (1, 2))
 
     def restore_environment(self):
         os.environ = self.environ
