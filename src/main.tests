@@ -22,6 +22,7 @@ fn project_files() -> FakeDisk {
     ("calc.py", ""),
     ("bad.py", "def f(:"),
     ("cases.py", "match 'a':\n  case \{1: b, 2: c}: pass"),
+    ("tabs.py", "rate = 1\t# a\tb"),
     ("idle.py", "def test_idle(): pass"),
   ]
   var disk = FakeDisk.new()
@@ -115,6 +116,11 @@ test "the report counts the changes that were left out" {
   expect exit_code("cases.py idle.py") == 0
   expect Stdout.out.contains("catches 0 of 1 bug,")
   expect Stdout.out.contains("\nLeft out: 1 change that didn't make a valid version.\n")
+}
+
+test "a tab in a line of code is shown as a space" {
+  expect exit_code("tabs.py idle.py") == 0
+  expect Stdout.out.ends_with("`1` -> `2` in `rate = 1 # a b`\n")
 }
 
 table Mistake  | arguments: Str          | message: Str {
