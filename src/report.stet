@@ -67,7 +67,7 @@ fn Report.group_row(self, group: [Int]) -> List<Text> {
 
 fn Report.bug_row(self, bug: Int) -> List<Text> {
   change = @found.edits[bug]
-  line = @found.line_of(bug).trim()
+  line = @found.line_of(bug).trim().replace("\t", " ")
   context = if line == change.before { "" } else { " in `{line}`" }
   [
     numbers([bug]),
