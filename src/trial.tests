@@ -113,6 +113,16 @@ test "a test doesn't catch a bug by failing in the other order" {
   expect trial_of("def rate(): return 2", checks).catches() == [[], [], [], [0]]
 }
 
+test "a test isn't kept for a bug that it hides from another kept test" {
+  checks = """
+    import math
+    def test_hides(): math.fast = True; assert rate() == 2
+    def test_both(): assert fee() == 5 and (hasattr(math, "fast") or rate() == 2)
+    """
+  trial = trial_of("def rate(): return 2\ndef fee(): return 5", checks)
+  expect trial.catches() == [[0], [0, 1]] and suite.choose(trial.results) == [1]
+}
+
 // Each of these tests passes in about half of all processes, whatever the bug.
 test "a test that depends on the order of a set of strings catches nothing by that" {
   calc = "def used(): return 2\ndef unused(a): return a + 1 < 3"
