@@ -46,6 +46,38 @@ pub spec fn was_missed(found: Bugs, tests: [Test], test: Int, bug: Int) -> Bool 
       or was_ever_seen(found.version(bug), tests[test], :no_run))
 }
 
+// The same, when just the tests at the positions in `order` were run together.
+pub spec fn was_missed_among(
+  found: Bugs,
+  tests: [Test],
+  order: [Int],
+  test: Int,
+  bug: Int,
+) -> Bool {
+  0 <= bug < found.edits.size and any Project.run_together(_, given, batch) returned outcomes {
+    given == found.version(bug)
+      and batch.size == order.size
+      and (every turn in 0..order.size { tests.get(order[turn]) == batch[turn] })
+      and any turn in 0..order.size {
+        order[turn] == test and turn < outcomes.size and ending_of(outcomes[turn]) is not :failure
+      }
+  }
+}
+
+// The same, at the start of a new process.
+pub spec fn was_missed_alone(found: Bugs, tests: [Test], test: Int, bug: Int) -> Bool {
+  0 <= test < tests.size
+    and 0 <= bug < found.edits.size
+    and (was_seen_alone(found.version(bug), tests[test], :pass)
+      or was_seen_alone(found.version(bug), tests[test], :no_run)
+      or any Project.run_twice(_, first, _, given) returned pair {
+        first == found.version(bug)
+          and given == tests[test]
+          and pair is some((one, _))
+          and ending_of(one) is not :failure
+      })
+}
+
 // Whether the test failed with the bug at the start of a new process. Unless that hung or crashed,
 // it also passed on the original and failed with the bug in one and the same process.
 spec fn was_repeated(original: Str, version: Str, test: Test) -> Bool {

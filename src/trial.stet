@@ -5,7 +5,7 @@ import ./bugs { Bugs }
 import ./catches { Row, Table }
 import ./evidence {
   passed_together, is_allowed, is_original_or_version, was_caught, was_confirmed, was_ever_seen,
-  was_missed,
+  was_missed, was_missed_alone, was_missed_among,
 }
 import ./projects { Project, ending_of, was_seen, was_seen_alone }
 import ./runner { Outcome, Runner, Test }
@@ -70,6 +70,23 @@ pub fn run(project: Project, found: Bugs) -> Trial {
       if suite.is_caught(result.results, kept, bug) {
         any test in kept {
           result.results.catches(test, bug) and was_confirmed(found, result.tests, test, bug)
+        }
+      }
+    }
+  }
+
+  // If dropping a test is said to lose a bug, then the rest of the smaller suite was run without
+  // it, and each of them missed that bug, either there or alone.
+  claim if succeeds {
+    kept = suite.choose(result.results)
+    every dropped in kept {
+      rest = kept.filter(test => test != dropped)
+      every bug in 0..found.edits.size {
+        if suite.depends_on(result.results, kept, dropped, bug) {
+          every test in rest {
+            was_missed_among(found, result.tests, rest, test, bug)
+              or was_missed_alone(found, result.tests, test, bug)
+          }
         }
       }
     }

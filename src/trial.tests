@@ -234,8 +234,14 @@ type Deed = passes | skips | fails_plainly | hangs | crashes
 data MadeUp { deeds: [Deed; 4], meddles: Bool }
 type MadeUpSuite = List<MadeUp> where it.size <= 6
 
-// Answers for at most `batch` tests at a time. A test's name is its position.
-shared type FakeRunner { sources: List<Text>, tests: List<MadeUp>, batch: Int }
+// Answers for at most `batch` tests at a time. A test's name is its position. One of the `hiders`
+// makes each later test in its process pass.
+shared type FakeRunner {
+  sources: List<Text>,
+  tests: List<MadeUp>,
+  batch: Int,
+  hiders: List<Text> = [],
+}
 
 fn FakeRunner.deed(self, source: Str, test: Test) -> Deed {
   @made_up(test).deeds[@sources.find(source) else panic("it's the original or a version")]
@@ -259,13 +265,14 @@ FakeRunner is Runner {
   }
 
   fn run(self, modules: [Module], tests: [Test], _budget: Budget, _pause: Duration) -> Runner.run {
-    var outcomes = List<Outcome>(), is_spoiled = false
+    var outcomes = List<Outcome>(), is_spoiled = false, is_hidden = false
     for test in tests.first_items(@batch) {
-      deed = @deed(modules[0].source, test)
+      deed: Deed = if is_hidden { :passes } else { @deed(modules[0].source, test) }
       if deed is :hangs { Sim.delay(60_000) }
       if deed is :crashes { return :malformed }
       outcomes.push(outcome_of(if is_spoiled { :fails_plainly } else { deed }))
       if @made_up(test).meddles and modules[0].source != small { is_spoiled = true }
+      if @hiders.has(test.name) { is_hidden = true }
     }
 
     :ok(outcomes)
@@ -306,6 +313,36 @@ test "the kept tests catch what any test would alone, however the runs overlap" 
       expect catchers.all(test => trial.results.catches(test, bug))
       expect trial.results.uncaught().has(bug) == catchers.is_empty()
       expect catchers.is_empty() or catchers.any(test => kept.has(test))
+    }
+  }
+}
+
+// A made-up test that passes on the original, and may leave a mess of either kind.
+data Untidy { catches: [Bool; 3], meddles: Bool, hides: Bool }
+type UntidySuite = List<Untidy> where it.size <= 6
+
+fn Untidy.made_up(self) -> MadeUp {
+  var deeds = [Deed.passes; 4]
+  for bug in 0..3 {
+    if @catches[bug] { deeds[bug + 1] = :fails_plainly }
+  }
+
+  MadeUp { deeds, meddles: @meddles }
+}
+
+test "dropping a kept test loses the bugs that it's kept for" (tests: UntidySuite) {
+  found = Bugs.find(small)
+  sources: List<Text> = [small, found.version(0), found.version(1), found.version(2)]
+  hiders = List.filled_by(tests.size, at => at).filter(at => tests[at].hides).map(at => "{at}")
+  with Runner = FakeRunner { sources, tests: tests.map(each => each.made_up()), batch: 6, hiders } {
+    results = run(project_of(small, ""), found).results
+    kept = suite.choose(results)
+    for dropped in kept {
+      rest = kept.filter(test => test != dropped)
+      unhidden = rest.filter(test => not rest.any(other => other < test and tests[other].hides))
+      for bug in results.bugs().filter(bug => suite.depends_on(results, kept, dropped, bug)) {
+        expect tests[dropped].catches[bug] and not unhidden.any(test => tests[test].catches[bug])
+      }
     }
   }
 }
