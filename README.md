@@ -64,12 +64,13 @@ tests for them. And a redundant test may still catch a kind of bug that isn't in
 To save time, your tests share a process for each bug. Each gets your modules imported afresh, and a
 fresh `os.environ`, but what it changes elsewhere in the standard library stays for the next one.
 - **A false catch.** One catch of each bug, by a kept test, is repeated alone. The others usually
-  aren't, so a count such as "catches 4 bugs" can be too high, but "dropping it loses" can't.
+  aren't, so a count such as "catches 4 bugs" can be too high.
 - **A hidden catch.** Misses aren't repeated alone. A bug that nothing caught is only run again with
-  the tests in the opposite order. So if tests both before and after yours patch the library in a
-  way that hides a bug from it, that bug is listed as uncaught. And if another test catches the bug,
-  one earlier patch is enough to hide your test's catch. Either way it can seem to catch nothing, so
-  have tests undo their patches.
+  the tests in the opposite order, and one under "dropping it loses" with the rest of the smaller
+  suite. So if tests both before and after yours patch the library in a way that hides a bug from
+  it, that bug is listed as uncaught. And if another test catches the bug, one earlier patch is
+  enough to hide your test's catch. Either way it can seem to catch nothing, so have tests undo
+  their patches.
 - **The order of a set of strings** differs from one process to the next. The repeat also runs the
   test on the original, in the same process, so a test isn't kept for failing by that order alone.
   But it may have credit in one report and none in the next.
@@ -101,12 +102,14 @@ The proofs start at Python's answers, and stop at the verdicts, before they're p
 don't show that the command ends.
 
 ## What's checked on every run
-It's proved that nothing gets past these two checks.
+It's proved that nothing gets past these three checks.
 - Each altered version has exactly one change. The very text that the tests get is parsed again, and
   is only used if the outline of its syntax tree differs from the original's in one entry. Python's
   making of the outline is only tested, and so is that good versions aren't left out.
 - Each caught bug is caught again by a test on the Keep list, alone in a new process. Unless that
   hangs or crashes, the test also has to pass on the original and fail with the bug in one process.
+- Each bug under "dropping it loses" is run with the rest of the smaller suite, without that test,
+  and each of them has to miss it, either there or alone.
 
 ## What's only tested
 - All of the Python, which proposes the bugs, finds the tests, runs them and says whether they

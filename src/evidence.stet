@@ -1,8 +1,10 @@
 // The terms in which trial.stet's claims say which runs lie behind the table. None of this is
 // built.
 import ./bugs { Bugs }
+import ./catches { Table }
 import ./projects { Ending, Project, ending_of, was_seen, was_seen_alone }
 import ./runner { Module, Outcome, Test }
+import ./suite
 
 // Like was_seen, of either run in a process that ran the test twice.
 spec fn was_seen_in_pair(source: Str, test: Test, ending: Ending) -> Bool {
@@ -54,14 +56,15 @@ pub spec fn was_missed_among(
   test: Int,
   bug: Int,
 ) -> Bool {
-  0 <= bug < found.edits.size and any Project.run_together(_, given, batch) returned outcomes {
-    given == found.version(bug)
-      and batch.size == order.size
-      and (every turn in 0..order.size { tests.get(order[turn]) == batch[turn] })
-      and any turn in 0..order.size {
-        order[turn] == test and turn < outcomes.size and ending_of(outcomes[turn]) is not :failure
-      }
-  }
+  0 <= bug < found.edits.size
+    and any Project.run_together(_, given, batch) returned outcomes {
+      given == found.version(bug)
+        and batch.size == order.size
+        and (every turn in 0..order.size { tests.get(order[turn]) == batch[turn] })
+        and any turn in 0..order.size {
+          order[turn] == test and turn < outcomes.size and ending_of(outcomes[turn]) is not :failure
+        }
+    }
 }
 
 // The same, at the start of a new process.
@@ -76,6 +79,24 @@ pub spec fn was_missed_alone(found: Bugs, tests: [Test], test: Int, bug: Int) ->
           and pair is some((one, _))
           and ending_of(one) is not :failure
       })
+}
+
+pub spec fn was_missed_by_all(found: Bugs, tests: [Test], order: [Int], bug: Int) -> Bool {
+  every test in order {
+    was_missed_among(found, tests, order, test, bug) or was_missed_alone(found, tests, test, bug)
+  }
+}
+
+// Whether each bug that depends on one kept test was missed by the rest of them, without it.
+pub spec fn were_losses_tried(found: Bugs, tests: [Test], results: Table) -> Bool {
+  kept = suite.choose(results)
+  every dropped in kept {
+    every bug in 0..found.edits.size {
+      if suite.depends_on(results, kept, dropped, bug) {
+        was_missed_by_all(found, tests, kept.filter(test => test != dropped), bug)
+      }
+    }
+  }
 }
 
 // Whether the test failed with the bug at the start of a new process. Unless that hung or crashed,

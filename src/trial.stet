@@ -5,7 +5,7 @@ import ./bugs { Bugs }
 import ./catches { Row, Table }
 import ./evidence {
   passed_together, is_allowed, is_original_or_version, was_caught, was_confirmed, was_ever_seen,
-  was_missed, was_missed_alone, was_missed_among,
+  was_missed, was_missed_alone, was_missed_among, was_missed_by_all, were_losses_tried,
 }
 import ./projects { Project, ending_of, was_seen, was_seen_alone }
 import ./runner { Outcome, Runner, Test }
@@ -77,25 +77,13 @@ pub fn run(project: Project, found: Bugs) -> Trial {
 
   // If dropping a test is said to lose a bug, then the rest of the smaller suite was run without
   // it, and each of them missed that bug, either there or alone.
-  claim if succeeds {
-    kept = suite.choose(result.results)
-    every dropped in kept {
-      rest = kept.filter(test => test != dropped)
-      every bug in 0..found.edits.size {
-        if suite.depends_on(result.results, kept, dropped, bug) {
-          every test in rest {
-            was_missed_among(found, result.tests, rest, test, bug)
-              or was_missed_alone(found, result.tests, test, bug)
-          }
-        }
-      }
-    }
-  }
+  claim if succeeds { were_losses_tried(found, result.tests, result.results) }
 
   tests = project.find_tests()
   var on_original = run_on_original(project, found.original, tests)
-  all_bugs = List.filled_by(found.edits.size, bug => bug)
-  catches = find_catches(project, found, tests, credited(on_original), all_bugs)
+  order = credited(on_original)
+  batches = List.filled_by(found.edits.size, bug => Batch { bug, order })
+  catches = find_catches(project, found, tests, batches)
   results = confirmed_table(project, found, tests, edit on_original, catches)
   Trial { tests, on_original, results }
 }
@@ -136,50 +124,53 @@ fn table_of(on_original: [Outcome], catches: Set<Catch>, bug_count: Size) -> Tab
   Table(rows, bug_count)
 }
 
-// Runs the tests that are at the positions in `order` with each of the bugs.
-fn find_catches(
-  project: Project,
-  found: Bugs,
-  tests: [Test],
-  order: [Int],
-  bugs: [Int],
-) -> Set<Catch> {
+// The tests at the positions in `order`, run together with one bug.
+data Batch { bug: Int, order: List<Int> }
+
+fn find_catches(project: Project, found: Bugs, tests: [Test], batches: [Batch]) -> Set<Catch> {
   claim every each in result { was_caught(found, tests, each.test, each.bug) }
-  claim every bug in bugs {
-    every test in order {
-      result.has(Catch { test, bug }) or was_missed(found, tests, test, bug)
+  claim every batch in batches {
+    every test in batch.order {
+      result.has(Catch { test, bug: batch.bug })
+        or (was_missed(found, tests, test, batch.bug)
+          and was_missed_among(found, tests, batch.order, test, batch.bug))
     }
   }
 
   failures =
-    tasks.map(bugs, max_tasks: cores.count(), bug => failing(project, found, tests, order, bug))
-  prove every at, bug in bugs {
-    every test in failures[at] { was_caught(found, tests, test, bug) }
+    tasks.map(batches, max_tasks: cores.count(), batch => failing(project, found, tests, batch))
+  prove every at, batch in batches {
+    every test in failures[at] { was_caught(found, tests, test, batch.bug) }
   }
 
-  prove every at, bug in bugs {
-    every test in order {
-      failures[at].has(test) or was_missed(found, tests, test, bug)
+  prove every at, batch in batches {
+    every test in batch.order {
+      failures[at].has(test)
+        or (was_missed(found, tests, test, batch.bug)
+          and was_missed_among(found, tests, batch.order, test, batch.bug))
     }
   }
 
   var catches = Set<Catch>()
-  for at, bug in bugs {
-    catches.extend(failures[at].map(test => Catch { test, bug }))
+  for at, batch in batches {
+    catches.extend(failures[at].map(test => Catch { test, bug: batch.bug }))
   }
 
   catches
 }
 
-// Runs the tests that are at the positions in `order`, and returns the positions of those that
-// fail.
-fn failing(project: Project, found: Bugs, tests: [Test], order: [Int], bug: Int) -> List<Int> {
-  claim every test in result { was_caught(found, tests, test, bug) }
-  claim every test in order { result.has(test) or was_missed(found, tests, test, bug) }
+// Runs the batch, and returns the positions of the tests that fail.
+fn failing(project: Project, found: Bugs, tests: [Test], batch: Batch) -> List<Int> {
+  claim every test in result { was_caught(found, tests, test, batch.bug) }
+  claim every test in batch.order {
+    result.has(test)
+      or (was_missed(found, tests, test, batch.bug)
+        and was_missed_among(found, tests, batch.order, test, batch.bug))
+  }
 
-  outcomes = project.run_together(found.version(bug), order.map(test => tests[test]))
+  outcomes = project.run_together(found.version(batch.bug), batch.order.map(test => tests[test]))
   var failed = List<Int>()
-  for at, test in order {
+  for at, test in batch.order {
     if outcomes[at].is_failure() { failed.push(test) }
   }
 
@@ -191,7 +182,7 @@ fn failing(project: Project, found: Bugs, tests: [Test], order: [Int], bug: Int)
 // the test alone, and the ones that don't repeat are struck from the table.
 //
 // One test can also hide another's catch. Repeating each miss alone would take a process for each
-// test and bug, so an uncaught bug gets one more run, with the tests in the opposite order.
+// test and bug, so the misses that decide the report get one more run, in other company.
 fn confirmed_table(
   project: Project,
   found: Bugs,
@@ -222,28 +213,55 @@ fn confirmed_table(
     }
   }
 
+  claim were_losses_tried(found, tests, result)
+
   var catches = copy first_catches
-  var confirmed = Set<Catch>(), suspect_bugs = Set<Int>(), retried_bugs = Set<Int>()
+  var confirmed = Set<Catch>(), suspect_bugs = Set<Int>(), done = Set<Batch>()
   loop {
     invariant only_loses_credit(found.original, tests, old on_original, on_original)
     invariant only_follows_runs(found, tests, first_catches, catches)
     invariant every each in confirmed { was_confirmed(found, tests, each.test, each.bug) }
+    invariant are_entered(found, tests, done, catches)
 
     results = table_of(on_original, catches, found.edits.size)
     doubts = catches_to_repeat(results, confirmed, suspect_bugs)
-    missed = results.uncaught().filter(bug => not retried_bugs.has(bug))
-    if doubts.is_empty() and missed.is_empty() { return results }
+    if doubts.is_empty() {
+      reruns = misses_to_rerun(results, credited(on_original), done)
+      if reruns.is_empty() {
+        spec kept = suite.choose(results)
+        prove every dropped in kept {
+          every bug in 0..found.edits.size {
+            if suite.depends_on(results, kept, dropped, bug) {
+              was_missed_by_all(found, tests, kept.filter(test => test != dropped), bug)
+            }
+          }
+        } by {
+          spec rest = kept.filter(test => test != dropped)
+          prove if suite.depends_on(results, kept, dropped, bug) {
+            done.has(Batch { bug, order: rest })
+          }
 
-    retried_bugs.extend(missed)
-    hidden = find_catches(project, found, tests, credited(on_original).reversed(), missed)
-    catches.add_all(hidden)
-    for each in hidden { suspect_bugs.add(each.bug) }
+          prove if suite.depends_on(results, kept, dropped, bug) {
+            every test in rest { not catches.has(Catch { test, bug }) }
+          }
+        }
+
+        return results
+      }
+
+      hidden = find_catches(project, found, tests, reruns)
+      catches.add_all(hidden)
+      done.extend(reruns)
+      for each in hidden { suspect_bugs.add(each.bug) }
+      continue
+    }
 
     repeats = repeat_all(project, found, tests, doubts)
     for at, doubt in doubts {
       invariant only_loses_credit(found.original, tests, old on_original, on_original)
       invariant only_follows_runs(found, tests, first_catches, catches)
       invariant every each in confirmed { was_confirmed(found, tests, each.test, each.bug) }
+      invariant are_entered(found, tests, done, catches)
 
       match repeats[at] {
         :caught => confirmed.add(doubt)
@@ -255,6 +273,46 @@ fn confirmed_table(
           on_original[doubt.test] = outcome
           suspect_bugs.add(doubt.bug)
         }
+      }
+    }
+  }
+}
+
+// An uncaught bug is run with the tests in the opposite order. A bug that just one kept test
+// catches is run with the other kept tests, as it would be if that one were dropped.
+fn misses_to_rerun(results: Table, with_credit: [Int], done: Set<Batch>) -> List<Batch> {
+  claim if result.is_empty() { has_batch_for_each_loss(results, done) }
+
+  var batches = results.uncaught().map(bug => Batch { bug, order: with_credit.reversed() })
+  kept = suite.choose(results)
+  for at, dropped in kept {
+    invariant every earlier in 0..at {
+      every bug in 0..results.bug_count {
+        if suite.depends_on(results, kept, kept[earlier], bug) {
+          batches.has(Batch { bug, order: kept.filter(test => test != kept[earlier]) })
+        }
+      }
+    }
+
+    rest = kept.filter(test => test != dropped)
+    lost = results.bugs().filter(bug => suite.depends_on(results, kept, dropped, bug))
+    batches.append(lost.map(bug => Batch { bug, order: rest }))
+  }
+
+  reruns = batches.filter(batch => not done.has(batch))
+  prove if reruns.is_empty() {
+    every batch in batches { done.has(batch) }
+  }
+
+  reruns
+}
+
+spec fn has_batch_for_each_loss(results: Table, done: Set<Batch>) -> Bool {
+  kept = suite.choose(results)
+  every dropped in kept {
+    every bug in 0..results.bug_count {
+      if suite.depends_on(results, kept, dropped, bug) {
+        done.has(Batch { bug, order: kept.filter(test => test != dropped) })
       }
     }
   }
@@ -290,12 +348,24 @@ spec fn only_follows_runs(
     }
 }
 
+// Each failure in these batches is among the catches, unless the test then missed the bug alone.
+spec fn are_entered(found: Bugs, tests: [Test], done: Set<Batch>, catches: Set<Catch>) -> Bool {
+  every batch in done {
+    every test in batch.order {
+      catches.has(Catch { test, bug: batch.bug })
+        or was_missed_among(found, tests, batch.order, test, batch.bug)
+        or was_missed_alone(found, tests, test, batch.bug)
+    }
+  }
+}
+
 type Repeat = caught | missed | fails_on_original(Outcome)
 
 spec fn is_borne_out(found: Bugs, tests: [Test], doubt: Catch, repeated: Repeat) -> Bool {
   0 <= doubt.test < tests.size and match repeated {
     :caught => was_confirmed(found, tests, doubt.test, doubt.bug)
     :missed => was_missed(found, tests, doubt.test, doubt.bug)
+      and was_missed_alone(found, tests, doubt.test, doubt.bug)
     :fails_on_original(outcome) => outcome is not :passed(_)
       and was_ever_seen(found.original, tests[doubt.test], ending_of(outcome))
   }
