@@ -90,8 +90,10 @@ Of the verdicts that the report prints, for any table of catches:
 - Merging loses no row and leaves no two equivalent ones.
 
 Of the table:
-- A test only has credit if it passed on the original, both alone and beside the others, and only
-  lacks credit if it failed there or didn't run.
+- No test that Python finds is left out.
+- A test only has credit if it passed on the original, both alone and in a run of all that passed
+  alone, and only lacks credit if it failed there or didn't run. A run that's long, hangs or crashes
+  goes on in new processes, and how it's split is only tested.
 - Each catch comes from a run in which that test failed with that bug, and each miss by a test with
   credit from one in which it passed or didn't run. A hang or a crash only counts against a test
   that ran alone.
@@ -114,7 +116,7 @@ It's proved that nothing gets past these three checks.
 ## What's only tested
 - All of the Python, which proposes the bugs, finds the tests, runs them and says whether they
   passed.
-- The limits, and telling a hang or a crash from an answer.
+- The limits, and noticing that Python has hung or crashed.
 - The sandbox: that a test can't reach your files or the network, or start a program, and that what
   it prints is dropped.
 - Running uncaught bugs again in the opposite order, and preferring cheaper tests.

@@ -11,6 +11,18 @@ pub data Project { modules: List<Module>, limits: Limits } where modules.size > 
 pub data CantImport { module: Size, reason: Text }
 
 pub fn Project.find_tests(self) -> List<Test> {
+  // Each file but the first is searched, and no test that Python finds is left out.
+  claim if succeeds {
+    every module in 1..@modules.size {
+      any Runner.list_tests(modules, listed, _) returned answer {
+        modules == @modules
+          and listed == module
+          and answer is :ok(names)
+          and every name in names { result.has(Test { module, name }) }
+      }
+    }
+  }
+
   var tests = List<Test>()
   for module in 1..@modules.size {
     answer = tasks.isolated(
@@ -86,6 +98,12 @@ pub fn Project.run_together(self, source: Str, tests: [Test]) -> List<Outcome> {
   claim result.size == tests.size
   claim every at in 0..tests.size { was_seen(source, tests[at], ending_of(result[at])) }
 
+  // The first process is offered all of them.
+  claim tests.is_empty()
+    or any Project.run_in_one_process(_, given, offered) returned _ {
+      given == source and offered == tests
+    }
+
   var outcomes = List<Outcome>()
   while outcomes.size < tests.size {
     invariant every at in 0..outcomes.size { was_seen(source, tests[at], ending_of(outcomes[at])) }
@@ -121,15 +139,24 @@ fn Project.run_in_one_process(self, source: Str, tests: [Test]) -> Process {
 
   claim if result is :answered(outcomes) { Runner.run returned :ok(outcomes) }
 
+  tasks.isolated(() => @ask_to_run(source, tests)) catch _ { :crashed }
+}
+
+// Panics if Python crashes.
+fn Project.ask_to_run(self, source: Str, tests: [Test]) -> Process {
+  // A proper answer is never taken for a hang or a crash, which would count as a catch.
+  claim (result is :answered(_))
+    == any Runner.run(_, _, _, _) returned answer {
+      answer is :ok(outcomes) and 1 <= outcomes.size <= tests.size
+    }
+
+  claim Runner.run called
+
   // Pausing early keeps a long suite of quick tests within the time limit.
-  answer = tasks.isolated(
-    () => tasks.limit_waits(
-      @limits.time,
-      () => Runner.run(@modules_with(source), tests, @limits.budget, @limits.time / 4),
-    )
-  ) catch _ {
-    :malformed
-  }
+  answer = tasks.limit_waits(
+    @limits.time,
+    () => Runner.run(@modules_with(source), tests, @limits.budget, @limits.time / 4),
+  )
 
   match answer {
     :ok(outcomes) if 1 <= outcomes.size <= tests.size => :answered(outcomes)
@@ -149,14 +176,19 @@ pub fn Project.run_twice(self, first: Str, second: Str, test: Test) -> (Outcome,
 
   claim if result is some(outcomes) { Runner.run_twice returned :ok(outcomes) }
 
-  answer = tasks.isolated(
-    () => tasks.limit_waits(
-      @limits.time,
-      () => Runner.run_twice(@modules_with(first), test, second, @limits.budget),
-    )
-  ) catch _ {
-    :malformed
-  }
+  tasks.isolated(() => @ask_to_run_twice(first, second, test)) catch _ { none }
+}
+
+// Panics if Python crashes.
+fn Project.ask_to_run_twice(self, first: Str, second: Str, test: Test) -> (Outcome, Outcome)? {
+  // No answer is dropped, which would skip the run on the original.
+  claim (result is not none) == (Runner.run_twice returned :ok(_))
+  claim Runner.run_twice called
+
+  answer = tasks.limit_waits(
+    @limits.time,
+    () => Runner.run_twice(@modules_with(first), test, second, @limits.budget),
+  )
 
   if answer is :ok(outcomes) { outcomes } else { none }
 }
