@@ -375,7 +375,29 @@ fn repeat_all(project: Project, found: Bugs, tests: [Test], doubts: [Catch]) -> 
   claim result.size == doubts.size
   claim every at, doubt in doubts { is_borne_out(found, tests, doubt, result[at]) }
 
-  tasks.map(doubts, max_tasks: cores.count(), doubt => repeat(project, found, tests, doubt))
+  repeats =
+    tasks.map(doubts, max_tasks: cores.count(), doubt => repeat(project, found, tests, doubt))
+  prove every doubt in doubts { 0 <= doubt.test < tests.size }
+  prove every at, doubt in doubts {
+    if repeats[at] is :caught { was_confirmed(found, tests, doubt.test, doubt.bug) }
+  }
+
+  prove every at, doubt in doubts {
+    if repeats[at] is :missed { was_missed(found, tests, doubt.test, doubt.bug) }
+  }
+
+  prove every at, doubt in doubts {
+    if repeats[at] is :missed { was_missed_alone(found, tests, doubt.test, doubt.bug) }
+  }
+
+  prove every at, doubt in doubts {
+    if repeats[at] is :fails_on_original(outcome) {
+      outcome is not :passed(_)
+        and was_ever_seen(found.original, tests[doubt.test], ending_of(outcome))
+    }
+  }
+
+  repeats
 }
 
 // Runs a test with a bug in a new process, and then on the original in that same process. Each
