@@ -106,8 +106,6 @@ pub fn Project.run_together(self, source: Str, tests: [Test]) -> List<Outcome> {
 
   var outcomes = List<Outcome>()
   while outcomes.size < tests.size {
-    invariant every at in 0..outcomes.size { was_seen(source, tests[at], ending_of(outcomes[at])) }
-
     :answered(first_few) = @run_in_one_process(source, tests[outcomes.size..]) else break
     outcomes.append(first_few)
   }

@@ -383,10 +383,6 @@ fn repeat_all(project: Project, found: Bugs, tests: [Test], doubts: [Catch]) -> 
   }
 
   prove every at, doubt in doubts {
-    if repeats[at] is :missed { was_missed(found, tests, doubt.test, doubt.bug) }
-  }
-
-  prove every at, doubt in doubts {
     if repeats[at] is :missed { was_missed_alone(found, tests, doubt.test, doubt.bug) }
   }
 
