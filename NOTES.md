@@ -4,13 +4,20 @@
 - **Which rows are merged?** The spec says "equivalent rows" without saying which way the table
   lies. Here a row is a test, and two rows are equivalent if they catch exactly the same bugs.
 - **Is running into a limit a catch?** Here it is: a test that passes on the original, and doesn't
-  finish with a bug, has noticed the bug. So a bug that only makes the code much slower can count as
-  caught.
+  finish with a bug, has noticed the bug. So a bug that only makes the code slower can count as
+  caught, even by one step if the test was at the limit. Bugs could get a higher limit than the
+  original does, but then each endless loop would take longer.
 - **Must the smaller suite be the smallest?** The spec only asks that no test can be dropped from
   it, so it isn't always the smallest possible.
 - **Must each test run alone with each bug?** Only that would stop one test from ever hiding
-  another's catch, but it would take over ten times as long. Here tests share a process, and
-  README.md says what can still be hidden.
+  another's catch, but 240 bugs and 200 tests would take about 13 minutes, and not 13 seconds. Here
+  tests share a process, and README.md says what can still be hidden.
+- **Must a test stay if it only tidies up after another?** Here a test is only kept for what it
+  catches, so the smaller suite can fail as a whole where the full one passed. The alternative is to
+  run the smaller suite as a whole and warn, or to keep tests that catch nothing.
+- **How hard should it look for tests that pass by chance?** Here a test is trusted after two passes
+  on the original and one repeat of a catch, so one that varies can be kept in place of a sound one.
+  More repeats would make that rarer, but never impossible, and each takes a process.
 
 ## Rules that must always hold
 1. The smaller suite catches every bug that my full suite caught.
@@ -29,8 +36,12 @@
 - A change that doesn't compile, or fails the one-change check, is left out. The report counts
   those.
 - Each test gets freshly imported modules, a fresh decimal context, a fresh `os.environ` and
-  `random.seed(0)`. What it prints is dropped. It can't reach the user's files or the network, or
-  start a program.
+  `random.seed(0)`. What it prints is dropped. It can't read or change the user's files, make
+  temporary ones, reach the network or start a program. It doesn't run on the main thread, so it
+  can't handle signals.
+- Only the tests are called, and not `setup_module`, `setup_function` or the like. A test that
+  quietly needs one can seem to catch nothing.
+- A test that a kept test calls can still be called redundant.
 - A test only has credit if it passes on the original both alone and beside the other tests. It
   loses its credit if, when a catch is repeated, it fails both with the bug and on the original,
   unless the second failure only comes of a mess that the first one left.

@@ -44,8 +44,9 @@ library is there, so no pytest.
 | `--timeout TIME` | 10s | Limits a test's time, for work that takes no steps, such as `10 ** 10 ** 10` |
 | `--memory MB` | 1024 | Limits the memory of the process that a test runs in |
 
-It exits with 0 after a report, 1 if the files can't be used, and 2 for a wrong command line. On
-four cores, 240 bugs and 200 tests took 17 seconds, and 1,200 bugs and 500 tests took 190.
+It exits with 0 after a report, 1 if the files can't be used or the report can't be written, and 2
+for a wrong command line. On four cores, 240 bugs and 200 tests took 13 seconds, and 1,200 bugs and
+500 tests took 120.
 
 ## The bugs
 | Code | Becomes |
@@ -71,6 +72,8 @@ fresh `os.environ`, but what it changes elsewhere in the standard library stays 
   it, that bug is listed as uncaught. And if another test catches the bug, one earlier patch is
   enough to hide your test's catch. Either way it can seem to catch nothing, so have tests undo
   their patches.
+- **A test that tidies up after another** is redundant if it catches nothing, though a kept test may
+  need it. So run the smaller suite before you delete the rest.
 - **The order of a set of strings** differs from one process to the next. The repeat also runs the
   test on the original, in the same process, so a test isn't kept for failing by that order alone.
   But it may have credit in one report and none in the next.
@@ -117,8 +120,8 @@ It's proved that nothing gets past these three checks.
 - All of the Python, which proposes the bugs, finds the tests, runs them and says whether they
   passed.
 - The limits, and noticing that Python has hung or crashed.
-- The sandbox: that a test can't reach your files or the network, or start a program, and that what
-  it prints is dropped.
+- The sandbox: that a test can't read or change your files, reach the network or start a program,
+  and that what it prints is dropped.
 - Running uncaught bugs again in the opposite order, and preferring cheaper tests.
 - Reading the files, and wording the report: its names, numbers and counts, the code that it shows
   for each bug, and `--table`.
