@@ -94,9 +94,9 @@ Of the verdicts that the report prints, for any table of catches:
 
 Of the table:
 - No test that Python finds is left out.
-- A test only has credit if it passed on the original, both alone and in a run of all that passed
-  alone, and only lacks credit if it failed there or didn't run. A run that's long, hangs or crashes
-  goes on in new processes, and how it's split is only tested.
+- A test only has credit if it passed on the original, both alone and in a run with all the others
+  that have credit, and only lacks credit if it failed there or didn't run. A run that's long, hangs
+  or crashes goes on in new processes, and how it's split is only tested.
 - Each catch comes from a run in which that test failed with that bug, and each miss by a test with
   credit from one in which it passed or didn't run. A hang or a crash only counts against a test
   that ran alone.
