@@ -177,3 +177,105 @@ test "a test can print, whatever the one before did to the streams" {
     """
   expect outcomes("", checks) == [:passed(1), :passed(1)]
 }
+
+// A made-up test, or one of the functions around it. It takes its steps, notes its name, and then
+// does its deed.
+data Part { steps: Steps, deed: Deed, takes_argument: Bool }
+type Deed = returns | raises | skips | loops | loops_quietly
+type Steps = Int where it == 1 or it == 50 or it == 100
+
+fn Part.source(self, name: Str, argument: Str) -> Text {
+  deed = match @deed {
+    :returns => "pass"
+    :raises => "raise KeyError('{name}')"
+    :skips => "raise unittest.SkipTest('{name}')"
+    :loops => "while True: pass"
+    :loops_quietly => "with contextlib.suppress(BaseException): any(0 for _ in iter(int, 1))"
+  }
+
+  takes_one = @takes_argument and argument != ""
+  """
+    def {name}({if takes_one { "given" } else { "" }}):
+      {if takes_one { "assert given is {argument}" } else { "" }}
+      for _ in range({@steps - 1}): pass
+      math.noted += '{name} '
+      {deed}
+
+    """
+}
+
+// What the ticket's rules say of one run. A trouble is how the reason should start.
+type Model { noted: Text = "", troubles: List<Text> = [], steps: Int = 0 }
+
+// Returns whether the part went well, as one that's absent does.
+fn Model.run(edit self, name: Str, part: Part?) -> Bool {
+  some(present) = part else return true
+  @steps += present.steps
+  if @steps <= budget.steps { @noted.add("{name} ") }
+  if present.deed is :loops | :loops_quietly { @steps += budget.steps }
+
+  if @steps > budget.steps {
+    @troubles.push("out of steps")
+  } else if present.deed is :raises {
+    @troubles.push("failed KeyError: '{name}'")
+  } else if present.deed is :skips {
+    @troubles.push("not run unittest.case.SkipTest: {name}")
+  } else {
+    return true
+  }
+
+  false
+}
+
+fn summary(outcome: Outcome) -> Text {
+  match outcome {
+    :passed(steps) => "passed in {steps}"
+    :failed(reason) => "failed {reason.cut_text(" (").0}"
+    :not_run(reason) => "not run {reason.cut_text(" (").0}"
+    :out_of_steps => "out of steps"
+    :out_of_time | :crashed => panic("Python can't answer that")
+  }
+}
+
+// The parts are setup_module, setup_function, teardown_function and teardown_module.
+fn expect_as_modeled(around: [Part?; 4], test: Part) {
+  var model = Model {}, counted = 0
+  if model.run("setup_module", around[0]) {
+    model.steps = 0
+    if model.run("setup_function", around[1]) {
+      _ = model.run("test", test)
+      if model.steps > budget.steps { model.steps = 0 }
+      _ = model.run("teardown_function", around[2])
+    }
+
+    counted = replace(edit model.steps, 0)
+    _ = model.run("teardown_module", around[3])
+  }
+
+  var checks = "import contextlib, math, sys, unittest\nmath.noted = ''\n" + test.source("test", "")
+  for at, name in ["setup_module", "setup_function", "teardown_function", "teardown_module"] {
+    argument = if name.ends_with("module") { "sys.modules['checks']" } else { "test" }
+    if around[at] is some(part) { checks.add(part.source(name, argument)) }
+  }
+
+  // This runs next, and is in a file that has no set-up.
+  reader = "import math\ndef test(): raise KeyError(math.noted)"
+  tests = [1, 0].map(module => Test { module, name: "test" })
+  :ok([ran, :failed(noted)]) =
+    Runner.run(modules(reader, checks), tests, budget, 1m) else panic("it should run")
+  expect summary(ran) == (model.troubles.first() else "passed in {counted}")
+  expect noted == "KeyError: '{model.noted}' (calc.py, line 2)"
+}
+
+test "a test and the functions around it run as the rules say" (around: [Part?; 4], test: Part) {
+  expect_as_modeled(around, test)
+}
+
+// Drawn parts seldom all go well, so the later ones would seldom be reached.
+test "the rules hold for each deed of a test, with each deed of a tear-down" {
+  sound = Part { steps: 50, deed: :returns, takes_argument: true }
+  first = Part { steps: 1, deed: each(Deed.all), takes_argument: false }
+  second = Part { steps: 50, deed: each(Deed.all), takes_argument: true }
+  light = Part { ..sound, steps: 1 }
+  expect_as_modeled(each([sound, light, second, sound], [sound, light, sound, second]), first)
+}
