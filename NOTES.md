@@ -27,6 +27,7 @@
 5. The bugs listed as uncaught are exactly those that none of my tests caught.
 6. Tests are only called the same if they catch exactly the same bugs.
 7. No bug, even an endless loop, hangs the command or touches my files.
+8. A test is never judged without the set-up and tear-down functions of its file.
 
 ## Other rules
 - Type hints, strings, f-strings, imaginary numbers and the body of `if __name__ == "__main__":` are
@@ -39,8 +40,11 @@
   `random.seed(0)`. What it prints is dropped. It can't read or change the user's files, make
   temporary ones, reach the network or start a program. It doesn't run on the main thread, so it
   can't handle signals.
-- Only the tests are called, and not `setup_module`, `setup_function` or the like. A test that
-  quietly needs one can seem to catch nothing.
+- A set-up or tear-down that a test's file imports by name counts as that file's own, as in pytest.
+  They're looked up once, after the imports, and a name that can't be called is ignored.
+- One that's async or a generator wouldn't run, so the tests that reach it have no credit.
+- A test that's missing or is a class gets no set-up, so a bug that removes a test isn't caught by
+  that test's set-up either.
 - A test that a kept test calls can still be called redundant.
 - A test only has credit if it passes on the original both alone and beside the other tests. It
   loses its credit if, when a catch is repeated, it fails both with the bug and on the original,

@@ -48,6 +48,20 @@ It exits with 0 after a report, 1 if the files can't be used or the report can't
 for a wrong command line. On four cores, 240 bugs and 200 tests took 13 seconds, and 1,200 bugs and
 500 tests took 120.
 
+## Set-up and tear-down
+Every run of a test, after its fresh imports, goes in this order: `setup_module`, `setup_function`,
+the test, `teardown_function`, `teardown_module`.
+- Each is optional, and only those of the test's own file are called. `setUpModule` and
+  `tearDownModule`, where present, take the place of the first and the last.
+- Each may take no argument, or one: the test's module for the outer two, and the test's function
+  for the inner two.
+- A failure or a skip in any of them is the test's own. If several things go wrong, the first
+  decides, and is the reason shown.
+- If a set-up fails or skips, nothing inside it runs, and neither does its own tear-down. Otherwise,
+  short of a hang or a crash, its tear-down runs, with a fresh limit if the test ran out of steps.
+- The inner two count towards the test's steps. The outer two each have a step limit of their own,
+  and aren't counted in the report. All four come under the test's limits on time and memory.
+
 ## The bugs
 | Code | Becomes |
 |-|-|
@@ -117,8 +131,8 @@ It's proved that nothing gets past these three checks.
   and each of them has to miss it, either there or alone.
 
 ## What's only tested
-- All of the Python, which proposes the bugs, finds the tests, runs them and says whether they
-  passed.
+- All of the Python, which proposes the bugs, finds the tests, runs them with their set-up and
+  tear-down, and says whether they passed.
 - The limits, and noticing that Python has hung or crashed.
 - The sandbox: that a test can't read or change your files, reach the network or start a program,
   and that what it prints is dropped.

@@ -1,7 +1,9 @@
 """The Python side of runner.stet."""
 import ast
+import builtins
 import contextlib
 import contextvars
+import functools
 import importlib
 import importlib.util
 import io
@@ -15,8 +17,15 @@ import types
 
 from stet import Outcome
 
+BUILTINS = vars(builtins)
+USUAL_BUILTINS = BUILTINS.copy()
+
 
 class OutOfSteps(BaseException):
+    pass
+
+
+class NotRun(Exception):
     pass
 
 
@@ -95,7 +104,7 @@ class Session:
         try:
             exec(self.compiled[name], vars(module))
         finally:
-            if self.steps <= self.step_limit:
+            if not self.is_out_of_steps():
                 self.steps = outside
 
     def replace_source(self, name, source):
@@ -107,6 +116,9 @@ class Session:
         if self.steps > self.step_limit:
             raise OutOfSteps("the step limit was reached")
         return True
+
+    def is_out_of_steps(self):
+        return self.steps > self.step_limit
 
     def drop_output(self):
         """Covers sys.__stdout__ and os.write too. An earlier test may have closed any of them."""
@@ -138,28 +150,98 @@ class Session:
                 break
         return " ".join(message.split()).encode(errors="backslashreplace").decode()
 
-    def call(self, test):
-        """Runs the test, or returns why it can't be run."""
-        function = getattr(self.import_afresh(test.module), test.name, None)
+
+class Attempt:
+    """One run of a test, from its imports to its last tear-down."""
+
+    def __init__(self, session):
+        self.session = session
+        self.context = contextvars.Context()  # This resets decimal's rounding.
+        self.trouble = None  # This is the first thing that went wrong.
+
+    def run(self, test):
+        session = self.session
+        if not self.goes_well(self.load, test) or not self.goes_well(self.setup_module):
+            return self.trouble
+
+        session.steps = 0
+        if self.goes_well(self.setup_function):
+            self.goes_well(self.test)
+            if session.is_out_of_steps():
+                session.steps = 0
+            self.goes_well(self.teardown_function)
+
+        steps, session.steps = session.steps, 0
+        self.goes_well(self.teardown_module)
+        return Outcome.passed(steps) if self.trouble is None else self.trouble
+
+    def load(self, test):
+        module = self.session.import_afresh(test.module)
+        function = getattr(module, test.name, None)
         if not callable(function):
-            return "there is no such function"
+            raise NotRun("there is no such function")
+        if isinstance(function, type):
+            raise NotRun("only a plain function can be run as a test")
 
-        # These would seem to pass, without having run any of their checks.
-        unrun = types.CoroutineType, types.GeneratorType, types.AsyncGeneratorType
-        if isinstance(function, type) or isinstance(function(), unrun):
-            return "only a plain function can be run as a test"
-        return None
+        self.setup_module = fixture(module, ["setUpModule", "setup_module"], module)
+        self.setup_function = fixture(module, ["setup_function"], function)
+        self.test = functools.partial(call_plain, "a test", function)
+        self.teardown_function = fixture(module, ["teardown_function"], function)
+        self.teardown_module = fixture(module, ["tearDownModule", "teardown_module"], module)
 
-    def outcome(self, test):
+    def goes_well(self, part, *arguments):
+        trouble = None
         try:
-            reason = contextvars.Context().run(self.call, test)  # This resets decimal's rounding.
-            outcome = Outcome.passed(self.steps) if reason is None else Outcome.not_run(reason)
+            self.context.run(part, *arguments)
+        except NotRun as refusal:
+            trouble = Outcome.not_run(refusal.args[0])
         except BaseException as error:
-            reason = self.describe(error)
-            outcome = Outcome.not_run(reason) if is_skip(error) else Outcome.failed(reason)
+            trouble = self.outcome_of(error)
 
-        # The test may have caught OutOfSteps.
-        return Outcome.out_of_steps if self.steps > self.step_limit else outcome
+        if self.session.is_out_of_steps():  # The part may have caught OutOfSteps.
+            trouble = Outcome.out_of_steps
+        if self.trouble is None:
+            self.trouble = trouble
+        return trouble is None
+
+    def outcome_of(self, error):
+        patched = BUILTINS.copy()  # The tear-down hasn't undone the test's patches yet.
+        BUILTINS.update(USUAL_BUILTINS)
+        try:
+            reason = self.session.describe(error)
+            return Outcome.not_run(reason) if is_skip(error) else Outcome.failed(reason)
+        finally:
+            BUILTINS.update(patched)
+
+
+def fixture(module, names, argument):
+    """Returns a call of the first of these functions that the module has, if it has any."""
+    for name in names:
+        function = vars(module).get(name)
+        if callable(function):
+            arguments = [argument] if takes_argument(function) else []
+            return functools.partial(call_plain, name, function, *arguments)
+    return lambda: None
+
+
+def takes_argument(function):
+    import inspect  # At the top, this would slow down each process.
+
+    try:
+        signature = inspect.signature(function, follow_wrapped=False)
+        if any(each.kind is each.VAR_POSITIONAL for each in signature.parameters.values()):
+            signature = inspect.signature(function)  # A decorator passes on whatever it's given.
+        signature.bind(None)
+    except (TypeError, ValueError):  # Some built-in functions have no signature.
+        return False
+    return True
+
+
+def call_plain(role, function, *arguments):
+    # These would seem to go well, without having run any of their body.
+    unrun = types.CoroutineType, types.GeneratorType, types.AsyncGeneratorType
+    if function(*arguments).__class__ in unrun:
+        raise NotRun(f"only a plain function can be run as {role}")
 
 
 def is_skip(error):
@@ -192,7 +274,7 @@ def run(modules, tests, budget, pause_after):
     pause_at = now() + pause_after.total_seconds()
     outcomes = []
     for test in tests:
-        outcomes.append(session.outcome(test))
+        outcomes.append(Attempt(session).run(test))
         if now() >= pause_at:
             break
     return outcomes
@@ -200,6 +282,6 @@ def run(modules, tests, budget, pause_after):
 
 def run_twice(modules, test, second_source, budget):
     session = Session(modules, budget)
-    first = session.outcome(test)
+    first = Attempt(session).run(test)
     session.replace_source(modules[0].name, second_source)
-    return first, session.outcome(test)
+    return first, Attempt(session).run(test)

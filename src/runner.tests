@@ -188,7 +188,7 @@ fn Part.source(self, name: Str, argument: Str) -> Text {
   deed = match @deed {
     :returns => "pass"
     :raises => "raise KeyError('{name}')"
-    :skips => "raise unittest.SkipTest('{name}')"
+    :skips => "import unittest; raise unittest.SkipTest('{name}')"
     :loops => "while True: pass"
     :loops_quietly => "with contextlib.suppress(BaseException): any(0 for _ in iter(int, 1))"
   }
@@ -252,7 +252,7 @@ fn expect_as_modeled(around: [Part?; 4], test: Part) {
     _ = model.run("teardown_module", around[3])
   }
 
-  var checks = "import contextlib, math, sys, unittest\nmath.noted = ''\n" + test.source("test", "")
+  var checks = "import contextlib, math, sys\nmath.noted = ''\n" + test.source("test", "")
   for at, name in ["setup_module", "setup_function", "teardown_function", "teardown_module"] {
     argument = if name.ends_with("module") { "sys.modules['checks']" } else { "test" }
     if around[at] is some(part) { checks.add(part.source(name, argument)) }
@@ -268,6 +268,7 @@ fn expect_as_modeled(around: [Part?; 4], test: Part) {
 }
 
 test "a test and the functions around it run as the rules say" (around: [Part?; 4], test: Part) {
+  set_time_limit(120s)  // Each run starts a process.
   expect_as_modeled(around, test)
 }
 
@@ -278,4 +279,75 @@ test "the rules hold for each deed of a test, with each deed of a tear-down" {
   second = Part { steps: 50, deed: each(Deed.all), takes_argument: true }
   light = Part { ..sound, steps: 1 }
   expect_as_modeled(each([sound, light, second, sound], [sound, light, sound, second]), first)
+}
+
+test "setUpModule and tearDownModule each take the place of the other name" {
+  (first, second) = each(("setUpModule", "setup_module"), ("tearDownModule", "teardown_module"))
+  checks = "def {first}(): pass\ndef {second}(): assert False\ndef test(): pass"
+  expect outcomes("", checks) == [:passed(1)]
+
+  mixed = "def setUpModule(): pass\ndef teardown_module(): 1 / 0\ndef test(): pass"
+  expect outcomes("", mixed) == [:failed("ZeroDivisionError: division by zero (checks.py, line 2)")]
+}
+
+test "a set-up is only called if the test's file defines or imports it" {
+  calc = "def setup_module(): raise KeyError"
+  expect outcomes(calc, "import calc\nsetup_function = None\ndef test(): pass") == [:passed(1)]
+  expect outcomes(calc, "from calc import setup_module\ndef test(): pass")
+    == [:failed("KeyError (calc.py, line 1)")]
+}
+
+test "a set-up gets its argument if it can take one, however it's made" {
+  setup = each(
+    "def setup_function(given=None): seen.add(given)",
+    "@mock.patch('os.sep', '')\ndef setup_function(given): seen.add(given)",
+    "@mock.patch('os.sep', '')\ndef setup_function(): seen.add(test)",
+    "@functools.wraps(lambda given: 0)\ndef setup_function(): seen.add(test)",
+    "setup_function = functools.partial(lambda to, given: to.add(given), seen)",
+    "class A:\n def set_up(self): seen.add(test)\nsetup_function = A().set_up",
+  )
+  checks = """
+    import functools
+    from unittest import mock
+    seen = set()
+    def test(): assert seen == \{test}
+    teardown_function = \{}.clear
+    {setup}
+    """
+  expect outcomes("", checks) is [:passed(2)]
+}
+
+test "a test doesn't pass if the body of its set-up or tear-down wouldn't run" {
+  name = each("setup_module", "setup_function", "teardown_function", "tearDownModule")
+  definition = each("async def {name}(): pass", "def {name}(): yield")
+  expect outcomes("", "{definition}\ndef test(): pass")
+    == [:not_run("only a plain function can be run as {name}")]
+}
+
+test "what a set-up does to decimal and the environment lasts until its tear-down" {
+  checks = """
+    import decimal, os
+    def setup_module(): decimal.setcontext(decimal.Context(prec=3)); os.environ["A"] = "1"
+    def test(): assert decimal.getcontext().prec == 3 and os.environ["A"] == "1"
+    teardown_module = test
+    """
+  expect outcomes("", checks) == [:passed(1)]
+}
+
+test "a failure is described as it was before the tear-down" {
+  checks = "cases = [1]\ndef test(): assert False, cases\ndef teardown_function(): cases.clear()"
+  expect outcomes("", checks) == [:failed("AssertionError: [1] (checks.py, line 2)")]
+}
+
+test "a test that fails while a built-in is patched is still described and torn down" {
+  name = each("len", "list", "reversed", "isinstance", "getattr", "str", "type", "max", "open")
+  checks = """
+    import builtins
+    usual = {name}
+    def setup_function(): builtins.{name} = None
+    def teardown_function(): builtins.{name} = usual
+    def test_a(): raise KeyError(1)
+    def test_b(): pass
+    """
+  expect outcomes("", checks) == [:failed("KeyError: 1 (checks.py, line 5)"), :passed(3)]
 }
