@@ -325,3 +325,32 @@ test "a tear-down tidies up for the next test" {
     """
   expect report_on([("calc.py", sums), ("test_calc.py", tests)]) == expected
 }
+
+test "the report warns of a kept test that needs a redundant one" {
+  tests = """
+    import math, calc
+    def test_add():
+        math.busy = True
+        assert calc.add(20) == 25
+    def test_tidy():
+        math.busy = False
+    def test_double():
+        assert not getattr(math, "busy", False)
+        assert calc.double(10) == 20
+    """
+  expected = """
+    The full suite catches 4 of 4 bugs, with 3 tests and 5 steps.
+    The smaller suite catches the same, with 2 tests and 4 steps.
+
+    Keep (2):
+      test_add     catches 2 bugs  dropping it loses #1 #2
+      test_double  catches 2 bugs  dropping it loses #3 #4
+
+    Kept, but failing when only the smaller suite runs (1):
+      test_double  AssertionError (test_calc.py, line 8)
+
+    Redundant (1):
+      test_tidy  catches nothing
+    """
+  expect report_on([("calc.py", sums), ("test_calc.py", tests)]) == expected
+}
