@@ -1,0 +1,101 @@
+import sim
+import ./projects { Limits, Project }
+import ./runner { Budget, Runner, Test }
+import ./trial
+
+const calc = "A = 1\nB = 1\nC = 1\nD = 1"
+
+// The made-up test at each position catches just the bug on that line of `calc`, so it's kept. In
+// the full suite each is followed by a test that only tidies up.
+data MadeUp { leaves: Leaves, in_a_mess: Deed, pace: Pace }
+type MadeUpSuite = List<MadeUp> where it.size <= 4
+type Leaves = as_found | messy | tidy
+
+table Deed      | reason: Str {
+  passes        | ""
+  skips         | "skipped"
+  fails_plainly | "failed"
+  hangs         | "ran out of time (see --timeout)"
+  crashes       | "crashed Python"
+}
+
+// These are around the point at which a run pauses, and within the time limit of 30 s.
+table Pace | ms: Int {
+  quick    | 0
+  medium   | 7000
+  slow     | 29_000
+}
+
+shared type FakeRunner { tests: List<MadeUp> }
+
+fn alone(source: Str, test: Test) -> Outcome {
+  is_caught = test.name.to_int() is some(at) and source.lines()[at] != calc.lines()[at]
+  if is_caught { :failed("caught") } else { :passed(1) }
+}
+
+FakeRunner is Runner {
+  fn list_tests(self, _modules: [Module], _module: Size, _budget: Budget) -> Runner.list_tests {
+    :ok(List.filled_by(2 * @tests.size, at => if at % 2 == 0 { "{at / 2}" } else { "tidy{at}" }))
+  }
+
+  fn run(self, modules: [Module], tests: [Test], _budget: Budget, pause: Duration) -> Runner.run {
+    var outcomes = List<Outcome>(), is_messy = false, ms = 0
+    for test in tests {
+      made_up = if test.name.to_int() is some(at) {
+        @tests[at]
+      } else {
+        MadeUp { leaves: :tidy, in_a_mess: :passes, pace: :quick }
+      }
+
+      ms += made_up.pace.ms
+      deed: Deed = if is_messy { made_up.in_a_mess } else { :passes }
+      if deed is :crashes { return :malformed }
+      if deed is :hangs { ms += 3_600_000 }
+      outcomes.push(match deed {
+        :passes | :hangs | :crashes => alone(modules[0].source, test)
+        :skips => :not_run(deed.reason)
+        :fails_plainly => :failed(deed.reason)
+      })
+
+      if made_up.leaves is not :as_found { is_messy = made_up.leaves is :messy }
+      if ms >= pause.ms() { break }
+    }
+
+    Sim.delay(ms)
+    :ok(outcomes)
+  }
+
+  fn run_twice(
+    self,
+    modules: [Module],
+    test: Test,
+    second: Str,
+    _budget: Budget,
+  ) -> Runner.run_twice {
+    :ok((alone(modules[0].source, test), alone(second, test)))
+  }
+}
+
+test "the warning lists just the kept tests that don't pass when they're run in order" (
+  tests: MadeUpSuite,
+) {
+  var rows = List<Text>(), is_messy = false
+  for at, test in tests {
+    if is_messy and test.in_a_mess is not :passes { rows.push("  {at}  {test.in_a_mess.reason}\n") }
+
+    // The later tests are run without one that stops Python.
+    if is_messy and test.in_a_mess is :hangs | :crashes { continue }
+    if test.leaves is not :as_found { is_messy = test.leaves is :messy }
+  }
+
+  modules: List<Module> = [Module { name: "calc", source: calc }, Module { name: "t", source: "" }]
+  limits = Limits { budget: Budget { steps: 9, megabytes: 9 }, time: 30s }
+  found = Bugs.find(calc)
+  with Runner = FakeRunner { tests } {
+    outcome = simulate(only: [], () => trial.run(Project { modules, limits }, found))
+    text = Report { modules, found, trial: outcome }.text()
+    title = "Kept, but failing when only the smaller suite runs"
+    expect text.contains(title) == not rows.is_empty()
+    expect rows.is_empty() or text.contains("\n{title} ({rows.size}):\n{rows.join("")}\nRedundant")
+  }
+}
