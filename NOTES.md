@@ -28,6 +28,7 @@
 6. Tests are only called the same if they catch exactly the same bugs.
 7. No bug, even an endless loop, hangs the command or touches my files.
 8. A test is never judged without the set-up and tear-down functions of its file.
+9. If a kept test fails on my original code when only the smaller suite runs, the report says so.
 
 ## Other rules
 - Type hints, strings, f-strings, imaginary numbers and the body of `if __name__ == "__main__":` are
@@ -45,6 +46,8 @@
 - One that's async or a generator wouldn't run, so the tests that reach it have no credit.
 - A test that's missing or is a class gets no set-up, so a bug that removes a test isn't caught by
   that test's set-up either.
+- When the smaller suite is run on the original, each test gets at least `--timeout`, and may get
+  more. If one hangs or crashes, the others are run again without it, and judged by that run.
 - A test that a kept test calls can still be called redundant.
 - A test only has credit if it passes on the original both alone and beside the other tests. It
   loses its credit if, when a catch is repeated, it fails both with the bug and on the original,

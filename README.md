@@ -86,12 +86,25 @@ fresh `os.environ`, but what it changes elsewhere in the standard library stays 
   it, that bug is listed as uncaught. And if another test catches the bug, one earlier patch is
   enough to hide your test's catch. Either way it can seem to catch nothing, so have tests undo
   their patches.
-- **A test that tidies up after another** is redundant if it catches nothing, though a kept test may
-  need it. So run the smaller suite before you delete the rest.
+- **A test that tidies up after another** may be redundant, though a kept test needs it. The
+  warning below tells you.
 - **The order of a set of strings** differs from one process to the next. The repeat also runs the
   test on the original, in the same process, so a test isn't kept for failing by that order alone.
   But it may have credit in one report and none in the next.
 - **The clock,** or anything else that varies within a process, can still get a test kept by chance.
+
+## When the smaller suite fails
+Last of all, the Keep list is run on the original, in its printed order and in one process. Any test
+that doesn't pass there is listed straight after Keep. The choice of tests and the exit status stay
+the same, so mend that before you delete the rest.
+
+```text
+Kept, but failing when only the smaller suite runs (1):
+  test_double  AssertionError (test_calc.py, line 8)
+```
+
+Each test still gets fresh imports and a fresh `os.environ`, so a mess that's left in those isn't
+noticed.
 
 ## What's proved
 These hold whatever Python answers, if the command gets as far as a report.

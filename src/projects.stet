@@ -61,14 +61,14 @@ pub spec fn ending_of(outcome: Outcome) -> Ending {
 
 // Whether a process was given the test with this source, and the test ended in this way.
 pub spec fn was_seen(source: Str, test: Test, ending: Ending) -> Bool {
-  any Project.run_in_one_process(_, given, tests) returned process {
+  any Project.run_in_one_process(_, given, tests, _) returned process {
     given == source and shows(process, tests, test, ending)
   }
 }
 
 // The same, of a process that ran no other test.
 pub spec fn was_seen_alone(source: Str, test: Test, ending: Ending) -> Bool {
-  any Project.run_in_one_process(_, given, tests) returned process {
+  any Project.run_in_one_process(_, given, tests, _) returned process {
     given == source and tests.size == 1 and shows(process, tests, test, ending)
   }
 }
@@ -100,13 +100,14 @@ pub fn Project.run_together(self, source: Str, tests: [Test]) -> List<Outcome> {
 
   // The first process is offered all of them.
   claim tests.is_empty()
-    or any Project.run_in_one_process(_, given, offered) returned _ {
+    or any Project.run_in_one_process(_, given, offered, _) returned _ {
       given == source and offered == tests
     }
 
   var outcomes = List<Outcome>()
   while outcomes.size < tests.size {
-    :answered(first_few) = @run_in_one_process(source, tests[outcomes.size..]) else break
+    :answered(first_few) =
+      @run_in_one_process(source, tests[outcomes.size..], @usual_pace()) else break
     outcomes.append(first_few)
   }
 
@@ -118,16 +119,60 @@ pub fn Project.run_together(self, source: Str, tests: [Test]) -> List<Outcome> {
 pub fn Project.run_alone(self, source: Str, test: Test) -> Outcome {
   claim was_seen_alone(source, test, ending_of(result))
 
-  match @run_in_one_process(source, [test]) {
+  match @run_in_one_process(source, [test], @usual_pace()) {
     :answered(outcomes) => outcomes[0]
     :hung => :out_of_time
     :crashed => :crashed
   }
 }
 
+// Runs the tests in one process, so that each meets all that the earlier ones left behind. One that
+// hangs or crashes is picked out, and the others are run again without it. The first `finishing`
+// tests are known to do neither.
+pub fn Project.run_in_order(
+  self,
+  source: Str,
+  tests: [Test],
+  finishing: Size = 0,
+) -> List<Outcome> {
+  if tests.is_empty() { return [] }
+  var process = @run_to_end(source, tests)
+  if process is :answered(outcomes) { return outcomes }
+
+  var culprit = tests.size - 1
+  for last in finishing..tests.size - 1 {
+    shorter = @run_to_end(source, tests[..last + 1])
+    if shorter is :answered(_) { continue }
+    (process, culprit) = (shorter, last)
+    break
+  }
+
+  var outcomes = @run_in_order(source, tests[..culprit] + tests[culprit + 1..], culprit)
+  outcomes.insert(culprit, if process is :hung { :out_of_time } else { :crashed })
+  outcomes
+}
+
+// Starts over with more time whenever the run pauses. One long limit would be as slow to end a
+// hang.
+fn Project.run_to_end(self, source: Str, tests: [Test]) -> Process {
+  var pause_after = @usual_pace().pause_after
+  loop {
+    pace = Pace { pause_after, time: pause_after + @limits.time }
+    process = @run_in_one_process(source, tests, pace)
+    if not (process is :answered(outcomes) and outcomes.size < tests.size) { return process }
+    pause_after = pause_after * 2
+  }
+}
+
+// A process starts no test after `pause_after`, and is taken to have hung after `time`.
+data Pace { pause_after: Duration, time: Duration }
+
+// Pausing early keeps a long suite of quick tests within the time limit.
+fn Project.usual_pace(self) -> Pace { Pace { pause_after: @limits.time / 4, time: @limits.time } }
+
 type Process = answered(List<Outcome>) | hung | crashed
 
-fn Project.run_in_one_process(self, source: Str, tests: [Test]) -> Process {
+fn Project.run_in_one_process(self, source: Str, tests: [Test], pace: Pace) -> Process {
   claim if result is :answered(outcomes) { 1 <= outcomes.size <= tests.size }
 
   // Python is asked about just this source and these tests, and its answer is passed on unchanged.
@@ -137,11 +182,11 @@ fn Project.run_in_one_process(self, source: Str, tests: [Test]) -> Process {
 
   claim if result is :answered(outcomes) { Runner.run returned :ok(outcomes) }
 
-  tasks.isolated(() => @ask_to_run(source, tests)) catch _ { :crashed }
+  tasks.isolated(() => @ask_to_run(source, tests, pace)) catch _ { :crashed }
 }
 
 // Panics if Python crashes.
-fn Project.ask_to_run(self, source: Str, tests: [Test]) -> Process {
+fn Project.ask_to_run(self, source: Str, tests: [Test], pace: Pace) -> Process {
   // A proper answer is never taken for a hang or a crash, which would count as a catch.
   claim (result is :answered(_))
     == any Runner.run(_, _, _, _) returned answer {
@@ -150,10 +195,9 @@ fn Project.ask_to_run(self, source: Str, tests: [Test]) -> Process {
 
   claim Runner.run called
 
-  // Pausing early keeps a long suite of quick tests within the time limit.
   answer = tasks.limit_waits(
-    @limits.time,
-    () => Runner.run(@modules_with(source), tests, @limits.budget, @limits.time / 4),
+    pace.time,
+    () => Runner.run(@modules_with(source), tests, @limits.budget, pace.pause_after),
   )
 
   match answer {

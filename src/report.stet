@@ -9,11 +9,14 @@ pub data Report { modules: [Module], found: read Bugs, trial: read Trial }
 
 pub fn Report.text(self) -> Text {
   var kept = List<List<Text>>(), redundant = List<List<Text>>(), broken = List<List<Text>>()
-  var kept_steps = 0
+  var kept_but_failing = List<List<Text>>(), kept_steps = 0
   for test, verdict in verdicts.judge(@trial.results) {
     name = @name(test)
     match verdict {
       :keep(only_catches) => {
+        outcome = @trial.in_smaller_suite[kept.size]
+        if outcome is not :passed(_) { kept_but_failing.push([name, why_not_passed(outcome)]) }
+
         caught = @trial.results.caught_by(test).size.with_noun("bug")
         kept.push([name, "catches {caught}", "dropping it loses {numbers(only_catches)}"])
         kept_steps += @trial.results.rows[test].steps
@@ -21,13 +24,14 @@ pub fn Report.text(self) -> Text {
       :same_as(other) => redundant.push([name, "catches the same bugs as {@name(other)}"])
       :covered_by(others) => redundant.push([name, "is covered by {@names(others)}"])
       :catches_nothing => redundant.push([name, "catches nothing"])
-      :no_credit => broken.push([name, why_no_credit(@trial.on_original[test])])
+      :no_credit => broken.push([name, why_not_passed(@trial.on_original[test])])
     }
   }
 
   uncaught = @trial.results.uncaught()
   @summary(uncaught.size, kept.size, kept_steps)
     + section("Keep", kept)
+    + section("Kept, but failing when only the smaller suite runs", kept_but_failing)
     + section("Redundant", redundant)
     + section("No credit, for failing on the original", broken)
     + section("Bugs that nothing caught", uncaught.map(bug => @bug_row(bug)))
@@ -87,13 +91,13 @@ fn Report.names(self, tests: [Int]) -> Text { tests.map(test => @name(test)).joi
 
 fn numbers(positions: [Int]) -> Text { positions.map(bug => "#{bug + 1}").join(" ") }
 
-fn why_no_credit(outcome: Outcome) -> Text {
+fn why_not_passed(outcome: Outcome) -> Text {
   match outcome {
     :failed(reason) | :not_run(reason) => reason
     :out_of_steps => "ran out of steps (see --steps)"
     :out_of_time => "ran out of time (see --timeout)"
     :crashed => "crashed Python"
-    :passed(_) => panic("a test that passes on the original has credit")
+    :passed(_) => panic("only a test that didn't pass is given a reason")
   }
 }
 

@@ -11,7 +11,12 @@ import ./projects { Project, ending_of, was_seen, was_seen_alone }
 import ./runner { Outcome, Runner, Test }
 import ./suite
 
-pub data Trial { tests: List<Test>, on_original: List<Outcome>, results: Table }
+pub data Trial {
+  tests: List<Test>,
+  on_original: List<Outcome>,
+  results: Table,
+  in_smaller_suite: List<Outcome>,  // Each kept test's, when only those run on the original.
+}
 
 // Whether the table has a row for each outcome, with credit for just the passes.
 spec fn has_rows_for(results: Table, on_original: [Outcome]) -> Bool {
@@ -85,7 +90,9 @@ pub fn run(project: Project, found: Bugs) -> Trial {
   batches = List.filled_by(found.edits.size, bug => Batch { bug, order })
   catches = find_catches(project, found, tests, batches)
   results = confirmed_table(project, found, tests, edit on_original, catches)
-  Trial { tests, on_original, results }
+  smaller_suite = suite.choose(results).map(test => tests[test])
+  in_smaller_suite = project.run_in_order(found.original, smaller_suite)
+  Trial { tests, on_original, results, in_smaller_suite }
 }
 
 data Catch { test: Int, bug: Int }

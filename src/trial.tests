@@ -234,8 +234,8 @@ type Deed = passes | skips | fails_plainly | hangs | crashes
 data MadeUp { deeds: [Deed; 4], meddles: Bool }
 type MadeUpSuite = List<MadeUp> where it.size <= 6
 
-// Answers for at most `batch` tests at a time. A test's name is its position. One of the `hiders`
-// makes each later test in its process pass.
+// Answers for at most `batch` tests in each 7.5 s, which is the usual time before a pause. A test's
+// name is its position. One of the `hiders` makes each later test in its process pass.
 shared type FakeRunner {
   sources: List<Text>,
   tests: List<MadeUp>,
@@ -264,9 +264,9 @@ FakeRunner is Runner {
     :ok(List.filled_by(@tests.size, test => "{test}"))
   }
 
-  fn run(self, modules: [Module], tests: [Test], _budget: Budget, _pause: Duration) -> Runner.run {
+  fn run(self, modules: [Module], tests: [Test], _budget: Budget, pause: Duration) -> Runner.run {
     var outcomes = List<Outcome>(), is_spoiled = false, is_hidden = false
-    for test in tests.first_items(@batch) {
+    for test in tests.first_items(@batch * (pause / 7.5s)) {
       deed: Deed = if is_hidden { :passes } else { @deed(modules[0].source, test) }
       if deed is :hangs { Sim.delay(60_000) }
       if deed is :crashes { return :malformed }
