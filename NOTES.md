@@ -44,6 +44,8 @@
 - A set-up or tear-down that a test's file imports by name counts as that file's own, as in pytest.
   They're looked up once, after the imports, and a name that can't be called is ignored.
 - One that's async or a generator wouldn't run, so the tests that reach it have no credit.
+- If a test hangs or crashes in a project that has a tear-down, it's run once more, as far as the
+  first thing that goes wrong, since that decides. So such a hang is waited for twice.
 - A test that's missing or is a class gets no set-up, so a bug that removes a test isn't caught by
   that test's set-up either.
 - When the smaller suite is run on the original, each test gets at least `--timeout`, and may get

@@ -61,14 +61,14 @@ pub spec fn ending_of(outcome: Outcome) -> Ending {
 
 // Whether a process was given the test with this source, and the test ended in this way.
 pub spec fn was_seen(source: Str, test: Test, ending: Ending) -> Bool {
-  any Project.run_in_one_process(_, given, tests, _) returned process {
+  any Project.run_in_one_process(_, given, tests, _, _) returned process {
     given == source and shows(process, tests, test, ending)
   }
 }
 
 // The same, of a process that ran no other test.
 pub spec fn was_seen_alone(source: Str, test: Test, ending: Ending) -> Bool {
-  any Project.run_in_one_process(_, given, tests, _) returned process {
+  any Project.run_in_one_process(_, given, tests, _, _) returned process {
     given == source and tests.size == 1 and shows(process, tests, test, ending)
   }
 }
@@ -100,7 +100,7 @@ pub fn Project.run_together(self, source: Str, tests: [Test]) -> List<Outcome> {
 
   // The first process is offered all of them.
   claim tests.is_empty()
-    or any Project.run_in_one_process(_, given, offered, _) returned _ {
+    or any Project.run_in_one_process(_, given, offered, _, _) returned _ {
       given == source and offered == tests
     }
 
@@ -119,11 +119,26 @@ pub fn Project.run_together(self, source: Str, tests: [Test]) -> List<Outcome> {
 pub fn Project.run_alone(self, source: Str, test: Test) -> Outcome {
   claim was_seen_alone(source, test, ending_of(result))
 
-  match @run_in_one_process(source, [test], @usual_pace()) {
-    :answered(outcomes) => outcomes[0]
-    :hung => :out_of_time
-    :crashed => :crashed
+  process = @run_in_one_process(source, [test], @usual_pace())
+  if process is :answered(outcomes) { return outcomes[0] }
+
+  if not @may_tear_down() { return first_trouble(process, process) }
+  first_trouble(process, @run_in_one_process(source, [test], @usual_pace(), stops_at_trouble: true))
+}
+
+// A hang or a crash in a tear-down takes with it whatever had gone wrong with the test before. So
+// the run is made again, just as far as the last test's first trouble.
+fn first_trouble(stopped: Process, again: Process) -> Outcome {
+  if again is :answered(outcomes) and outcomes.last() is some(last) and last is not :passed(_) {
+    return last
   }
+
+  if stopped is :hung { :out_of_time } else { :crashed }
+}
+
+// This saves waiting twice for each hang in a project that has no tear-down.
+fn Project.may_tear_down(self) -> Bool {
+  @modules.any(module => module.source.lower_ascii().contains("teardown"))
 }
 
 // Runs the tests in one process, so that each meets all that the earlier ones left behind. One that
@@ -147,18 +162,24 @@ pub fn Project.run_in_order(
     break
   }
 
+  again = if @may_tear_down() {
+    @run_to_end(source, tests[..culprit + 1], stops_at_trouble: true)
+  } else {
+    process
+  }
+
   var outcomes = @run_in_order(source, tests[..culprit] + tests[culprit + 1..], culprit)
-  outcomes.insert(culprit, if process is :hung { :out_of_time } else { :crashed })
+  outcomes.insert(culprit, first_trouble(process, again))
   outcomes
 }
 
 // Starts over with more time whenever the run pauses. One long limit would be as slow to end a
 // hang.
-fn Project.run_to_end(self, source: Str, tests: [Test]) -> Process {
+fn Project.run_to_end(self, source: Str, tests: [Test], stops_at_trouble: Bool = false) -> Process {
   var pause_after = @usual_pace().pause_after
   loop {
     pace = Pace { pause_after, time: pause_after + @limits.time }
-    process = @run_in_one_process(source, tests, pace)
+    process = @run_in_one_process(source, tests, pace, stops_at_trouble)
     if not (process is :answered(outcomes) and outcomes.size < tests.size) { return process }
     pause_after = pause_after * 2
   }
@@ -172,24 +193,36 @@ fn Project.usual_pace(self) -> Pace { Pace { pause_after: @limits.time / 4, time
 
 type Process = answered(List<Outcome>) | hung | crashed
 
-fn Project.run_in_one_process(self, source: Str, tests: [Test], pace: Pace) -> Process {
+fn Project.run_in_one_process(
+  self,
+  source: Str,
+  tests: [Test],
+  pace: Pace,
+  stops_at_trouble: Bool = false,
+) -> Process {
   claim if result is :answered(outcomes) { 1 <= outcomes.size <= tests.size }
 
   // Python is asked about just this source and these tests, and its answer is passed on unchanged.
-  claim before Runner.run(modules, sent, budget, _) {
+  claim before Runner.run(modules, sent, budget, _, _) {
     @is_sent_as(modules, source) and sent == tests and budget == @limits.budget
   }
 
   claim if result is :answered(outcomes) { Runner.run returned :ok(outcomes) }
 
-  tasks.isolated(() => @ask_to_run(source, tests, pace)) catch _ { :crashed }
+  tasks.isolated(() => @ask_to_run(source, tests, pace, stops_at_trouble)) catch _ { :crashed }
 }
 
 // Panics if Python crashes.
-fn Project.ask_to_run(self, source: Str, tests: [Test], pace: Pace) -> Process {
+fn Project.ask_to_run(
+  self,
+  source: Str,
+  tests: [Test],
+  pace: Pace,
+  stops_at_trouble: Bool,
+) -> Process {
   // A proper answer is never taken for a hang or a crash, which would count as a catch.
   claim (result is :answered(_))
-    == any Runner.run(_, _, _, _) returned answer {
+    == any Runner.run(_, _, _, _, _) returned answer {
       answer is :ok(outcomes) and 1 <= outcomes.size <= tests.size
     }
 
@@ -197,7 +230,13 @@ fn Project.ask_to_run(self, source: Str, tests: [Test], pace: Pace) -> Process {
 
   answer = tasks.limit_waits(
     pace.time,
-    () => Runner.run(@modules_with(source), tests, @limits.budget, pace.pause_after),
+    () => Runner.run(
+      @modules_with(source),
+      tests,
+      @limits.budget,
+      pace.pause_after,
+      stops_at_trouble,
+    ),
   )
 
   match answer {

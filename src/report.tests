@@ -38,7 +38,14 @@ FakeRunner is Runner {
     :ok(List.filled_by(2 * @tests.size, at => if at % 2 == 0 { "{at / 2}" } else { "tidy{at}" }))
   }
 
-  fn run(self, modules: [Module], tests: [Test], _budget: Budget, pause: Duration) -> Runner.run {
+  fn run(
+    self,
+    modules: [Module],
+    tests: [Test],
+    _budget: Budget,
+    pause: Duration,
+    _stops: Bool,
+  ) -> Runner.run {
     var outcomes = List<Outcome>(), is_messy = false, ms = 0
     for test in tests {
       made_up = if test.name.to_int() is some(at) {

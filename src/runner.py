@@ -154,8 +154,9 @@ class Session:
 class Attempt:
     """One run of a test, from its imports to its last tear-down."""
 
-    def __init__(self, session):
+    def __init__(self, session, stops_at_trouble=False):
         self.session = session
+        self.stops_at_trouble = stops_at_trouble
         self.context = contextvars.Context()  # This resets decimal's rounding.
         self.trouble = None  # This is the first thing that went wrong.
 
@@ -190,6 +191,9 @@ class Attempt:
         self.teardown_module = fixture(module, ["tearDownModule", "teardown_module"], module)
 
     def goes_well(self, part, *arguments):
+        if self.stops_at_trouble and self.trouble is not None:
+            return False
+
         trouble = None
         try:
             self.context.run(part, *arguments)
@@ -268,13 +272,13 @@ def list_tests(modules, module, budget):
     return [name for name, value in list(vars(loaded).items()) if is_test(loaded, name, value)]
 
 
-def run(modules, tests, budget, pause_after):
+def run(modules, tests, budget, pause_after, stops_at_trouble):
     session = Session(modules, budget)
     now = time.monotonic  # A test may replace the module's clock.
     pause_at = now() + pause_after.total_seconds()
-    outcomes = []
-    for test in tests:
-        outcomes.append(Attempt(session).run(test))
+    outcomes, count = [], len(tests)
+    for number, test in enumerate(tests, 1):
+        outcomes.append(Attempt(session, stops_at_trouble and number == count).run(test))
         if now() >= pause_at:
             break
     return outcomes

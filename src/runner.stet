@@ -29,8 +29,14 @@ pub port Runner {
 
   // Runs the tests in order, importing the modules afresh for each. It starts no more once
   // `pause_after` has passed, so it may answer for just the first few, but always for at least one.
-  run(modules: [Module], tests: [Test], budget: Budget, pause_after: Duration) within forever
-    -> ok(List<Outcome>) | failed(glue.LibraryError)
+  // With `stops_at_trouble`, the last test gets no tear-down once something has gone wrong with it.
+  run(
+    modules: [Module],
+    tests: [Test],
+    budget: Budget,
+    pause_after: Duration,
+    stops_at_trouble: Bool,
+  ) within forever -> ok(List<Outcome>) | failed(glue.LibraryError)
 
   // Runs a test, and then again in the same process with another source for the first module.
   run_twice(modules: [Module], test: Test, second_source: Str, budget: Budget) within forever

@@ -11,8 +11,13 @@ fn names(calc: Str, checks: Str) -> List<Text> {
 
 fn outcomes(calc: Str, checks: Str, pause_after: Duration = 1m) -> List<Outcome> {
   tests = names(calc, checks).map(name => Test { module: 1, name })
-  :ok(found) =
-    Runner.run(modules(calc, checks), tests, budget, pause_after) else panic("it should run")
+  :ok(found) = Runner.run(
+    modules(calc, checks),
+    tests,
+    budget,
+    pause_after,
+    stops_at_trouble: false,
+  ) else panic("it should run")
   found
 }
 
@@ -146,7 +151,13 @@ test "importing and testing each have the whole step limit, wherever the import 
     :passed(to_test + 1)
   }
 
-  expect Runner.run(project, [Test { module: 1, name: "test" }], budget, 1m) == :ok([expected])
+  expect Runner.run(
+    project,
+    [Test { module: 1, name: "test" }],
+    budget,
+    1m,
+    stops_at_trouble: false,
+  ) == :ok([expected])
 }
 
 test "a module that reopens standard output doesn't break the later tests" {
@@ -261,8 +272,13 @@ fn expect_as_modeled(around: [Part?; 4], test: Part) {
   // This runs next, and is in a file that has no set-up.
   reader = "import math\ndef test(): raise KeyError(math.noted)"
   tests = [1, 0].map(module => Test { module, name: "test" })
-  :ok([ran, :failed(noted)]) =
-    Runner.run(modules(reader, checks), tests, budget, 1m) else panic("it should run")
+  :ok([ran, :failed(noted)]) = Runner.run(
+    modules(reader, checks),
+    tests,
+    budget,
+    1m,
+    stops_at_trouble: false,
+  ) else panic("it should run")
   expect summary(ran) == (model.troubles.first() else "passed in {counted}")
   expect noted == "KeyError: '{model.noted}' (calc.py, line 2)"
 }

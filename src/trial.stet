@@ -28,7 +28,7 @@ pub fn run(project: Project, found: Bugs) -> Trial {
   proved require found.original == project.modules[0].source
 
   // The tests only ever run on the original, or on a version that passed the one-change check.
-  claim before Runner.run(modules, _, _, _) { is_allowed(project, found, modules) }
+  claim before Runner.run(modules, _, _, _, _) { is_allowed(project, found, modules) }
   claim before Runner.run_twice(modules, _, second, _) {
     is_allowed(project, found, modules) and is_original_or_version(found, second)
   }

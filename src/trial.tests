@@ -264,7 +264,14 @@ FakeRunner is Runner {
     :ok(List.filled_by(@tests.size, test => "{test}"))
   }
 
-  fn run(self, modules: [Module], tests: [Test], _budget: Budget, pause: Duration) -> Runner.run {
+  fn run(
+    self,
+    modules: [Module],
+    tests: [Test],
+    _budget: Budget,
+    pause: Duration,
+    _stops: Bool,
+  ) -> Runner.run {
     var outcomes = List<Outcome>(), is_spoiled = false, is_hidden = false
     for test in tests.first_items(@batch * (pause / 7.5s)) {
       deed: Deed = if is_hidden { :passes } else { @deed(modules[0].source, test) }
