@@ -130,6 +130,11 @@ Of the table:
 - The tests only ever run on your own files, with the module either as it is or as one bug's
   version, which is the original with just that bug's piece of text replaced.
 
+Of the warning:
+- Unless it's empty, the final Keep list is given to one process, on the original, in its order and
+  with no other test. If that answers, the kept tests' outcomes are just what it said. If it hangs
+  or crashes, at least one of them is recorded as not passing. Finding which is only tested.
+
 The proofs start at Python's answers, and stop at the verdicts, before they're put into words. They
 don't show that the command ends.
 
@@ -146,9 +151,9 @@ It's proved that nothing gets past these three checks.
 ## What's only tested
 - All of the Python, which proposes the bugs, finds the tests, runs them with their set-up and
   tear-down, and says whether they passed.
-- The limits, and noticing that Python has hung or crashed.
+- The limits, noticing that Python has hung or crashed, and finding what had gone wrong before that.
 - The sandbox: that a test can't read or change your files, reach the network or start a program,
   and that what it prints is dropped.
 - Running uncaught bugs again in the opposite order, and preferring cheaper tests.
-- Reading the files, and wording the report: its names, numbers and counts, the code that it shows
-  for each bug, and `--table`.
+- Reading the files, and wording the report: its names, numbers and counts, the rows of the warning,
+  the code that it shows for each bug, and `--table`.

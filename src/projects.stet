@@ -129,6 +129,8 @@ pub fn Project.run_alone(self, source: Str, test: Test) -> Outcome {
 // A hang or a crash in a tear-down takes with it whatever had gone wrong with the test before. So
 // the run is made again, just as far as the last test's first trouble.
 fn first_trouble(stopped: Process, again: Process) -> Outcome {
+  claim result is not :passed(_)
+
   if again is :answered(outcomes) and outcomes.last() is some(last) and last is not :passed(_) {
     return last
   }
@@ -141,6 +143,21 @@ fn Project.may_tear_down(self) -> Bool {
   @modules.any(module => module.source.lower_ascii().contains("teardown"))
 }
 
+// Whether one process was given just these tests, in this order. Either these outcomes are its
+// whole answer, or it hung or crashed, and then one of them isn't a pass.
+pub spec fn ran_in_order(source: Str, tests: [Test], outcomes: [Outcome]) -> Bool {
+  any Project.run_in_one_process(_, given, offered, _, stops_at_trouble) returned process {
+    given == source
+      and offered == tests
+      and not stops_at_trouble
+      and if process is :answered(all) {
+        all == outcomes
+      } else {
+        any outcome in outcomes { outcome is not :passed(_) }
+      }
+  }
+}
+
 // Runs the tests in one process, so that each meets all that the earlier ones left behind. One that
 // hangs or crashes is picked out, and the others are run again without it. The first `finishing`
 // tests are known to do neither.
@@ -150,6 +167,10 @@ pub fn Project.run_in_order(
   tests: [Test],
   finishing: Size = 0,
 ) -> List<Outcome> {
+  claim result.size == tests.size
+  claim tests.is_empty() or ran_in_order(source, tests, result)
+  claim before Runner.run(modules, _, _, _, _) { @is_sent_as(modules, source) }
+
   if tests.is_empty() { return [] }
   var process = @run_to_end(source, tests)
   if process is :answered(outcomes) { return outcomes }
@@ -176,6 +197,11 @@ pub fn Project.run_in_order(
 // Starts over with more time whenever the run pauses. One long limit would be as slow to end a
 // hang.
 fn Project.run_to_end(self, source: Str, tests: [Test], stops_at_trouble: Bool = false) -> Process {
+  claim if result is :answered(outcomes) { outcomes.size == tests.size }
+  claim any Project.run_in_one_process(_, given, offered, _, stops) returned process {
+    given == source and offered == tests and stops == stops_at_trouble and process == result
+  }
+
   var pause_after = @usual_pace().pause_after
   loop {
     pace = Pace { pause_after, time: pause_after + @limits.time }
@@ -203,8 +229,11 @@ fn Project.run_in_one_process(
   claim if result is :answered(outcomes) { 1 <= outcomes.size <= tests.size }
 
   // Python is asked about just this source and these tests, and its answer is passed on unchanged.
-  claim before Runner.run(modules, sent, budget, _, _) {
-    @is_sent_as(modules, source) and sent == tests and budget == @limits.budget
+  claim before Runner.run(modules, sent, budget, _, stops) {
+    @is_sent_as(modules, source)
+      and sent == tests
+      and budget == @limits.budget
+      and stops == stops_at_trouble
   }
 
   claim if result is :answered(outcomes) { Runner.run returned :ok(outcomes) }

@@ -7,7 +7,7 @@ import ./evidence {
   passed_together, is_allowed, is_original_or_version, was_caught, was_confirmed, was_ever_seen,
   was_missed, was_missed_alone, was_missed_among, was_missed_by_all, were_losses_tried,
 }
-import ./projects { Project, ending_of, was_seen, was_seen_alone }
+import ./projects { Project, ending_of, ran_in_order, was_seen, was_seen_alone }
 import ./runner { Outcome, Runner, Test }
 import ./suite
 
@@ -84,12 +84,30 @@ pub fn run(project: Project, found: Bugs) -> Trial {
   // it, and each of them missed that bug, either there or alone.
   claim if succeeds { were_losses_tried(found, result.tests, result.results) }
 
+  // The smaller suite was run on the original, and it's only said to pass if it did in one process.
+  claim if succeeds {
+    kept = suite.choose(result.results)
+    result.in_smaller_suite.size == kept.size
+      and (kept.is_empty()
+        or ran_in_order(
+          found.original,
+          kept.map(test => result.tests[test]),
+          result.in_smaller_suite,
+        ))
+  }
+
   tests = project.find_tests()
   var on_original = run_on_original(project, found.original, tests)
   order = credited(on_original)
   batches = List.filled_by(found.edits.size, bug => Batch { bug, order })
   catches = find_catches(project, found, tests, batches)
   results = confirmed_table(project, found, tests, edit on_original, catches)
+  prove every test, row in results.rows {
+    every bug in 0..found.edits.size {
+      if row.fails_on.has(bug) { was_caught(found, tests, test, bug) }
+    }
+  }
+
   smaller_suite = suite.choose(results).map(test => tests[test])
   in_smaller_suite = project.run_in_order(found.original, smaller_suite)
   Trial { tests, on_original, results, in_smaller_suite }
