@@ -44,9 +44,15 @@ library is there, so no pytest.
 | `--timeout TIME` | 10s | Limits a test's time, for work that takes no steps, such as `10 ** 10 ** 10` |
 | `--memory MB` | 1024 | Limits the memory of the process that a test runs in |
 
+Running into a limit with a bug is a catch, even by one step. So keep `--steps` well above what your
+slowest test takes, or a bug that only adds a little work will count as caught.
+
 It exits with 0 after a report, 1 if the files can't be used or the report can't be written, and 2
 for a wrong command line. On four cores, 240 bugs and 200 tests took 13 seconds, and 1,200 bugs and
 500 tests took 120.
+
+No test can be dropped from the smaller suite without losing a bug, but it isn't always the smallest
+suite that would do.
 
 ## Set-up and tear-down
 Every run of a test, after its fresh imports, goes in this order: `setup_module`, `setup_function`,
@@ -86,25 +92,27 @@ fresh `os.environ`, but what it changes elsewhere in the standard library stays 
   it, that bug is listed as uncaught. And if another test catches the bug, one earlier patch is
   enough to hide your test's catch. Either way it can seem to catch nothing, so have tests undo
   their patches.
-- **A test that tidies up after another** may be redundant, though a kept test needs it. The
-  warning below tells you.
 - **The order of a set of strings** differs from one process to the next. The repeat also runs the
   test on the original, in the same process, so a test isn't kept for failing by that order alone.
   But it may have credit in one report and none in the next.
 - **The clock,** or anything else that varies within a process, can still get a test kept by chance.
+  A test is trusted after two passes on the original and one repeat of a catch.
 
 ## When the smaller suite fails
-Last of all, the Keep list is run on the original, in its printed order and in one process. Any test
-that doesn't pass there is listed straight after Keep. The choice of tests and the exit status stay
-the same, so mend that before you delete the rest.
+A test is only kept for what it catches, so one that tidies up after another may be redundant. To
+warn you, the final Keep list is run on the original, in its printed order and in one process. Any
+test that doesn't pass there is listed straight after Keep. The choice of tests and the exit status
+stay the same, so mend that before you delete the rest.
 
 ```text
 Kept, but failing when only the smaller suite runs (1):
   test_double  AssertionError (test_calc.py, line 8)
 ```
 
-Each test still gets fresh imports and a fresh `os.environ`, so a mess that's left in those isn't
-noticed.
+- A test that a kept test calls may be redundant too, and **the warning doesn't cover that,** since
+  its function is still there in this run. Look for calls of a test before you delete it.
+- Each test still gets fresh imports and a fresh `os.environ`, so a mess that's left in your own
+  modules or in the environment isn't noticed either.
 
 ## What's proved
 These hold whatever Python answers, if the command gets as far as a report.
