@@ -1,5 +1,10 @@
 # Notes
 
+## Open question
+- Should a test lose its credit if it only needs something unavailable when there's a bug, as in
+  `if fee(11) != 16: pytest.exit("broken")`? For now it does, by rule 11, since nobody can tell
+  whether it would catch that bug. It's listed under "No credit, for failing on the original".
+
 ## Rules that must always hold
 1. The smaller suite catches every bug that my full suite caught.
 2. If I drop any test from the smaller suite, I lose at least one bug.
@@ -8,8 +13,10 @@
 5. The bugs listed as uncaught are exactly those that none of my tests caught.
 6. Tests are only called the same if they catch exactly the same bugs.
 7. No bug, even an endless loop, hangs the command or touches my files.
-8. A test is never judged without the set-up and tear-down functions of its file.
+8. No test is judged without the set-ups, fixtures and tear-downs that apply to it.
 9. If a kept test fails on my original code when only the smaller suite runs, the report says so.
+10. If a redundant test shares its code with a kept test, the report says so.
+11. A test that needs something unavailable is never kept or called redundant.
 
 ## Other rules
 - A row of the table is a test, and two rows are equivalent if they catch exactly the same bugs.
@@ -27,17 +34,35 @@
   are looked up once, after the imports, and a name that can't be called is ignored.
 - A set-up or tear-down that's async or a generator wouldn't run, so the tests that reach it have no
   credit.
-- If a test hangs or crashes in a project that has a tear-down, it's run once more, as far as the
-  first thing that goes wrong, since that decides. So such a hang is waited for twice.
-- A test that's missing or is a class gets no set-up, so a bug that removes a test isn't caught by
-  that test's set-up either.
+- If a test hangs or crashes in a project that has a tear-down or a `TestCase`, or uses pytest, it's
+  run once more, as far as the first thing that goes wrong, since that decides. So such a hang is
+  waited for twice.
+- A test that's missing or marked gets no set-up, so a bug that removes a test or a row isn't caught
+  by that test's set-up either.
 - When the smaller suite is run on the original, each test gets at least `--timeout`, and may get
   more. If one hangs or crashes, the others are run again without it, and judged by that run.
 - A test only has credit if it passes on the original both alone and beside the other tests. It
   loses its credit if, when a catch is repeated, it fails both with the bug and on the original,
   unless the second failure only comes of a mess that the first one left.
-- Test classes, async tests and generators aren't run. They're listed with no credit, as are tests
-  that need arguments, so that nobody takes them for redundant.
+- Async tests and generators aren't run, even as methods. They're listed with no credit, so that
+  nobody takes them for redundant.
+- A test or a class that a file imports belongs to the file that it's written in.
+- A method that overrides another isn't inherited: it goes where it's written, and has its own code.
+- A `Test…` class inside a plain one is shown as `Outer::Inner::method`. It gets the outer one's
+  marks, fixtures and `setup_class`.
+- A `TestCase` that has both styles of set-up gets both, as in pytest. A plain class's `setUp` and
+  the like are only called if it lacks pytest's name for them.
+- The instance is made before any set-up, and its `__init__` doesn't count towards the test's steps.
+- Registered clean-ups run even if the set-up failed, and the module's run for functions too.
+- As in pytest, the methods of a `TestCase` get no rows, and no fixtures as arguments.
+- A mark to skip comes before a mark as failing, and both come before what the test needs. Needing
+  something comes before anything else that went wrong in the run.
+- Just naming something unavailable needs it, as in `from pytest import warns` or a type hint.
+- A test that uses a fixture with `params` is one test, and is said to need that fixture.
+- With several `parametrize` marks, a row's position is among all the rows of its function. A
+  `parametrize` with no rows gives one test, which is marked as skipped.
+- A file whose rows can't be named, as when one has too few values, is refused.
+- A file that calls `pytest.skip(allow_module_level=True)` is listed as one test with no credit.
 - A test that a bug skips or removes, as by changing a value that its name is made from, doesn't
   catch that bug. One that's skipped on the original has no credit.
 - A bug that crashes Python is caught by the test that it crashed in. The runtime also logs the
