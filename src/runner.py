@@ -3,7 +3,6 @@ import ast
 import builtins
 import contextlib
 import contextvars
-import functools
 import importlib
 import importlib.util
 import io
@@ -13,8 +12,9 @@ import resource
 import sys
 import time
 import traceback
-import types
 
+from earn_keep.layers import NotRun, is_skip
+from earn_keep.plans import Plan
 from stet import Outcome
 
 BUILTINS = vars(builtins)
@@ -22,10 +22,6 @@ USUAL_BUILTINS = BUILTINS.copy()
 
 
 class OutOfSteps(BaseException):
-    pass
-
-
-class NotRun(Exception):
     pass
 
 
@@ -157,38 +153,49 @@ class Attempt:
     def __init__(self, session, stops_at_trouble=False):
         self.session = session
         self.stops_at_trouble = stops_at_trouble
-        self.context = contextvars.Context()  # This resets decimal's rounding.
         self.trouble = None  # This is the first thing that went wrong.
 
     def run(self, test):
-        session = self.session
-        if not self.goes_well(self.load, test) or not self.goes_well(self.setup_module):
-            return self.trouble
+        contextvars.Context().run(self.run_all, test)  # This resets decimal's rounding.
+        return Outcome.passed(self.steps) if self.trouble is None else self.trouble
 
-        session.steps = 0
-        if self.goes_well(self.setup_function):
-            self.goes_well(self.test)
-            if session.is_out_of_steps():
-                session.steps = 0
-            self.goes_well(self.teardown_function)
-
-        steps, session.steps = session.steps, 0
-        self.goes_well(self.teardown_module)
-        return Outcome.passed(steps) if self.trouble is None else self.trouble
+    def run_all(self, test):
+        if self.goes_well(self.load, test):
+            self.run_layers(self.plan.outer, self.run_outer, self.run_counted)
 
     def load(self, test):
-        module = self.session.import_afresh(test.module)
-        function = getattr(module, test.name, None)
-        if not callable(function):
-            raise NotRun("there is no such function")
-        if isinstance(function, type):
-            raise NotRun("only a plain function can be run as a test")
+        self.plan = Plan(self.session.import_afresh(test.module), test)
 
-        self.setup_module = fixture(module, ["setUpModule", "setup_module"], module)
-        self.setup_function = fixture(module, ["setup_function"], function)
-        self.test = functools.partial(call_plain, "a test", function)
-        self.teardown_function = fixture(module, ["teardown_function"], function)
-        self.teardown_module = fixture(module, ["tearDownModule", "teardown_module"], module)
+    def run_counted(self):
+        self.session.steps = 0
+        self.run_layers(self.plan.inner, self.run_inner, lambda: self.plan.run_test(self))
+        self.steps = self.session.steps
+
+    def run_layers(self, layers, run_part, run_inside):
+        """This calls no built-in function, since a set-up may have patched any of them."""
+        entered = []
+        for layer in layers:
+            is_set_up = run_part(layer.set_up)
+            entered.append((layer, is_set_up))
+            if not is_set_up:
+                break
+        else:
+            run_inside()
+
+        for layer, is_set_up in entered[::-1]:
+            if is_set_up:
+                run_part(layer.tear_down)
+            for clean_up in layer.clean_ups():
+                run_part(clean_up)
+
+    def run_outer(self, part):
+        self.session.steps = 0
+        return self.goes_well(part)
+
+    def run_inner(self, part, *arguments):
+        if self.session.is_out_of_steps():  # Only tear-downs are left, and they get a fresh limit.
+            self.session.steps = 0
+        return self.goes_well(part, *arguments)
 
     def goes_well(self, part, *arguments):
         if self.stops_at_trouble and self.trouble is not None:
@@ -196,7 +203,7 @@ class Attempt:
 
         trouble = None
         try:
-            self.context.run(part, *arguments)
+            part(*arguments)
         except NotRun as refusal:
             trouble = Outcome.not_run(refusal.args[0])
         except BaseException as error:
@@ -216,41 +223,6 @@ class Attempt:
             return Outcome.not_run(reason) if is_skip(error) else Outcome.failed(reason)
         finally:
             BUILTINS.update(patched)
-
-
-def fixture(module, names, argument):
-    """Returns a call of the first of these functions that the module has, if it has any."""
-    for name in names:
-        function = vars(module).get(name)
-        if callable(function):
-            arguments = [argument] if takes_argument(function) else []
-            return functools.partial(call_plain, name, function, *arguments)
-    return lambda: None
-
-
-def takes_argument(function):
-    import inspect  # At the top, this would slow down each process.
-
-    try:
-        signature = inspect.signature(function, follow_wrapped=False)
-        if any(each.kind is each.VAR_POSITIONAL for each in signature.parameters.values()):
-            signature = inspect.signature(function)  # A decorator passes on whatever it's given.
-        signature.bind(None)
-    except (TypeError, ValueError):  # Some built-in functions have no signature.
-        return False
-    return True
-
-
-def call_plain(role, function, *arguments):
-    # These would seem to go well, without having run any of their body.
-    unrun = types.CoroutineType, types.GeneratorType, types.AsyncGeneratorType
-    if function(*arguments).__class__ in unrun:
-        raise NotRun(f"only a plain function can be run as {role}")
-
-
-def is_skip(error):
-    """Importing unittest here would slow down each process, and only its users can skip."""
-    return isinstance(error, getattr(sys.modules.get("unittest"), "SkipTest", ()))
 
 
 def is_test(module, name, value):
