@@ -17,8 +17,8 @@ pub fn Project.find_tests(self) -> List<Test> {
       any Runner.list_tests(modules, listed, _) returned answer {
         modules == @modules
           and listed == module
-          and answer is :ok(names)
-          and every name in names { result.has(Test { module, name }) }
+          and answer is :ok(found)
+          and every test in found { result.has(test) }
       }
     }
   }
@@ -35,7 +35,7 @@ pub fn Project.find_tests(self) -> List<Test> {
     }
 
     match answer {
-      :ok(names) => for name in names { tests.push(Test { module, name }) }
+      :ok(found) => tests.append(found)
       :failed(error) => fail CantImport {
         module,
         reason: error.message.trim_prefix("ImportError: "),

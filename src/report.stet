@@ -83,8 +83,8 @@ fn Report.bug_row(self, bug: Int) -> List<Text> {
 // A test's file is only named if the tests come from several.
 fn Report.name(self, position: Int) -> Text {
   test = @trial.tests[position]
-  if @trial.tests.all(other => other.module == test.module) { return test.name }
-  "{@modules[test.module].name}.py::{test.name}"
+  if @trial.tests.all(other => other.module == test.module) { return test.title() }
+  "{@modules[test.module].name}.py::{test.title()}"
 }
 
 fn Report.names(self, tests: [Int]) -> Text { tests.map(test => @name(test)).join(", ") }

@@ -35,7 +35,8 @@ fn alone(source: Str, test: Test) -> Outcome {
 
 FakeRunner is Runner {
   fn list_tests(self, _modules: [Module], _module: Size, _budget: Budget) -> Runner.list_tests {
-    :ok(List.filled_by(2 * @tests.size, at => if at % 2 == 0 { "{at / 2}" } else { "tidy{at}" }))
+    names = List.filled_by(2 * @tests.size, at => if at % 2 == 0 { "{at / 2}" } else { "tidy{at}" })
+    :ok(names.map(name => Test { module: 1, name }))
   }
 
   fn run(

@@ -13,6 +13,7 @@ import sys
 import time
 import traceback
 
+from earn_keep.finding import find_tests
 from earn_keep.layers import NotRun, is_skip
 from earn_keep.plans import Plan
 from stet import Outcome
@@ -225,23 +226,12 @@ class Attempt:
             BUILTINS.update(patched)
 
 
-def is_test(module, name, value):
-    """Classes count, though they can't be run, so that the report shows they were left out."""
-    home = sys.modules.get(getattr(value, "__module__", None), module)
-    if home is not module and getattr(home, name, None) is value:  # It was imported.
-        return False
-    if isinstance(value, type):
-        return any(base.__name__.startswith("Test") for base in value.__mro__)
-    return name.startswith("test") and callable(value)
-
-
 def list_tests(modules, module, budget):
     session = Session(modules, budget)
     try:
-        loaded = session.import_afresh(module)
+        return find_tests(session.import_afresh(module), module)
     except BaseException as error:
         raise ImportError(session.describe(error)) from None
-    return [name for name, value in list(vars(loaded).items()) if is_test(loaded, name, value)]
 
 
 def run(modules, tests, budget, pause_after, stops_at_trouble):

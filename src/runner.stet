@@ -5,8 +5,14 @@ import glue
 // A Python file, which the other files import by this name.
 pub data Module { name: Text, source: Text }
 
-// A function in the module at this position.
-pub data Test { module: Size, name: Text }
+// A function or a method in the module at this position.
+pub data Test {
+  module: Size,
+  classes: List<Text> = [],  // These are the classes around a method, from the outside in.
+  name: Text,
+}
+
+pub fn Test.title(self) -> Text { (@classes + [@name]).join("::") }
 
 // A step is one call of a function, or one turn of a loop, in any of the given modules.
 pub data Budget { steps: Int, megabytes: Int }
@@ -23,9 +29,9 @@ pub type Outcome =
 pub fn Outcome.is_failure(self) -> Bool { self is not :passed(_) | :not_run(_) }
 
 pub port Runner {
-  // Imports a module and names its tests, in order.
+  // Imports a module and lists its tests, in order.
   list_tests(modules: [Module], module: Size, budget: Budget) within forever
-    -> ok(List<Text>) | failed(glue.LibraryError)
+    -> ok(List<Test>) | failed(glue.LibraryError)
 
   // Runs the tests in order, importing the modules afresh for each. It starts no more once
   // `pause_after` has passed, so it may answer for just the first few, but always for at least one.

@@ -4,13 +4,15 @@ fn modules(calc: Str, checks: Str) -> List<Module> {
   [Module { name: "calc", source: calc }, Module { name: "checks", source: checks }]
 }
 
-fn names(calc: Str, checks: Str) -> List<Text> {
+fn tests_in(calc: Str, checks: Str) -> List<Test> {
   :ok(found) = Runner.list_tests(modules(calc, checks), 1, budget) else panic("it should load")
   found
 }
 
+fn names(calc: Str, checks: Str) -> List<Text> { tests_in(calc, checks).map(test => test.title()) }
+
 fn outcomes(calc: Str, checks: Str, pause_after: Duration = 1m) -> List<Outcome> {
-  tests = names(calc, checks).map(name => Test { module: 1, name })
+  tests = tests_in(calc, checks)
   :ok(found) = Runner.run(
     modules(calc, checks),
     tests,
@@ -34,9 +36,10 @@ test "tests are found in order, without helpers or what was imported" {
     def test_b(): pass
     def helper(): pass
     def test_a(): pass
-    class Sums(TestCase): pass
+    class TestSums:
+      def test_c(self): pass
     """
-  expect names("def test_prime(n): pass", checks) == ["test_b", "test_a", "Sums"]
+  expect names("def test_prime(n): pass", checks) == ["test_b", "test_a", "TestSums::test_c"]
 }
 
 test "a test file that can't be imported says why" {
@@ -52,8 +55,14 @@ test "any exception fails a test" {
 
 test "a test whose body wouldn't run doesn't pass" {
   refused = Outcome.not_run("only a plain function can be run as a test")
-  expect outcomes("", "async def test_a(): pass\ndef test_b(): yield\nclass TestC: pass")
-    == [refused, refused, refused]
+  checks = """
+    async def test_a(): pass
+    def test_b(): yield
+    class TestC:
+      async def test_a(self): pass
+      def test_b(self): yield
+    """
+  expect outcomes("", checks) == [refused, refused, refused, refused]
 }
 
 test "each call and each turn of a loop is a step" {

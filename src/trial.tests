@@ -261,7 +261,7 @@ fn outcome_of(deed: Deed) -> Outcome {
 
 FakeRunner is Runner {
   fn list_tests(self, _modules: [Module], _module: Size, _budget: Budget) -> Runner.list_tests {
-    :ok(List.filled_by(@tests.size, test => "{test}"))
+    :ok(List.filled_by(@tests.size, test => Test { module: 1, name: "{test}" }))
   }
 
   fn run(

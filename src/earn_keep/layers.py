@@ -22,11 +22,17 @@ def layer_of(owner, set_ups, tear_downs, argument):
 def hook(owner, names, argument):
     """Returns a call of the first of these functions that the owner has, if it has any."""
     for name in names:
-        function = vars(owner).get(name)
+        function = attribute(owner, name)
         if callable(function):
             arguments = [argument] if takes_argument(function) else []
             return functools.partial(call_plain, name, function, *arguments)
     return lambda: None
+
+
+def attribute(owner, name):
+    """A module's __getattr__ isn't asked, since it may make up any name."""
+    is_module = isinstance(owner, types.ModuleType)
+    return vars(owner).get(name) if is_module else getattr(owner, name, None)
 
 
 def takes_argument(function):

@@ -1,0 +1,36 @@
+"""Finds the tests in a module that has been imported."""
+import sys
+
+from stet import Test
+
+
+def find_tests(module, position):
+    members = list(vars(module).items())
+    own = [(name, value) for name, value in members if not was_imported(module, name, value)]
+    return [Test(module=position, classes=classes, name=name) for classes, name in walk(own, {})]
+
+
+def was_imported(module, name, value):
+    home = sys.modules.get(getattr(value, "__module__", None), module)
+    return home is not module and getattr(home, name, None) is value
+
+
+def walk(members, around):
+    """Yields each test's classes and name. `around` has the name of each class that we're in."""
+    for name, value in members:
+        if not isinstance(value, type):
+            if name.startswith("test") and callable(value):
+                yield list(around.values()), name
+        elif name.startswith("Test") and value not in around:
+            yield from walk(members_of(value), {**around, value: name})
+
+
+def members_of(cls):
+    """They come as they're written, with the inherited ones first."""
+    names = [name for base in cls.__mro__[::-1] for name in vars(base) if owner(cls, name) is base]
+    return [(name, getattr(cls, name, None)) for name in names]
+
+
+def owner(cls, name):
+    """Returns the class that defines this member."""
+    return next(base for base in cls.__mro__ if name in vars(base))
