@@ -138,9 +138,12 @@ fn first_trouble(stopped: Process, again: Process) -> Outcome {
   if stopped is :hung { :out_of_time } else { :crashed }
 }
 
+// A project with none of these words runs nothing after a test has gone wrong.
+const tear_down_words: List<Text> = ["teardown", "testcase", "modulecleanup", "modulecontext"]
+
 // This saves waiting twice for each hang in a project that has no tear-down.
 fn Project.may_tear_down(self) -> Bool {
-  @modules.any(module => module.source.lower_ascii().contains("teardown"))
+  @modules.any(module => tear_down_words.any(word => module.source.lower_ascii().contains(word)))
 }
 
 // Whether one process was given just these tests, in this order. Either these outcomes are its

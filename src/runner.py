@@ -13,6 +13,7 @@ import sys
 import time
 import traceback
 
+from earn_keep.cases import module_clean_ups
 from earn_keep.finding import find_tests
 from earn_keep.layers import NotRun, is_skip
 from earn_keep.plans import Plan
@@ -154,15 +155,17 @@ class Attempt:
     def __init__(self, session, stops_at_trouble=False):
         self.session = session
         self.stops_at_trouble = stops_at_trouble
-        self.trouble = None  # This is the first thing that went wrong.
+        self.troubles = []  # These are the things that went wrong, of which the first decides.
 
     def run(self, test):
         contextvars.Context().run(self.run_all, test)  # This resets decimal's rounding.
-        return Outcome.passed(self.steps) if self.trouble is None else self.trouble
+        return self.troubles[0] if self.troubles else Outcome.passed(self.steps)
 
     def run_all(self, test):
         if self.goes_well(self.load, test):
             self.run_layers(self.plan.outer, self.run_outer, self.run_counted)
+        for clean_up in module_clean_ups():  # Even an import can register one.
+            self.run_outer(clean_up)
 
     def load(self, test):
         self.plan = Plan(self.session.import_afresh(test.module), test)
@@ -199,31 +202,34 @@ class Attempt:
         return self.goes_well(part, *arguments)
 
     def goes_well(self, part, *arguments):
-        if self.stops_at_trouble and self.trouble is not None:
+        if self.stops_at_trouble and self.troubles:
             return False
 
-        trouble = None
+        earlier = self.troubles.copy()
         try:
             part(*arguments)
-        except NotRun as refusal:
-            trouble = Outcome.not_run(refusal.args[0])
         except BaseException as error:
-            trouble = self.outcome_of(error)
+            self.note(error)
 
         if self.session.is_out_of_steps():  # The part may have caught OutOfSteps.
-            trouble = Outcome.out_of_steps
-        if self.trouble is None:
-            self.trouble = trouble
-        return trouble is None
+            self.troubles.append(Outcome.out_of_steps)
+        return self.troubles == earlier
 
-    def outcome_of(self, error):
+    def note(self, error):
         patched = BUILTINS.copy()  # The tear-down hasn't undone the test's patches yet.
         BUILTINS.update(USUAL_BUILTINS)
         try:
-            reason = self.session.describe(error)
-            return Outcome.not_run(reason) if is_skip(error) else Outcome.failed(reason)
+            self.troubles.append(self.outcome_of(error))
         finally:
             BUILTINS.update(patched)
+
+    def outcome_of(self, error):
+        if self.session.is_out_of_steps():
+            return Outcome.out_of_steps
+        if isinstance(error, NotRun):
+            return Outcome.not_run(error.args[0])
+        reason = self.session.describe(error)
+        return Outcome.not_run(reason) if is_skip(error) else Outcome.failed(reason)
 
 
 def list_tests(modules, module, budget):

@@ -3,6 +3,8 @@ import sys
 
 from stet import Test
 
+from .cases import is_case
+
 
 def find_tests(module, position):
     members = list(vars(module).items())
@@ -21,6 +23,9 @@ def walk(members, around):
         if not isinstance(value, type):
             if name.startswith("test") and callable(value):
                 yield list(around.values()), name
+        elif is_case(value):
+            methods = [each for each in members_of(value) if not isinstance(each[1], type)]
+            yield from walk(sorted(methods, key=lambda each: each[0]), {**around, value: name})
         elif name.startswith("Test") and value not in around:
             yield from walk(members_of(value), {**around, value: name})
 

@@ -11,8 +11,9 @@ class NotRun(Exception):
 class Layer:
     """The tear-down only runs if the set-up went well. The clean-ups then run either way."""
 
-    def __init__(self, set_up, tear_down, clean_ups=lambda: ()):
-        self.set_up, self.tear_down, self.clean_ups = set_up, tear_down, clean_ups
+    def __init__(self, set_up, tear_down):
+        self.set_up, self.tear_down = set_up, tear_down
+        self.clean_ups = lambda: ()
 
 
 def layer_of(owner, set_ups, tear_downs, argument):

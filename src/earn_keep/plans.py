@@ -1,4 +1,5 @@
 """Works out all that one run of a test will call, before any of it is called."""
+from .cases import drain, is_case, refuse_async_hooks, run_case
 from .layers import NotRun, call_plain, layer_of
 
 
@@ -7,19 +8,31 @@ class Plan:
 
     def __init__(self, module, test):
         classes, self.function = locate(module, test)
-        names = ["setUpModule", "setup_module"], ["tearDownModule", "teardown_module"]
-        self.outer = [layer_of(module, *names, module)] + [class_layer(cls) for cls in classes]
+        refuse_if_marked([self.function, *classes])
 
-        if classes:
-            instance = classes[-1]()
-            self.function = getattr(instance, test.name)
-            self.inner = [method_layer(instance, self.function)]
+        names = ["setUpModule", "setup_module"], ["tearDownModule", "teardown_module"]
+        self.outer = [layer_of(module, *names, module)]
+        self.outer += [layer for cls in classes for layer in class_layers(cls)]
+
+        self.case = None
+        if not classes:
+            place, names = module, (["setup_function"], ["teardown_function"])
+        elif is_case(classes[-1]):
+            place = self.case = classes[-1](test.name)
+            names = ["setup_method"], ["teardown_method"]  # It calls its own setUp, inside these.
+            refuse_async_hooks(self.case)
         else:
-            names = ["setup_function"], ["teardown_function"]
-            self.inner = [layer_of(module, *names, self.function)]
+            place = classes[-1]()
+            names = ["setup_method", "setUp"], ["teardown_method", "tearDown"]
+
+        self.function = getattr(place, test.name)
+        self.inner = [layer_of(place, *names, self.function)]
 
     def run_test(self, attempt):
-        attempt.run_inner(call_plain, "a test", self.function)
+        if self.case is None:
+            attempt.run_inner(call_plain, "a test", self.function)
+        else:
+            attempt.run_inner(run_case, self.case, attempt)
 
 
 def locate(module, test):
@@ -39,9 +52,18 @@ def locate(module, test):
     return classes, function
 
 
-def class_layer(cls):
-    return layer_of(cls, ["setup_class", "setUpClass"], ["teardown_class", "tearDownClass"], cls)
+def refuse_if_marked(places):
+    if any(getattr(place, "__unittest_skip__", False) for place in places):
+        raise NotRun("is marked as skipped")
+    if any(getattr(place, "__unittest_expecting_failure__", False) for place in places):
+        raise NotRun("is expected to fail")
 
 
-def method_layer(instance, method):
-    return layer_of(instance, ["setup_method", "setUp"], ["teardown_method", "tearDown"], method)
+def class_layers(cls):
+    if not is_case(cls):
+        names = ["setup_class", "setUpClass"], ["teardown_class", "tearDownClass"]
+        return [layer_of(cls, *names, cls)]
+
+    own = layer_of(cls, ["setUpClass"], ["tearDownClass"], cls)
+    own.clean_ups = lambda: drain(cls._class_cleanups)
+    return [own, layer_of(cls, ["setup_class"], ["teardown_class"], cls)]
