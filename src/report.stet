@@ -3,14 +3,15 @@ import unicode
 import ./bugs { Bugs }
 import ./runner { Module, Outcome }
 import ./trial { Trial }
-import ./verdicts
+import ./verdicts { Verdict, is_first_lost_with, kept_with_same_code }
 
 pub data Report { modules: [Module], found: read Bugs, trial: read Trial }
 
 pub fn Report.text(self) -> Text {
   var kept = List<List<Text>>(), redundant = List<List<Text>>(), broken = List<List<Text>>()
   var kept_but_failing = List<List<Text>>(), kept_steps = 0
-  for test, verdict in verdicts.judge(@trial.results) {
+  all = verdicts.judge(@trial.results)
+  for test, verdict in all {
     name = @name(test)
     match verdict {
       :keep(only_catches) => {
@@ -21,9 +22,11 @@ pub fn Report.text(self) -> Text {
         kept.push([name, "catches {caught}", "dropping it loses {numbers(only_catches)}"])
         kept_steps += @trial.results.rows[test].steps
       }
-      :same_as(other) => redundant.push([name, "catches the same bugs as {@name(other)}"])
-      :covered_by(others) => redundant.push([name, "is covered by {@names(others)}"])
-      :catches_nothing => redundant.push([name, "catches nothing"])
+      :same_as(other) =>
+        redundant.push(@redundant_row(all, test, "catches the same bugs as {@name(other)}"))
+      :covered_by(others) =>
+        redundant.push(@redundant_row(all, test, "is covered by {@names(others)}"))
+      :catches_nothing => redundant.push(@redundant_row(all, test, "catches nothing"))
       :no_credit => broken.push([name, why_not_passed(@trial.on_original[test])])
     }
   }
@@ -35,6 +38,19 @@ pub fn Report.text(self) -> Text {
     + section("Redundant", redundant)
     + section("No credit, for failing on the original", broken)
     + section("Bugs that nothing caught", uncaught.map(bug => @bug_row(bug)))
+}
+
+fn Report.redundant_row(self, all: [Verdict], test: Int, reason: Str) -> List<Text> {
+  // If the test shares its code with kept tests, its row ends by naming the first of them.
+  claim every kept in 0..all.size {
+    if is_first_lost_with(@trial.tests, all, kept, @trial.tests[test]) {
+      result.size == 2 and result[1] == "{reason}; keep its code for {@name(kept)}"
+    }
+  }
+
+  kept =
+    kept_with_same_code(@trial.tests, all, @trial.tests[test]) else return [@name(test), reason]
+  [@name(test), "{reason}; keep its code for {@name(kept)}"]
 }
 
 fn Report.summary(self, uncaught: Int, kept: Int, kept_steps: Int) -> Text {

@@ -10,6 +10,11 @@ pub data Test {
   module: Size,
   classes: List<Text> = [],  // These are the classes around a method, from the outside in.
   name: Text,
+  home: Text = "",  // This stands for the module or the class in which its code is written.
+}
+
+pub fn Test.shares_code_with(self, other: Test) -> Bool {
+  @home == other.home and @name == other.name
 }
 
 pub fn Test.title(self) -> Text { (@classes + [@name]).join("::") }

@@ -1,5 +1,6 @@
 // Says why each test is in the smaller suite, or isn't.
 import ./catches { Table }
+import ./runner { Test }
 import ./suite
 
 pub type Verdict =
@@ -136,4 +137,31 @@ fn verdict(results: Table, kept: [Int], leaders: [Int], test: Int) -> Verdict {
   leader = leaders.first_where(leader => results.are_equivalent(test, leader))
     else panic("merging loses no row")
   :same_as(leader)
+}
+
+// Returns the first kept test that would be deleted along with this test's code.
+pub fn kept_with_same_code(tests: [Test], verdicts: [Verdict], test: Test) -> Int? {
+  claim (result is none)
+    == every kept in 0..verdicts.size { not is_lost_with(tests, verdicts, kept, test) }
+  claim if result is some(first) { is_first_lost_with(tests, verdicts, first, test) }
+
+  for other, verdict in verdicts {
+    if verdict is :keep(_) and tests[other].shares_code_with(test) { return other }
+  }
+
+  none
+}
+
+// Whether this is a kept test whose code has the same name and home as the other's.
+spec fn is_lost_with(tests: [Test], verdicts: [Verdict], kept: Int, test: Test) -> Bool {
+  0 <= kept < verdicts.size
+    and kept < tests.size
+    and verdicts[kept] is :keep(_)
+    and tests[kept].home == test.home
+    and tests[kept].name == test.name
+}
+
+pub spec fn is_first_lost_with(tests: [Test], verdicts: [Verdict], kept: Int, test: Test) -> Bool {
+  is_lost_with(tests, verdicts, kept, test)
+    and every earlier in 0..kept { not is_lost_with(tests, verdicts, earlier, test) }
 }

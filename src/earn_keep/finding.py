@@ -9,7 +9,20 @@ from .cases import is_case
 def find_tests(module, position):
     members = list(vars(module).items())
     own = [(name, value) for name, value in members if not was_imported(module, name, value)]
-    return [Test(module=position, classes=classes, name=name) for classes, name in walk(own, {})]
+    tests = []
+    for around, name in walk(own, {}):
+        home = home_of(module, list(around), name)
+        tests.append(Test(module=position, classes=list(around.values()), name=name, home=home))
+    return tests
+
+
+def home_of(module, classes, name):
+    """Each file is searched in a process of its own, so this has to be the same in all of them."""
+    if not classes:
+        return module.__name__
+    cls = owner(classes[-1], name)
+    code = getattr(getattr(cls, name), "__code__", None)  # Two classes can have the same name.
+    return f"{cls.__module__}.{cls.__qualname__}:{getattr(code, 'co_firstlineno', 0)}"
 
 
 def was_imported(module, name, value):
@@ -18,11 +31,11 @@ def was_imported(module, name, value):
 
 
 def walk(members, around):
-    """Yields each test's classes and name. `around` has the name of each class that we're in."""
+    """Yields each test's name, after the classes that are around it, with their own names."""
     for name, value in members:
         if not isinstance(value, type):
             if name.startswith("test") and callable(value):
-                yield list(around.values()), name
+                yield around, name
         elif is_case(value):
             methods = [each for each in members_of(value) if not isinstance(each[1], type)]
             yield from walk(sorted(methods, key=lambda each: each[0]), {**around, value: name})
