@@ -516,3 +516,12 @@ test "each kind of redundant test says if its code is needed, and only then" {
     """
   expect report_on([("fee.py", fee), ("test_fee.py", tests)]).contains(expected)
 }
+
+test "a file whose import needs something unavailable is refused, even if it swallows the error" {
+  Fs.files["test_fee.py"] = each(
+    "import pytest\nmath = pytest.importorskip('math')\ndef test(): pass",
+    "try: from pytest import importorskip\nexcept BaseException: pass\ndef test(): pass",
+  ).bytes
+  expect exit_code("lib/calc.py test_fee.py") == 1 and Stdout.out == ""
+  expect Log.lines.join("\n").contains("it needs pytest.importorskip, which isn't available")
+}

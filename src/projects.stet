@@ -54,7 +54,7 @@ pub type Ending = pass | no_run | failure
 pub spec fn ending_of(outcome: Outcome) -> Ending {
   match outcome {
     :passed(_) => :pass
-    :not_run(_) => :no_run
+    :not_run(_) | :unavailable(_) => :no_run
     :failed(_) | :out_of_steps | :out_of_time | :crashed => :failure
   }
 }
@@ -139,7 +139,9 @@ fn first_trouble(stopped: Process, again: Process) -> Outcome {
 }
 
 // A project with none of these words runs nothing after a test has gone wrong.
-const tear_down_words: List<Text> = ["teardown", "testcase", "modulecleanup", "modulecontext"]
+const tear_down_words: List<Text> = [
+  "teardown", "testcase", "modulecleanup", "modulecontext", "pytest",
+]
 
 // This saves waiting twice for each hang in a project that has no tear-down.
 fn Project.may_tear_down(self) -> Bool {

@@ -110,6 +110,7 @@ fn numbers(positions: [Int]) -> Text { positions.map(bug => "#{bug + 1}").join("
 fn why_not_passed(outcome: Outcome) -> Text {
   match outcome {
     :failed(reason) | :not_run(reason) => reason
+    :unavailable(name) => "needs {name}, which isn't available"
     :out_of_steps => "ran out of steps (see --steps)"
     :out_of_time => "ran out of time (see --timeout)"
     :crashed => "crashed Python"

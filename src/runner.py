@@ -15,9 +15,10 @@ import traceback
 
 from earn_keep.cases import module_clean_ups
 from earn_keep.finding import find_tests
-from earn_keep.layers import NotRun, is_skip
+from earn_keep.layers import NotRun, Skipped, is_skip
+from earn_keep.needs import need, needed
 from earn_keep.plans import Plan
-from stet import Outcome
+from stet import Outcome, Test
 
 BUILTINS = vars(builtins)
 USUAL_BUILTINS = BUILTINS.copy()
@@ -85,13 +86,22 @@ class Session:
         resource.setrlimit(resource.RLIMIT_DATA, (min(budget.megabytes << 20, allowed), most))
 
     def find_spec(self, name, path, target=None):
-        return importlib.util.spec_from_loader(name, self) if name in self.sources else None
+        if name in self.sources or name == "pytest":
+            return importlib.util.spec_from_loader(name, self)
+        if name == "_pytest":
+            need(name)
+        return None
 
     def create_module(self, spec):
         return None
 
     def exec_module(self, module):
         name = module.__spec__.name
+        if name not in self.sources:
+            from earn_keep import stand_in  # At the top, this would slow down each process.
+
+            return stand_in.fill(module)
+
         module.__file__ = f"{name}.py"
         module.__step__ = self.step
         if name not in self.compiled:
@@ -132,7 +142,8 @@ class Session:
             os.environ.update(self.variables)
 
     def import_afresh(self, position):
-        for name in self.sources:
+        needed.clear()
+        for name in [*self.sources, "pytest"]:
             sys.modules.pop(name, None)
         self.drop_output()
         self.restore_environment()
@@ -159,6 +170,8 @@ class Attempt:
 
     def run(self, test):
         contextvars.Context().run(self.run_all, test)  # This resets decimal's rounding.
+        if needed:
+            return Outcome.unavailable(needed[0])
         return self.troubles[0] if self.troubles else Outcome.passed(self.steps)
 
     def run_all(self, test):
@@ -202,7 +215,7 @@ class Attempt:
         return self.goes_well(part, *arguments)
 
     def goes_well(self, part, *arguments):
-        if self.stops_at_trouble and self.troubles:
+        if self.stops_at_trouble and (self.troubles or needed):
             return False
 
         earlier = self.troubles.copy()
@@ -233,11 +246,20 @@ class Attempt:
 
 
 def list_tests(modules, module, budget):
-    session = Session(modules, budget)
+    session, tests, reason = Session(modules, budget), [], None
     try:
-        return find_tests(session.import_afresh(module), module)
+        tests = find_tests(session.import_afresh(module), module)
     except BaseException as error:
-        raise ImportError(session.describe(error)) from None
+        if isinstance(error, Skipped) and error.allow_module_level:
+            tests = [Test(module=module, classes=[], name="(whole file)")]
+        else:
+            reason = session.describe(error)
+
+    if needed:
+        raise ImportError(f"it needs {needed[0]}, which isn't available")
+    if reason is not None:
+        raise ImportError(reason)
+    return tests
 
 
 def run(modules, tests, budget, pause_after, stops_at_trouble):

@@ -24,14 +24,15 @@ pub data Budget { steps: Int, megabytes: Int }
 
 pub type Outcome =
   | passed(steps: Size)
-  | not_run(reason: Text)  // It was skipped or missing, or isn't a plain function.
+  | not_run(reason: Text)    // It was skipped or missing, or isn't a plain function.
+  | unavailable(name: Text)  // It needs this, which is pytest's or which nothing supplies.
   | failed(reason: Text)
   | out_of_steps
   | out_of_time
   | crashed
 
 // Only a failure can be a catch, and only a pass can earn credit.
-pub fn Outcome.is_failure(self) -> Bool { self is not :passed(_) | :not_run(_) }
+pub fn Outcome.is_failure(self) -> Bool { self is not :passed(_) | :not_run(_) | :unavailable(_) }
 
 pub port Runner {
   // Imports a module and lists its tests, in order.

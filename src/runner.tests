@@ -252,6 +252,7 @@ fn summary(outcome: Outcome) -> Text {
     :passed(steps) => "passed in {steps}"
     :failed(reason) => "failed {reason.cut_text(" (").0}"
     :not_run(reason) => "not run {reason.cut_text(" (").0}"
+    :unavailable(name) => "needs {name}"
     :out_of_steps => "out of steps"
     :out_of_time | :crashed => panic("Python can't answer that")
   }

@@ -8,6 +8,13 @@ class NotRun(Exception):
     pass
 
 
+class Skipped(BaseException):
+    """Like pytest's, this gets past `except Exception`, and is shown without a module."""
+
+    __module__ = "builtins"
+    allow_module_level = False
+
+
 class Layer:
     """The tear-down only runs if the set-up went well. The clean-ups then run either way."""
 
@@ -57,5 +64,5 @@ def call_plain(role, function, /, *arguments, **named):
 
 
 def is_skip(error):
-    """Importing unittest here would slow down each process, and only its users can skip."""
-    return isinstance(error, getattr(sys.modules.get("unittest"), "SkipTest", ()))
+    """Importing unittest here would slow down each process, and only its users need SkipTest."""
+    return isinstance(error, (Skipped, getattr(sys.modules.get("unittest"), "SkipTest", ())))

@@ -1,0 +1,12 @@
+"""What a test gets by `import pytest`."""
+import functools
+
+from .checks import fail, raises, skip
+from .needs import need_attribute
+
+SUPPORTED = {"fail": fail, "raises": raises, "skip": skip}
+
+
+def fill(module):
+    vars(module).update(SUPPORTED, __all__=list(SUPPORTED))
+    module.__getattr__ = functools.partial(need_attribute, "pytest")
