@@ -74,3 +74,35 @@ test "a file that skips itself is listed, and isn't run" {
   checks = "import pytest\npytest.skip('later', allow_module_level=True)\ndef test(): pass"
   expect titles(checks) == ["(whole file)"] and endings(checks) == ["not run: Skipped: later"]
 }
+
+fn approx_ending(check: Str) -> Text {
+  imports =
+    "from decimal import Decimal as D; from fractions import Fraction; from math import inf, nan"
+  ending("{imports}\napprox = pytest.approx\nassert {check}")
+}
+
+test "approx has pytest's tolerances" {
+  checks: List<Text> = [
+    "0.1 + 0.2 == approx(0.3) and approx(1) == 1 + 9e-7 and 1 + 2e-6 != approx(1)",
+    "9e-13 == approx(0) and 2e-12 != approx(0)",
+    "109 == approx(100, rel=0.1) and 100 != approx(90.5, 0.1)",
+    "1 + 1e-8 != approx(1, abs=1e-12) and 1 + 1e-8 == approx(1, rel=1e-6, abs=1e-12)",
+    "inf == approx(inf) and 1e308 != approx(inf) and inf != approx(1e308)",
+    "nan != approx(nan) and nan == approx(nan, nan_ok=True) and 1 != approx(nan, nan_ok=True)",
+    "(0.1 + 0.2, None, 'a') == approx([0.3, None, 'a']) and [1] != approx([1, 1]) != 1",
+    "dict(a=0.1 + 0.2) == approx(dict(a=0.3)) and dict(a=1, b=1) != approx(dict(a=1)) != [1]",
+    "D('1.0000001') == approx(D(1)) != D('1.1') and Fraction(1, 3) == approx(0.3333333)",
+    "1j + 1e-9 == approx(1j) and 1 != approx(True) and None != approx(0) and 'a' != approx('b')",
+  ]
+  expect approx_ending(each(checks)) == "passed in 1"
+}
+
+test "approx refuses what pytest's does" {
+  (check, error) = each(
+    ("approx(1)", "AssertionError"),
+    ("[[1]] == approx([[1]])", "TypeError"),
+    ("[1] == approx(set([1]))", "TypeError"),
+    ("2 != approx(1, rel=-1)", "ValueError"),
+  )
+  expect approx_ending(check).starts_with("failed: {error}")
+}

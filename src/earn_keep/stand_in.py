@@ -1,10 +1,11 @@
 """What a test gets by `import pytest`."""
 import functools
 
+from .approx import Approx
 from .checks import fail, raises, skip
 from .needs import need_attribute
 
-SUPPORTED = {"fail": fail, "raises": raises, "skip": skip}
+SUPPORTED = {"approx": Approx, "fail": fail, "raises": raises, "skip": skip}
 
 
 def fill(module):
