@@ -106,3 +106,45 @@ test "approx refuses what pytest's does" {
   )
   expect approx_ending(check).starts_with("failed: {error}")
 }
+
+// Each of these has one test, which MARK applies to.
+const marked_places: List<Text> = [
+  "@MARK\ndef test(): pass",
+  "pytestmark = MARK\ndef test(): pass",
+  "pytestmark = [pytest.mark.slow, MARK]\nclass Sums(unittest.TestCase):\n def test(self): pass",
+  "@MARK\nclass Base: pass\n@pytest.mark.slow\nclass TestSums(Base):\n def test(self): pass",
+  "class TestSums:\n pytestmark = MARK\n class TestInner:\n  def test(self): pass",
+  "class TestSums:\n @MARK\n @staticmethod\n def test(): pass",
+]
+
+test "a mark means the same on a test, a class or a file" {
+  (mark, expected) = each(
+    ("skip", "not run: is marked as skipped"),
+    ("skip('')", "not run: is marked as skipped"),
+    ("skipif(1 < 2, reason='no')", "not run: is marked as skipped"),
+    ("skipif('sys and unittest')", "not run: is marked as skipped"),
+    ("skipif('1 > 2')", "passed in 1"),
+    ("skipif(condition=False, reason='no')", "passed in 1"),
+    ("xfail(reason='no', strict=True)", "not run: is expected to fail"),
+    ("xfail(False, reason='no')", "passed in 1"),
+    ("slow(3, by='far')", "passed in 1"),
+    ("filterwarnings('error')", "needs pytest.mark.filterwarnings"),
+    ("skipif('config.getoption(0)')", "needs config"),
+  )
+  place = each(marked_places).replace("MARK", "pytest.mark.{mark}")
+  expect noted("import pytest, unittest\ndef setup_module(): note('module')\n{place}")
+    == (expected, if expected == "passed in 1" { "module" } else { "" })
+}
+
+test "a class's mark doesn't reach the class that it inherits from" {
+  checks = """
+    import pytest
+    @pytest.mark.slow
+    class TestBase:
+      def test(self): pass
+    @pytest.mark.skip
+    @pytest.mark.xfail
+    class TestLater(TestBase): pass
+    """
+  expect endings(checks) == ["passed in 1", "not run: is marked as skipped"]
+}

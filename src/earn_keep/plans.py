@@ -1,6 +1,7 @@
 """Works out all that one run of a test will call, before any of it is called."""
 from .cases import drain, is_case, refuse_async_hooks, run_case
 from .layers import NotRun, call_plain, layer_of
+from .marks import marks_of, refuse_if_marked
 
 
 class Plan:
@@ -8,7 +9,8 @@ class Plan:
 
     def __init__(self, module, test):
         classes, self.function = locate(module, test)
-        refuse_if_marked([self.function, *classes])
+        marks = marks_of(module, classes, self.function)
+        refuse_if_marked(module, classes, self.function, marks)
 
         names = ["setUpModule", "setup_module"], ["tearDownModule", "teardown_module"]
         self.outer = [layer_of(module, *names, module)]
@@ -50,13 +52,6 @@ def locate(module, test):
     if isinstance(function, type):
         raise NotRun("only a plain function can be run as a test")
     return classes, function
-
-
-def refuse_if_marked(places):
-    if any(getattr(place, "__unittest_skip__", False) for place in places):
-        raise NotRun("is marked as skipped")
-    if any(getattr(place, "__unittest_expecting_failure__", False) for place in places):
-        raise NotRun("is expected to fail")
 
 
 def class_layers(cls):

@@ -3,11 +3,12 @@ import functools
 
 from .approx import Approx
 from .checks import fail, raises, skip
+from .marks import Marks
 from .needs import need_attribute
 
 SUPPORTED = {"approx": Approx, "fail": fail, "raises": raises, "skip": skip}
 
 
 def fill(module):
-    vars(module).update(SUPPORTED, __all__=list(SUPPORTED))
+    vars(module).update(SUPPORTED, mark=Marks(), __all__=[*SUPPORTED, "mark"])
     module.__getattr__ = functools.partial(need_attribute, "pytest")
