@@ -10,6 +10,7 @@ pub data Test {
   module: Size,
   classes: List<Text> = [],  // These are the classes around a method, from the outside in.
   name: Text,
+  row: Row? = none,
   home: Text = "",  // This stands for the module or the class in which its code is written.
 }
 
@@ -17,7 +18,13 @@ pub fn Test.shares_code_with(self, other: Test) -> Bool {
   @home == other.home and @name == other.name
 }
 
-pub fn Test.title(self) -> Text { (@classes + [@name]).join("::") }
+pub fn Test.title(self) -> Text {
+  path = (@classes + [@name]).join("::")
+  if @row is some(row) { "{path}[{row.id}]" } else { path }
+}
+
+// One row of a parametrized test. It's found by its position, since a bug may change its id.
+pub data Row { position: Size, id: Text }
 
 // A step is one call of a function, or one turn of a loop, in any of the given modules.
 pub data Budget { steps: Int, megabytes: Int }

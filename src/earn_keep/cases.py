@@ -29,7 +29,7 @@ def refuse_async_hooks(case):
                 raise NotRun(f"only a plain function can be run as {name}")
 
 
-def run_case(case, attempt):
+def run_case(case, attempt, call_test):
     """The case runs itself, since it may override `run`, but the attempt calls each of its parts."""
     unittest = sys.modules["unittest"]
     parts_run = []
@@ -51,7 +51,7 @@ def run_case(case, attempt):
                     raise
 
     case._callSetUp = lambda: run_part("setUp", case.setUp)
-    case._callTestMethod = functools.partial(run_part, "a test")
+    case._callTestMethod = functools.partial(run_part, "a test", call_test)
     case._callTearDown = lambda: run_part("tearDown", case.tearDown)
     case._callCleanup = functools.partial(run_part, "a clean-up")
     case.subTest = subtest

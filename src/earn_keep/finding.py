@@ -1,9 +1,11 @@
 """Finds the tests in a module that has been imported."""
 import sys
 
-from stet import Test
+from stet import Row, Test
 
 from .cases import is_case
+from .marks import marks_of
+from .rows import axes_of, row_ids
 
 
 def find_tests(module, position):
@@ -11,9 +13,16 @@ def find_tests(module, position):
     own = [(name, value) for name, value in members if not was_imported(module, name, value)]
     tests = []
     for around, name in walk(own, {}):
-        home = home_of(module, list(around), name)
-        tests.append(Test(module=position, classes=list(around.values()), name=name, home=home))
+        classes, names = list(around), list(around.values())
+        home = home_of(module, classes, name)
+        for row in rows_of(module, classes, name):
+            tests.append(Test(module=position, classes=names, name=name, row=row, home=home))
     return tests
+
+
+def rows_of(module, classes, name):
+    axes = axes_of(marks_of(module, classes, getattr([module, *classes][-1], name)))
+    return [Row(position=at, id=id) for at, id in enumerate(row_ids(axes))] if axes else [None]
 
 
 def home_of(module, classes, name):

@@ -2,6 +2,7 @@
 import os
 import sys
 
+from .cases import is_case
 from .layers import NotRun, attribute
 from .needs import need
 
@@ -11,6 +12,7 @@ class Mark:
 
     def __init__(self, name, args=(), kwargs=()):
         self.name, self.args, self.kwargs = name, args, dict(kwargs)
+        self.axis = None  # A `parametrize` keeps its rows here, once they've been read.
 
     def with_args(self, /, *args, **kwargs):
         return Mark(self.name, self.args + args, self.kwargs | kwargs)
@@ -40,9 +42,11 @@ def own_marks(place):
 
 
 def marks_of(module, classes, function):
-    """They come in pytest's order, which is nearest first."""
+    """They come in pytest's order, which is nearest first. pytest gives a TestCase no rows."""
     bases = [base for cls in classes[::-1] for base in cls.__mro__[::-1]]
-    return [mark for place in [function, *bases, module] for mark in own_marks(place)]
+    marks = [mark for place in [function, *bases, module] for mark in own_marks(place)]
+    has_no_rows = classes and is_case(classes[-1])
+    return [mark for mark in marks if not (has_no_rows and mark.name == "parametrize")]
 
 
 def refuse_if_marked(module, classes, function, marks):

@@ -1,7 +1,10 @@
 """Works out all that one run of a test will call, before any of it is called."""
+from .arguments import arguments_of, missing_argument
 from .cases import drain, is_case, refuse_async_hooks, run_case
 from .layers import NotRun, call_plain, layer_of
 from .marks import marks_of, refuse_if_marked
+from .needs import need
+from .rows import axes_of, pick_row
 
 
 class Plan:
@@ -10,7 +13,11 @@ class Plan:
     def __init__(self, module, test):
         classes, self.function = locate(module, test)
         marks = marks_of(module, classes, self.function)
-        refuse_if_marked(module, classes, self.function, marks)
+        axes = axes_of(marks)
+        self.values, row_marks = pick_row(axes, test.row)
+        refuse_if_marked(module, classes, self.function, marks + row_marks)
+        if any(axis.is_indirect for axis in axes):
+            need("indirect parametrization")
 
         names = ["setUpModule", "setup_module"], ["tearDownModule", "teardown_module"]
         self.outer = [layer_of(module, *names, module)]
@@ -30,11 +37,25 @@ class Plan:
         self.function = getattr(place, test.name)
         self.inner = [layer_of(place, *names, self.function)]
 
+        asked, is_decorated = arguments_of(self.function)
+        self.supplied = [name for name in asked if name in self.values]
+        self.unsupplied = [name for name in asked if name not in self.supplied]
+        if self.unsupplied and not is_decorated:
+            need(self.unsupplied[0])
+
     def run_test(self, attempt):
         if self.case is None:
-            attempt.run_inner(call_plain, "a test", self.function)
+            attempt.run_inner(call_plain, "a test", self.call, self.function)
         else:
-            attempt.run_inner(run_case, self.case, attempt)
+            attempt.run_inner(run_case, self.case, attempt, self.call)
+
+    def call(self, function):
+        try:
+            return function(**{name: self.values[name] for name in self.supplied})
+        except TypeError as error:  # Only the call shows which arguments a decorator supplies.
+            if self.unsupplied and (name := missing_argument(error, self.unsupplied)):
+                need(name)
+            raise
 
 
 def locate(module, test):

@@ -5,8 +5,9 @@ from .approx import Approx
 from .checks import fail, raises, skip
 from .marks import Marks
 from .needs import need_attribute
+from .rows import Param
 
-SUPPORTED = {"approx": Approx, "fail": fail, "raises": raises, "skip": skip}
+SUPPORTED = {"approx": Approx, "fail": fail, "param": Param, "raises": raises, "skip": skip}
 
 
 def fill(module):
