@@ -142,6 +142,7 @@ class Session:
             os.environ.update(self.variables)
 
     def import_afresh(self, position):
+        """Returns any conftest.py, and then the module at this position."""
         needed.clear()
         for name in [*self.sources, "pytest"]:
             sys.modules.pop(name, None)
@@ -149,7 +150,9 @@ class Session:
         self.restore_environment()
         random.seed(0)
         self.steps = 0
-        return importlib.import_module(self.modules[position].name)
+        name = self.modules[position].name
+        names = ["conftest", name] if "conftest" in self.sources and name != "conftest" else [name]
+        return [importlib.import_module(name) for name in names]
 
     def describe(self, error):
         message = "".join(traceback.format_exception_only(error)).strip()
@@ -248,7 +251,7 @@ class Attempt:
 def list_tests(modules, module, budget):
     session, tests, reason = Session(modules, budget), [], None
     try:
-        tests = find_tests(session.import_afresh(module), module)
+        tests = find_tests(session.import_afresh(module)[-1], module)
     except BaseException as error:
         if isinstance(error, Skipped) and error.allow_module_level:
             tests = [Test(module=module, classes=[], name="(whole file)")]

@@ -49,11 +49,11 @@ pub fn endings(checks: Str, conftest: Str = "") -> List<Text> {
 }
 
 // Runs the suite's one test. Returns how it ended, and the words that were given to `note`, which
-// takes no step.
+// takes no step. Importing calc.py reads them back, before any fixture could add to them.
 pub fn noted(checks: Str, conftest: Str = "") -> (Text, Text) {
   note = "import math; note = vars(math).setdefault('noted', []).append\n"
   suite = Suite {
-    calc: "import math\ndef test(): raise Exception(' '.join(math.noted) + '.')",
+    calc: "import math\nraise Exception(' '.join(math.noted) + '.')",
     checks: note + checks,
     conftest: if conftest == "" { "" } else { note + conftest },
   }

@@ -4,6 +4,7 @@ import sys
 from stet import Row, Test
 
 from .cases import is_case
+from .layers import is_fixture
 from .marks import marks_of
 from .rows import axes_of, row_ids
 
@@ -43,7 +44,7 @@ def walk(members, around):
     """Yields each test's name, after the classes that are around it, with their own names."""
     for name, value in members:
         if not isinstance(value, type):
-            if name.startswith("test") and callable(value):
+            if name.startswith("test") and callable(value) and not is_fixture(value):
                 yield around, name
         elif is_case(value):
             methods = [each for each in members_of(value) if not isinstance(each[1], type)]

@@ -31,10 +31,15 @@ def hook(owner, names, argument):
     """Returns a call of the first of these functions that the owner has, if it has any."""
     for name in names:
         function = attribute(owner, name)
-        if callable(function):
+        if callable(function) and not is_fixture(function):
             arguments = [argument] if takes_argument(function) else []
             return functools.partial(call_plain, name, function, *arguments)
     return lambda: None
+
+
+def is_fixture(value):
+    is_function = type(value) in (types.FunctionType, types.MethodType)
+    return is_function and hasattr(value, "earn_keep_fixture")
 
 
 def attribute(owner, name):

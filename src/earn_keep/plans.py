@@ -1,6 +1,9 @@
 """Works out all that one run of a test will call, before any of it is called."""
+import types
+
 from .arguments import arguments_of, missing_argument
 from .cases import drain, is_case, refuse_async_hooks, run_case
+from .fixtures import Supply, refuse_hooks, values_of
 from .layers import NotRun, call_plain, layer_of
 from .marks import marks_of, refuse_if_marked
 from .needs import need
@@ -10,12 +13,16 @@ from .rows import axes_of, pick_row
 class Plan:
     """The outer layers each have a step limit of their own, and the inner ones share the test's."""
 
-    def __init__(self, module, test):
-        classes, self.function = locate(module, test)
-        marks = marks_of(module, classes, self.function)
+    def __init__(self, modules, test):
+        """The modules are any conftest.py, and then the test's own."""
+        module = modules[-1]
+        classes, function = locate(module, test)
+        marks = marks_of(module, classes, function)
         axes = axes_of(marks)
-        self.values, row_marks = pick_row(axes, test.row)
-        refuse_if_marked(module, classes, self.function, marks + row_marks)
+        row, row_marks = pick_row(axes, test.row)
+        marks += row_marks
+        refuse_if_marked(module, classes, function, marks)
+        refuse_hooks(modules)
         if any(axis.is_indirect for axis in axes):
             need("indirect parametrization")
 
@@ -23,25 +30,31 @@ class Plan:
         self.outer = [layer_of(module, *names, module)]
         self.outer += [layer for cls in classes for layer in class_layers(cls)]
 
-        self.case = None
-        if not classes:
-            place, names = module, (["setup_function"], ["teardown_function"])
-        elif is_case(classes[-1]):
-            place = self.case = classes[-1](test.name)
-            names = ["setup_method"], ["teardown_method"]  # It calls its own setUp, inside these.
-            refuse_async_hooks(self.case)
-        else:
-            place = classes[-1]()
-            names = ["setup_method", "setUp"], ["teardown_method", "tearDown"]
+        places = modules + [cls(test.name) if is_case(cls) else cls() for cls in classes]
+        self.function = getattr(places[-1], test.name)
+        self.case = places[-1] if is_case(type(places[-1])) else None
+        refuse_async_hooks(self.case)
+        self.plan_inner(places, marks, Supply(row))
 
-        self.function = getattr(place, test.name)
-        self.inner = [layer_of(place, *names, self.function)]
+    def plan_inner(self, places, marks, supply):
+        *farther, nearest = [supply.add_place(place) for place in places]
+        for name in sum(farther, []):
+            supply.source(name)
+        supply.add_layer(function_layer(places[-1], self.function))
+        used = [name for mark in marks if mark.name == "usefixtures" for name in mark.args]
+        for name in nearest + used:
+            supply.source(name)
 
         asked, is_decorated = arguments_of(self.function)
-        self.supplied = [name for name in asked if name in self.values]
-        self.unsupplied = [name for name in asked if name not in self.supplied]
-        if self.unsupplied and not is_decorated:
-            need(self.unsupplied[0])
+        self.sources, self.unsupplied = {}, []
+        for name in asked:
+            if supply.has(name) and self.case is None:  # pytest gives a TestCase no arguments.
+                self.sources[name] = supply.source(name)
+            elif is_decorated:
+                self.unsupplied.append(name)
+            else:
+                need(name)
+        self.inner = supply.layers()
 
     def run_test(self, attempt):
         if self.case is None:
@@ -51,7 +64,7 @@ class Plan:
 
     def call(self, function):
         try:
-            return function(**{name: self.values[name] for name in self.supplied})
+            return function(**values_of(self.sources))
         except TypeError as error:  # Only the call shows which arguments a decorator supplies.
             if self.unsupplied and (name := missing_argument(error, self.unsupplied)):
                 need(name)
@@ -83,3 +96,11 @@ def class_layers(cls):
     own = layer_of(cls, ["setUpClass"], ["tearDownClass"], cls)
     own.clean_ups = lambda: drain(cls._class_cleanups)
     return [own, layer_of(cls, ["setup_class"], ["teardown_class"], cls)]
+
+
+def function_layer(place, function):
+    if isinstance(place, types.ModuleType):
+        return layer_of(place, ["setup_function"], ["teardown_function"], function)
+    if is_case(type(place)):  # It calls its own setUp, inside all the layers.
+        return layer_of(place, ["setup_method"], ["teardown_method"], function)
+    return layer_of(place, ["setup_method", "setUp"], ["teardown_method", "tearDown"], function)

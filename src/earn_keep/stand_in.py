@@ -3,11 +3,12 @@ import functools
 
 from .approx import Approx
 from .checks import fail, raises, skip
+from .fixtures import fixture
 from .marks import Marks
 from .needs import need_attribute
 from .rows import Param
 
-SUPPORTED = {"approx": Approx, "fail": fail, "param": Param, "raises": raises, "skip": skip}
+SUPPORTED = dict(approx=Approx, fail=fail, fixture=fixture, param=Param, raises=raises, skip=skip)
 
 
 def fill(module):
