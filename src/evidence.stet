@@ -40,7 +40,18 @@ pub spec fn was_caught(found: Bugs, tests: [Test], test: Int, bug: Int) -> Bool 
     and was_seen(found.version(bug), tests[test], :failure)
 }
 
-// Whether it was seen to pass with it, or not to run.
+// Whether the outcome was seen on the original, or is a need that was seen with some bug's version.
+pub spec fn is_ground_for_no_credit(found: Bugs, test: Test, outcome: Outcome) -> Bool {
+  outcome is not :passed(_)
+    and (was_ever_seen(found.original, test, ending_of(outcome))
+      or (outcome is :unavailable(_) and was_need_seen(found, test)))
+}
+
+pub spec fn was_need_seen(found: Bugs, test: Test) -> Bool {
+  any bug in 0..found.edits.size { was_ever_seen(found.version(bug), test, :unmet_need) }
+}
+
+// Whether it was seen to pass with this bug's version, or not to run, and to need nothing.
 pub spec fn was_missed(found: Bugs, tests: [Test], test: Int, bug: Int) -> Bool {
   0 <= test < tests.size
     and 0 <= bug < found.edits.size
@@ -77,7 +88,7 @@ pub spec fn was_missed_alone(found: Bugs, tests: [Test], test: Int, bug: Int) ->
         first == found.version(bug)
           and given == tests[test]
           and pair is some((one, _))
-          and ending_of(one) is not :failure
+          and ending_of(one) is :pass | :no_run
       })
 }
 

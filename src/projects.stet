@@ -49,12 +49,13 @@ pub fn Project.find_tests(self) -> List<Test> {
 }
 
 // What the claims tell apart in an outcome.
-pub type Ending = pass | no_run | failure
+pub type Ending = pass | no_run | unmet_need | failure
 
 pub spec fn ending_of(outcome: Outcome) -> Ending {
   match outcome {
     :passed(_) => :pass
-    :not_run(_) | :unavailable(_) => :no_run
+    :not_run(_) => :no_run
+    :unavailable(_) => :unmet_need
     :failed(_) | :out_of_steps | :out_of_time | :crashed => :failure
   }
 }

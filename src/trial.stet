@@ -4,8 +4,9 @@ import tasks
 import ./bugs { Bugs }
 import ./catches { Row, Table }
 import ./evidence {
-  passed_together, is_allowed, is_original_or_version, was_caught, was_confirmed, was_ever_seen,
-  was_missed, was_missed_alone, was_missed_among, was_missed_by_all, were_losses_tried,
+  passed_together, is_allowed, is_ground_for_no_credit, was_need_seen, is_original_or_version,
+  was_caught, was_confirmed, was_missed, was_missed_alone, was_missed_among, was_missed_by_all,
+  were_losses_tried,
 }
 import ./projects { Project, ending_of, ran_in_order, was_seen, was_seen_alone }
 import ./runner { Outcome, Runner, Test }
@@ -13,7 +14,7 @@ import ./suite
 
 pub data Trial {
   tests: List<Test>,
-  on_original: List<Outcome>,
+  on_original: List<Outcome>,  // A need that only a bug brought out is recorded here too.
   results: Table,
   in_smaller_suite: List<Outcome>,  // Each kept test's, when only those run on the original.
 }
@@ -40,13 +41,13 @@ pub fn run(project: Project, found: Bugs) -> Trial {
   }
 
   // A test only has credit if it passed alone on the original, and only lacks it for not passing
-  // there.
+  // there, or for needing something unavailable with a bug.
   claim if succeeds {
     every at, test in result.tests {
       if result.results.rows[at].passes_original {
         was_seen_alone(found.original, test, :pass)
       } else {
-        was_ever_seen(found.original, test, ending_of(result.on_original[at]))
+        is_ground_for_no_credit(found, test, result.on_original[at])
       }
     }
   }
@@ -55,7 +56,8 @@ pub fn run(project: Project, found: Bugs) -> Trial {
     passed_together(found.original, result.tests, result.on_original)
   }
 
-  // Each catch is entered under the test and the bug that it came from, and so is each miss.
+  // Each catch is entered under the test and the bug that it came from, and so is each miss. So a
+  // test only has credit if, with each bug, it had a run that needed nothing unavailable.
   claim if succeeds {
     every test, row in result.results.rows {
       every bug in 0..found.edits.size {
@@ -100,7 +102,7 @@ pub fn run(project: Project, found: Bugs) -> Trial {
   var on_original = run_on_original(project, found.original, tests)
   order = credited(on_original)
   batches = List.filled_by(found.edits.size, bug => Batch { bug, order })
-  catches = find_catches(project, found, tests, batches)
+  catches = find_catches(project, found, tests, batches, edit on_original)
   results = confirmed_table(project, found, tests, edit on_original, catches)
   prove every test, row in results.rows {
     every bug in 0..found.edits.size {
@@ -152,54 +154,109 @@ fn table_of(on_original: [Outcome], catches: Set<Catch>, bug_count: Size) -> Tab
 // The tests at the positions in `order`, run together with one bug.
 data Batch { bug: Int, order: List<Int> }
 
-fn find_catches(project: Project, found: Bugs, tests: [Test], batches: [Batch]) -> Set<Catch> {
+// A test that needs something unavailable with a bug loses its credit, since there's no telling
+// whether it would have caught that bug.
+fn find_catches(
+  project: Project,
+  found: Bugs,
+  tests: [Test],
+  batches: [Batch],
+  edit on_original: List<Outcome>,
+) -> Set<Catch> {
+  claim only_loses_credit(found, tests, old on_original, on_original)
   claim every each in result { was_caught(found, tests, each.test, each.bug) }
   claim every batch in batches {
     every test in batch.order {
       result.has(Catch { test, bug: batch.bug })
-        or (was_missed(found, tests, test, batch.bug)
-          and was_missed_among(found, tests, batch.order, test, batch.bug))
+        or (was_missed_among(found, tests, batch.order, test, batch.bug)
+          and (was_missed(found, tests, test, batch.bug) or not has_credit(on_original, test)))
     }
   }
 
-  failures =
-    tasks.map(batches, max_tasks: cores.count(), batch => failing(project, found, tests, batch))
+  runs =
+    tasks.map(batches, max_tasks: cores.count(), batch => run_batch(project, found, tests, batch))
   prove every at, batch in batches {
-    every test in failures[at] { was_caught(found, tests, test, batch.bug) }
+    every test in runs[at].failed { was_caught(found, tests, test, batch.bug) }
   }
 
   prove every at, batch in batches {
     every test in batch.order {
-      failures[at].has(test)
-        or (was_missed(found, tests, test, batch.bug)
-          and was_missed_among(found, tests, batch.order, test, batch.bug))
+      runs[at].failed.has(test)
+        or (was_missed_among(found, tests, batch.order, test, batch.bug)
+          and (was_missed(found, tests, test, batch.bug) or has_need(runs[at].needs, test)))
+    }
+  }
+
+  prove every each in runs { were_seen(found, tests, each.needs) }
+  needs = runs.flat_map(each => each.needs)
+  prove were_seen(found, tests, needs)
+  prove every each in runs {
+    every need in each.needs { has_need(needs, need.test) }
+  }
+
+  withdraw_credit(needs, edit on_original)
+  prove every at in 0..runs.size {
+    every test: Int {
+      if has_need(runs[at].needs, test) { not has_credit(on_original, test) }
     }
   }
 
   var catches = Set<Catch>()
   for at, batch in batches {
-    catches.extend(failures[at].map(test => Catch { test, bug: batch.bug }))
+    catches.extend(runs[at].failed.map(test => Catch { test, bug: batch.bug }))
   }
 
   catches
 }
 
-// Runs the batch, and returns the positions of the tests that fail.
-fn failing(project: Project, found: Bugs, tests: [Test], batch: Batch) -> List<Int> {
-  claim every test in result { was_caught(found, tests, test, batch.bug) }
+// The positions of the tests that failed, and what others needed in vain.
+data BatchRun { failed: List<Int>, needs: List<Need> }
+data Need { test: Int, name: Text }
+
+spec fn has_credit(on_original: [Outcome], test: Int) -> Bool {
+  0 <= test < on_original.size and on_original[test] is :passed(_)
+}
+
+spec fn has_need(needs: [Need], test: Int) -> Bool {
+  any need in needs { need.test == test }
+}
+
+spec fn were_seen(found: Bugs, tests: [Test], needs: [Need]) -> Bool {
+  every need in needs {
+    0 <= need.test < tests.size and was_need_seen(found, tests[need.test])
+  }
+}
+
+fn run_batch(project: Project, found: Bugs, tests: [Test], batch: Batch) -> BatchRun {
+  claim every test in result.failed { was_caught(found, tests, test, batch.bug) }
+  claim were_seen(found, tests, result.needs)
   claim every test in batch.order {
-    result.has(test)
-      or (was_missed(found, tests, test, batch.bug)
-        and was_missed_among(found, tests, batch.order, test, batch.bug))
+    result.failed.has(test)
+      or (was_missed_among(found, tests, batch.order, test, batch.bug)
+        and (was_missed(found, tests, test, batch.bug) or has_need(result.needs, test)))
   }
 
   outcomes = project.run_together(found.version(batch.bug), batch.order.map(test => tests[test]))
-  var failed = List<Int>()
+  var failed = List<Int>(), needs = List<Need>()
   for at, test in batch.order {
     if outcomes[at].is_failure() { failed.push(test) }
+    if outcomes[at] is :unavailable(name) { needs.push(Need { test, name }) }
   }
 
-  failed
+  BatchRun { failed, needs }
+}
+
+fn withdraw_credit(needs: [Need], edit on_original: List<Outcome>) {
+  claim on_original.size == old on_original.size
+  claim every test in 0..on_original.size {
+    if has_need(needs, test) {
+      on_original[test] is :unavailable(_)
+    } else {
+      on_original[test] == (old on_original)[test]
+    }
+  }
+
+  for need in needs { on_original[need.test] = :unavailable(need.name) }
 }
 
 // Tests that share a process can still affect each other through the standard library, and then
@@ -217,7 +274,7 @@ fn confirmed_table(
 ) -> Table {
   proved require on_original.size == tests.size
   claim result.bug_count == found.edits.size and has_rows_for(result, on_original)
-  claim only_loses_credit(found.original, tests, old on_original, on_original)
+  claim only_loses_credit(found, tests, old on_original, on_original)
   claim every test, row in result.rows {
     every bug in 0..found.edits.size {
       was_there = first_catches.has(Catch { test, bug })
@@ -243,7 +300,7 @@ fn confirmed_table(
   var catches = copy first_catches
   var confirmed = Set<Catch>(), suspect_bugs = Set<Int>(), done = Set<Batch>()
   loop {
-    invariant only_loses_credit(found.original, tests, old on_original, on_original)
+    invariant only_loses_credit(found, tests, old on_original, on_original)
     invariant only_follows_runs(found, tests, first_catches, catches)
     invariant every each in confirmed { was_confirmed(found, tests, each.test, each.bug) }
     invariant are_entered(found, tests, done, catches)
@@ -274,7 +331,7 @@ fn confirmed_table(
         return results
       }
 
-      hidden = find_catches(project, found, tests, reruns)
+      hidden = find_catches(project, found, tests, reruns, edit on_original)
       catches.add_all(hidden)
       done.extend(reruns)
       for each in hidden { suspect_bugs.add(each.bug) }
@@ -283,7 +340,7 @@ fn confirmed_table(
 
     repeats = repeat_all(project, found, tests, doubts)
     for at, doubt in doubts {
-      invariant only_loses_credit(found.original, tests, old on_original, on_original)
+      invariant only_loses_credit(found, tests, old on_original, on_original)
       invariant only_follows_runs(found, tests, first_catches, catches)
       invariant every each in confirmed { was_confirmed(found, tests, each.test, each.bug) }
       invariant are_entered(found, tests, done, catches)
@@ -294,7 +351,7 @@ fn confirmed_table(
           catches.swap_remove(doubt)
           suspect_bugs.add(doubt.bug)
         }
-        :fails_on_original(outcome) => {
+        :loses_credit(outcome) => {
           on_original[doubt.test] = outcome
           suspect_bugs.add(doubt.bug)
         }
@@ -343,18 +400,11 @@ spec fn has_batch_for_each_loss(results: Table, done: Set<Batch>) -> Bool {
   }
 }
 
-// An outcome on the original is only ever replaced by one that was seen there, and isn't a pass.
-spec fn only_loses_credit(
-  original: Str,
-  tests: [Test],
-  before: [Outcome],
-  after: [Outcome],
-) -> Bool {
+// An outcome on the original is only ever replaced by one that was seen, and isn't a pass.
+spec fn only_loses_credit(found: Bugs, tests: [Test], before: [Outcome], after: [Outcome]) -> Bool {
   after.size == before.size and every test in 0..after.size {
     after[test] == before[test]
-      or (test < tests.size
-        and after[test] is not :passed(_)
-        and was_ever_seen(original, tests[test], ending_of(after[test])))
+      or (test < tests.size and is_ground_for_no_credit(found, tests[test], after[test]))
   }
 }
 
@@ -384,15 +434,14 @@ spec fn are_entered(found: Bugs, tests: [Test], done: Set<Batch>, catches: Set<C
   }
 }
 
-type Repeat = caught | missed | fails_on_original(Outcome)
+type Repeat = caught | missed | loses_credit(Outcome)
 
 spec fn is_borne_out(found: Bugs, tests: [Test], doubt: Catch, repeated: Repeat) -> Bool {
   0 <= doubt.test < tests.size and match repeated {
     :caught => was_confirmed(found, tests, doubt.test, doubt.bug)
     :missed => was_missed(found, tests, doubt.test, doubt.bug)
       and was_missed_alone(found, tests, doubt.test, doubt.bug)
-    :fails_on_original(outcome) => outcome is not :passed(_)
-      and was_ever_seen(found.original, tests[doubt.test], ending_of(outcome))
+    :loses_credit(outcome) => is_ground_for_no_credit(found, tests[doubt.test], outcome)
   }
 }
 
@@ -412,9 +461,8 @@ fn repeat_all(project: Project, found: Bugs, tests: [Test], doubts: [Catch]) -> 
   }
 
   prove every at, doubt in doubts {
-    if repeats[at] is :fails_on_original(outcome) {
-      outcome is not :passed(_)
-        and was_ever_seen(found.original, tests[doubt.test], ending_of(outcome))
+    if repeats[at] is :loses_credit(outcome) {
+      is_ground_for_no_credit(found, tests[doubt.test], outcome)
     }
   }
 
@@ -429,9 +477,9 @@ fn repeat(project: Project, found: Bugs, tests: [Test], doubt: Catch) -> Repeat 
   test = tests[doubt.test]
   version = found.version(doubt.bug)
   (with_bug, on_original) = project.run_twice(version, found.original, test)
-    else return if project.run_alone(version, test).is_failure() { :caught } else { :missed }
+    else return taken_alone(project.run_alone(version, test))
 
-  if not with_bug.is_failure() { return :missed }
+  if not with_bug.is_failure() { return taken_alone(with_bug) }
   if on_original is :passed(_) { return :caught }
 
   // The first failure may have left a mess that caused the second, so try the original first.
@@ -441,7 +489,13 @@ fn repeat(project: Project, found: Bugs, tests: [Test], doubt: Catch) -> Repeat 
     return :caught
   }
 
-  :fails_on_original(on_original)
+  :loses_credit(on_original)
+}
+
+// What a run with the bug shows, with no run on the original to compare it with.
+fn taken_alone(with_bug: Outcome) -> Repeat {
+  if with_bug is :unavailable(_) { return :loses_credit(with_bug) }
+  if with_bug.is_failure() { :caught } else { :missed }
 }
 
 // Whether the bug, if the kept tests catch it at all, has a confirmed catch by one of them.

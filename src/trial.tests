@@ -192,6 +192,25 @@ test "a test has no credit if it doesn't run on the original" {
   expect trial.results.rows.all(row => not row.passes_original)
 }
 
+test "a test loses its credit if it needs something unavailable with a bug" {
+  checks = """
+    import pytest
+    def test_needy():
+        assert is_small(0)
+        if is_small(5): pytest.exit("too wide")
+    def test_far(): assert is_small(0) and is_small(1)
+    """
+  trial = trial_of(small, checks)
+  expect trial.on_original == [:unavailable("pytest.exit"), :passed(3)]
+  expect trial.catches() == [[], [1]]
+}
+
+test "a test loses its credit if it needs something unavailable when its catch is repeated" {
+  need = Outcome.unavailable("pytest.exit")
+  Runner.run_twice.answer_next(:ok((need, :passed(2))))
+  expect trial_of("def rate(): return 2", "def test(): assert rate() == 2").on_original == [need]
+}
+
 test "an idle test doesn't catch a change to a huge number" {
   expect trial_of("MASK = 0x" + "f".repeat(4000), "def test(): pass").catches() == [[]]
 }
@@ -227,7 +246,7 @@ test "a test file that can't be imported stops the trial" {
 }
 
 // What a made-up test does with one source.
-type Deed = passes | skips | fails_plainly | hangs | crashes
+type Deed = passes | skips | fails_plainly | hangs | crashes | needs
 
 // Its deeds are for the original of `small`, and then for each of its three bugs. One that meddles
 // makes each later test in its process fail with any bug.
@@ -255,6 +274,7 @@ fn outcome_of(deed: Deed) -> Outcome {
   match deed {
     :passes => :passed(1)
     :skips => :not_run("no")
+    :needs => :unavailable("it")
     else => :failed("no")
   }
 }
@@ -309,13 +329,20 @@ test "the kept tests catch what any test would alone, however the runs overlap" 
     trial = simulate(only: [], () => run(project_of(small, ""), found))
     kept = suite.choose(trial.results)
     for test, made_up in tests {
-      expect trial.results.rows[test].passes_original == (made_up.deeds[0] is :passes)
+      has_credit = trial.results.rows[test].passes_original
+      if made_up.deeds[0] is not :passes { expect not has_credit }
+      if not made_up.deeds.has(:needs) { expect has_credit == (made_up.deeds[0] is :passes) }
+
+      // The mess that an earlier test left may stop this one before it gets to its need.
+      if made_up.deeds.has(:needs) and not tests[..test].any(other => other.meddles) {
+        expect not has_credit
+      }
     }
 
     for bug in 0..3 {
       catchers = trial.results.tests().filter(
-        test => tests[test].deeds[0] is :passes
-          and tests[test].deeds[bug + 1] is not :passes | :skips
+        test => trial.results.rows[test].passes_original
+          and tests[test].deeds[bug + 1] is not :passes | :skips | :needs
       )
       expect catchers.all(test => trial.results.catches(test, bug))
       expect trial.results.uncaught().has(bug) == catchers.is_empty()
