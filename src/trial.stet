@@ -201,8 +201,21 @@ fn find_catches(
     }
   }
 
+  prove every at, batch in batches {
+    every test in batch.order {
+      runs[at].failed.has(test)
+        or (was_missed_among(found, tests, batch.order, test, batch.bug)
+          and (was_missed(found, tests, test, batch.bug) or not has_credit(on_original, test)))
+    }
+  }
+
   var catches = Set<Catch>()
   for at, batch in batches {
+    invariant every each in catches { was_caught(found, tests, each.test, each.bug) }
+    invariant every done in 0..at {
+      every test in runs[done].failed { catches.has(Catch { test, bug: batches[done].bug }) }
+    }
+
     catches.extend(runs[at].failed.map(test => Catch { test, bug: batch.bug }))
   }
 
