@@ -64,4 +64,5 @@ def is_collection(value):
 
 def is_number(value):
     """Any other kind of number, such as a Fraction, has imported `numbers`."""
-    return isinstance(value, (int, float, complex, getattr(sys.modules.get("numbers"), "Number", ())))
+    others = getattr(sys.modules.get("numbers"), "Number", ())
+    return isinstance(value, (int, float, complex, others))

@@ -20,7 +20,8 @@ def arguments_of(function):
     except (TypeError, ValueError):  # Some built-in functions have no signature.
         return [], False
 
-    names = [each.name for each in parameters if each.default is each.empty and not is_variadic(each)]
+    required = [each for each in parameters if each.default is each.empty]
+    names = [each.name for each in required if not is_variadic(each)]
     return (names[count_mocks(function) :], True) if passes_on else (names, False)
 
 

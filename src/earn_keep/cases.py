@@ -15,7 +15,7 @@ def module_clean_ups():
 
 
 def drain(clean_ups):
-    """Yields unittest's clean-ups one at a time, since its own loops hide which went wrong first."""
+    """Yields unittest's clean-ups one at a time, so that each is a part of its own."""
     while clean_ups:
         function, arguments, named = clean_ups.pop()
         yield functools.partial(call_plain, "a clean-up", function, *arguments, **named)
@@ -30,7 +30,7 @@ def refuse_async_hooks(case):
 
 
 def run_case(case, attempt, call_test):
-    """The case runs itself, since it may override `run`, but the attempt calls each of its parts."""
+    """The case runs itself, since it may override `run`, but the attempt calls each part."""
     unittest = sys.modules["unittest"]
     parts_run = []
 

@@ -28,7 +28,7 @@ def fixture(function=None, *, scope="function", params=None, autouse=False, ids=
             raise RuntimeError(f"the fixture {function.__name__} was called directly")
 
         declared.earn_keep_fixture = types.SimpleNamespace(
-            function=function, name=name, scope=scope, autouse=autouse, has_params=params is not None
+            function=function, name=name, scope=scope, autouse=autouse, params=params
         )
         return declared
 
@@ -94,7 +94,7 @@ class Supply:
         self.uses = {}  # These are in the order in which they're asked for, after what they need.
 
     def add_place(self, place):
-        """Takes the places from the farthest to the nearest. Returns the autouse names of this one."""
+        """Takes the places from the farthest to the nearest. Returns this one's autouse names."""
         fixtures = list(fixtures_in(place))
         for name, found, function in fixtures:
             self.fixtures.setdefault(name, []).insert(0, (found, function))
@@ -112,7 +112,7 @@ class Supply:
             if depth >= len(self.fixtures.get(name, [])):
                 need(name)
             found, function = self.fixtures[name][depth]
-            if found.has_params or found.scope not in SCOPES:
+            if found.params is not None or found.scope not in SCOPES:
                 need(name)
             asked, _ = arguments_of(function)
             sources = {each: self.source(each, (*askers, name)) for each in asked}

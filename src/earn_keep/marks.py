@@ -19,7 +19,8 @@ class Mark:
 
     def __call__(self, /, *args, **kwargs):
         if len(args) == 1 and not kwargs:
-            marked = args[0].__func__ if isinstance(args[0], (classmethod, staticmethod)) else args[0]
+            is_wrapped = isinstance(args[0], (classmethod, staticmethod))
+            marked = args[0].__func__ if is_wrapped else args[0]
             if callable(marked) and getattr(marked, "__name__", "<lambda>") != "<lambda>":
                 marked.pytestmark = [*own_marks(marked), self]
                 return args[0]
