@@ -33,9 +33,10 @@ Bugs that nothing caught (3):
 ```
 
 The first file is the module to alter. The others hold tests, or anything else that has to be
-imported, and `shipping.py` is imported as `shipping`. A test is a function with no arguments whose
-name starts with `test`, and it fails by raising anything but `unittest.SkipTest`. Only the standard
-library is there, so no pytest.
+imported, and `shipping.py` is imported as `shipping`. A test is a function or a method whose name
+starts with `test`, and it fails by raising anything but a skip. Suites written for unittest or
+pytest run as they stand, with nothing to install, as described below. Apart from that, only the
+standard library is there.
 
 | Option | Default | What it does |
 |-|-|-|
@@ -55,8 +56,8 @@ No test can be dropped from the smaller suite without losing a bug, but it isn't
 suite that would do.
 
 ## Set-up and tear-down
-Every run of a test, after its fresh imports, goes in this order: `setup_module`, `setup_function`,
-the test, `teardown_function`, `teardown_module`.
+Every run of a function, after its fresh imports, goes in this order: `setup_module`,
+`setup_function`, the test, `teardown_function`, `teardown_module`.
 - Each is optional, and only those of the test's own file are called. `setUpModule` and
   `tearDownModule`, where present, take the place of the first and the last.
 - Each may take no argument, or one: the test's module for the outer two, and the test's function
@@ -67,6 +68,55 @@ the test, `teardown_function`, `teardown_module`.
   short of a hang or a crash, its tear-down runs, with a fresh limit if the test ran out of steps.
 - The inner two count towards the test's steps. The outer two each have a step limit of their own,
   and aren't counted in the report. All four come under the test's limits on time and memory.
+
+## Classes
+In a `unittest.TestCase`, or a plain class named `Test…`, each method named `test…` is a test, shown
+as `Class::method`. Inherited methods count. Classes and functions go in the file's order. A
+TestCase's methods go by name, and a plain class's as written, with the inherited ones first.
+- Each run gets a new instance. Inside the module's set-up comes the class's (`setUpClass`,
+  `setup_class`), which is an outer one, and then the method's (`setUp`, `setup_method`), which is
+  an inner one. Each has its tear-down and its registered clean-ups. `setup_function` and
+  `teardown_function` aren't called for methods.
+- A test with subtests is one test. A failing subtest fails it, and a skipped one skips only itself.
+- `unittest.skip`, `skipIf`, `skipUnless` and `expectedFailure` are marks, like pytest's.
+
+## Suites for pytest
+`import pytest` gets a stand-in, in which these have their usual meanings.
+
+| Kind | Supported |
+|-|-|
+| Checks | `raises`, `approx`, `fail`, `skip` |
+| Marks, on a test, a class or a file | `parametrize` (with `ids` and `param`), `usefixtures`, `skip`, `skipif`, `xfail`. Your own are ignored |
+| `fixture` | `name`, `scope`, `autouse`, `yield`, and using other fixtures |
+
+- Each row of `parametrize` is a test, such as `test_fee[11-16]`. With a bug, rows are matched by
+  position, so give them an order that's the same in every process. `list({"a", "b"})` has none.
+- A fixture comes from the test's class, its file, or a `conftest.py` that you list, nearest first.
+  **List `conftest.py` if you have one,** since it isn't looked for. Whatever its scope, a fixture is
+  made afresh for each run, and counts as an inner set-up and tear-down.
+- pytest's settings, its hooks for collecting and reporting, `__test__`, and nose's `setup` and
+  `teardown` are ignored.
+
+These tests are listed with no credit:
+
+| Reason | When |
+|-|-|
+| `is marked as skipped`, `is expected to fail` | It's marked so, in either style. It isn't run |
+| `needs tmp_path, which isn't available` | It needs an argument that nothing supplies, or anything else of pytest's, even if it swallows the error or only needs it with a bug |
+| `only a plain function can be run as a test` | It's async or a generator |
+
+What's unavailable includes pytest's own fixtures, a fixture with `params`, `indirect` rows, the mark
+`filterwarnings`, `pytest_plugins`, and hooks that run around tests, such as `pytest_runtest_setup`.
+If importing a file needs something unavailable, the command names it and exits with 1.
+
+## Shared code
+The rows of one function share its code, and so do classes that have one method by inheritance. If a
+redundant test shares its code with a kept one, its line names the first such test on the Keep list.
+Delete its row, then, or leave it be, but don't delete the function or the method.
+
+```text
+  test_fee[20-25]  is covered by test_fee[11-16]; keep its code for test_fee[11-16]
+```
 
 ## The bugs
 | Code | Becomes |
@@ -125,16 +175,22 @@ Of the verdicts that the report prints, for any table of catches:
 - "Catches nothing" is said of exactly the tests that have credit and no catch.
 - A test without credit catches nothing, and is never kept or called redundant.
 - The uncaught bugs are exactly those that no test with credit fails on.
+- "Keep its code for" ends a redundant test's row if a kept test's code has the same name and is
+  written in the same module or class, and it names the first such test. Finding where the code is
+  written, and that each redundant row is made by the proved function, are only tested.
 - Merging loses no row and leaves no two equivalent ones.
 
 Of the table:
 - No test that Python finds is left out.
 - A test only has credit if it passed on the original, both alone and in a run with all the others
-  that have credit, and only lacks credit if it failed there or didn't run. A run that's long, hangs
-  or crashes goes on in new processes, and how it's split is only tested.
+  that have credit. It only lacks credit if it failed there or didn't run, or if it needed something
+  unavailable, there or with a bug. A run that's long, hangs or crashes goes on in new processes, and
+  how it's split is only tested.
 - Each catch comes from a run in which that test failed with that bug, and each miss by a test with
   credit from one in which it passed or didn't run. A hang or a crash only counts against a test
   that ran alone.
+- So a test is only kept or called redundant if, on the original and with each bug, it had a run in
+  which it needed nothing unavailable. Noticing a need is only tested.
 - The tests only ever run on your own files, with the module either as it is or as one bug's
   version, which is the original with just that bug's piece of text replaced.
 
@@ -157,8 +213,9 @@ It's proved that nothing gets past these three checks.
   and each of them has to miss it, either there or alone.
 
 ## What's only tested
-- All of the Python, which proposes the bugs, finds the tests, runs them with their set-up and
-  tear-down, and says whether they passed.
+- All of the Python, which proposes the bugs, finds the tests, stands in for pytest, runs each test
+  with its set-ups, fixtures and tear-downs, and says whether it passed. The stand-in is tested
+  against cases written by hand, and hasn't been compared with pytest itself.
 - The limits, noticing that Python has hung or crashed, and finding what had gone wrong before that.
 - The sandbox: that a test can't read or change your files, reach the network or start a program,
   and that what it prints is dropped.
