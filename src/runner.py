@@ -14,7 +14,6 @@ import time
 import traceback
 
 from earn_keep.cases import module_clean_ups
-from earn_keep.finding import find_tests
 from earn_keep.layers import NotRun, Skipped, is_skip
 from earn_keep.needs import need, needed
 from earn_keep.plans import Plan
@@ -195,7 +194,7 @@ class Attempt:
         """This calls no built-in function, since a set-up may have patched any of them."""
         entered = []
         for layer in layers:
-            is_set_up = run_part(layer.set_up)
+            is_set_up = layer.set_up is None or run_part(layer.set_up)
             entered.append((layer, is_set_up))
             if not is_set_up:
                 break
@@ -203,7 +202,7 @@ class Attempt:
             run_inside()
 
         for layer, is_set_up in entered[::-1]:
-            if is_set_up:
+            if is_set_up and layer.tear_down is not None:
                 run_part(layer.tear_down)
             for clean_up in layer.clean_ups():
                 run_part(clean_up)
@@ -249,6 +248,8 @@ class Attempt:
 
 
 def list_tests(modules, module, budget):
+    from earn_keep.finding import find_tests  # At the top, this would slow down each process.
+
     session, tests, reason = Session(modules, budget), [], None
     try:
         tests = find_tests(session.import_afresh(module)[-1], module)

@@ -3,12 +3,18 @@ import sys
 import types
 
 
+def is_bare(function):
+    """Whether it's a function that needs no argument, and has no mark or other attribute."""
+    if type(function) is not types.FunctionType or function.__dict__:
+        return False
+    code = function.__code__
+    return code.co_argcount == len(function.__defaults__ or ()) and code.co_kwonlyargcount == 0
+
+
 def arguments_of(function):
     """Returns the names that have no default, and whether a decorator may supply some itself."""
-    if type(function) is types.FunctionType and not hasattr(function, "__wrapped__"):
-        code = function.__code__
-        if code.co_argcount == len(function.__defaults__ or ()) and code.co_kwonlyargcount == 0:
-            return [], False
+    if is_bare(function):
+        return [], False
 
     import inspect  # At the top, this would slow down each process.
 

@@ -49,6 +49,10 @@ def fixtures_in(place):
             yield found.name or attribute, found, function
 
 
+def uses_pytest(modules):
+    return "pytest" in sys.modules or len(modules) > 1 or "pytest_plugins" in vars(modules[0])
+
+
 def refuse_hooks(modules):
     for name in HOOKS:
         if any(vars(module).get(name) for module in modules):

@@ -16,7 +16,10 @@ class Skipped(BaseException):
 
 
 class Layer:
-    """The tear-down only runs if the set-up went well. The clean-ups then run either way."""
+    """The tear-down only runs if the set-up went well. The clean-ups then run either way.
+
+    The set-up and the tear-down may each be None.
+    """
 
     def __init__(self, set_up, tear_down):
         self.set_up, self.tear_down = set_up, tear_down
@@ -28,13 +31,13 @@ def layer_of(owner, set_ups, tear_downs, argument):
 
 
 def hook(owner, names, argument):
-    """Returns a call of the first of these functions that the owner has, if it has any."""
+    """Returns a call of the first of these functions that the owner has, or else None."""
     for name in names:
         function = attribute(owner, name)
         if callable(function) and not is_fixture(function):
             arguments = [argument] if takes_argument(function) else []
             return functools.partial(call_plain, name, function, *arguments)
-    return lambda: None
+    return None
 
 
 def is_fixture(value):

@@ -1,9 +1,9 @@
 """Works out all that one run of a test will call, before any of it is called."""
 import types
 
-from .arguments import arguments_of, missing_argument
+from .arguments import arguments_of, is_bare, missing_argument
 from .cases import drain, is_case, refuse_async_hooks, run_case
-from .fixtures import Supply, refuse_hooks, values_of
+from .fixtures import Supply, refuse_hooks, uses_pytest, values_of
 from .layers import NotRun, call_plain, layer_of
 from .marks import marks_of, refuse_if_marked
 from .needs import need
@@ -17,23 +17,31 @@ class Plan:
         """The modules are any conftest.py, and then the test's own."""
         module = modules[-1]
         classes, function = locate(module, test)
-        marks = marks_of(module, classes, function)
+        names = ["setUpModule", "setup_module"], ["tearDownModule", "teardown_module"]
+        self.outer = [layer_of(module, *names, module)]
+        self.function, self.case, self.sources, self.unsupplied = function, None, {}, []
+
+        if not classes and test.row is None and is_bare(function) and not uses_pytest(modules):
+            self.inner = [function_layer(module, function)]  # This only saves time.
+        else:
+            self.plan_fully(modules, classes, test)
+
+    def plan_fully(self, modules, classes, test):
+        marks = marks_of(modules[-1], classes, self.function)
         axes = axes_of(marks)
         row, row_marks = pick_row(axes, test.row)
         marks += row_marks
-        refuse_if_marked(module, classes, function, marks)
+        refuse_if_marked(modules[-1], classes, self.function, marks)
         refuse_hooks(modules)
         if any(axis.is_indirect for axis in axes):
             need("indirect parametrization")
 
-        names = ["setUpModule", "setup_module"], ["tearDownModule", "teardown_module"]
-        self.outer = [layer_of(module, *names, module)]
         self.outer += [layer for cls in classes for layer in class_layers(cls)]
-
         places = modules + [cls(test.name) if is_case(cls) else cls() for cls in classes]
         self.function = getattr(places[-1], test.name)
-        self.case = places[-1] if is_case(type(places[-1])) else None
-        refuse_async_hooks(self.case)
+        if is_case(type(places[-1])):
+            self.case = places[-1]
+            refuse_async_hooks(self.case)
         self.plan_inner(places, marks, Supply(row))
 
     def plan_inner(self, places, marks, supply):
@@ -46,7 +54,6 @@ class Plan:
             supply.source(name)
 
         asked, is_decorated = arguments_of(self.function)
-        self.sources, self.unsupplied = {}, []
         for name in asked:
             if supply.has(name) and self.case is None:  # pytest gives a TestCase no arguments.
                 self.sources[name] = supply.source(name)
