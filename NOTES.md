@@ -70,3 +70,5 @@
 - Importing a file has a step limit of its own, and doesn't count towards a test's steps.
 - Between tests that are equally useful, the one with fewer steps is kept, and then the earlier.
 - The files can't be part of a package, and no two may have the same name.
+- A `conftest.py` that's listed is imported before each test's file, whichever folder it's in.
+- Rows that are given as a set of anything but numbers are sorted, so that each keeps its position.
