@@ -1,9 +1,9 @@
 # Notes
 
 ## Open question
-- Should a test lose its credit if it only needs something unavailable when there's a bug, as in
-  `if fee(11) != 16: pytest.exit("broken")`? For now it does, by rule 11, since nobody can tell
-  whether it would catch that bug. It's listed under "No credit, for failing on the original".
+- Should a pinned test be on the Keep list even if dropping it would lose no bug, as when it catches
+  nothing? That would break rule 2, which SPEC.md gives too, so for now it isn't. It's listed under
+  "Pinned, to keep beside the smaller suite", and the summary doesn't count it in the smaller suite.
 
 ## Rules that must always hold
 1. The smaller suite catches every bug that my full suite caught.
@@ -17,6 +17,8 @@
 9. If a kept test fails on my original code when only the smaller suite runs, the report says so.
 10. If a redundant test shares its code with a kept test, the report says so.
 11. A test that needs something unavailable is never kept or called redundant.
+12. A test that I pin is never called redundant.
+13. A test that I didn't pin is only kept for a bug that no pinned test catches.
 
 ## Other rules
 - A row of the table is a test, and two rows are equivalent if they catch exactly the same bugs.
@@ -44,6 +46,8 @@
 - A test only has credit if it passes on the original both alone and beside the other tests. It
   loses its credit if, when a catch is repeated, it fails both with the bug and on the original,
   unless the second failure only comes of a mess that the first one left.
+- A test that only needs something unavailable when there's a bug loses its credit too. It's listed
+  under "No credit, for failing on the original".
 - Async tests and generators aren't run, even as methods. They're listed with no credit, so that
   nobody takes them for redundant.
 - A test or a class that a file imports belongs to the file that it's written in.
@@ -68,7 +72,14 @@
 - A bug that crashes Python is caught by the test that it crashed in. The runtime also logs the
   crash on standard error.
 - Importing a file has a step limit of its own, and doesn't count towards a test's steps.
-- Between tests that are equally useful, the one with fewer steps is kept, and then the earlier.
+- Between tests that are equally useful, the one with fewer steps is kept, and then the earlier. For
+  unpinned tests, only the bugs that no pinned test catches count as useful.
+- A pinned test without credit is listed as it would be unpinned, by rules 4 and 11, and no bug
+  counts as caught by it.
+- If pinned tests make each other unnecessary, the one with more steps leaves the Keep list first,
+  and then the later. Of several that catch the same bugs, a redundant test's line names the one
+  with the fewest steps, and then the earliest.
+- If several names match no test, they're all given. If tests have the same name, it pins them all.
 - The files can't be part of a package, and no two may have the same name.
 - A `conftest.py` that's listed is imported before each test's file, whichever folder it's in.
 - Rows that are given as a set of anything but numbers are sorted, so that each keeps its position.
