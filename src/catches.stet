@@ -5,6 +5,7 @@ pub data Row {
   passes_original: Bool,
   steps: Int,  // This is the test's cost on the original.
   fails_on: Set<Int>,
+  is_pinned: Bool = false,  // The user keeps this test, whatever it catches.
 }
 
 pub type Table { pub readonly rows: List<Row>, pub readonly bug_count: Size }
@@ -55,6 +56,31 @@ pub fn Table.uncaught(self) -> List<Int> {
   }
 
   bugs
+}
+
+pub fn Table.pinned(self) -> List<Int> {
+  claim every test: Int {
+    result.has(test) == (0 <= test < @rows.size and @rows[test].is_pinned)
+  }
+
+  @tests().filter(test => @rows[test].is_pinned)
+}
+
+pub spec fn Table.is_caught_by_pinned(self, bug: Int) -> Bool {
+  any test in 0..@rows.size { @rows[test].is_pinned and @catches(test, bug) }
+}
+
+// Returns the table as if nothing caught the bugs that pinned tests catch.
+pub fn Table.beyond_pinned(self) -> Table {
+  claim result.bug_count == @bug_count and result.rows.size == @rows.size
+  claim every test: Int {
+    every bug: Int {
+      result.catches(test, bug) == (@catches(test, bug) and not @is_caught_by_pinned(bug))
+    }
+  }
+
+  taken = Set.of(@pinned().flat_map(test => @caught_by(test)))
+  Table(@rows.map(row => Row { ..row, fails_on: row.fails_on.difference(taken) }), @bug_count)
 }
 
 pub fn Table.are_equivalent(self, first: Int, second: Int) -> Bool {

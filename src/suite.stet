@@ -34,13 +34,22 @@ pub fn choose(results: Table) -> List<Int> {
     }
   }
 
+  // A test that isn't pinned is only kept for a bug that no pinned test catches.
+  claim every kept in result {
+    results.rows[kept].is_pinned or any bug in 0..results.bug_count {
+      depends_on(results, result, kept, bug) and not results.is_caught_by_pinned(bug)
+    }
+  }
+
   // It has no test twice, and none that fails on the original.
   claim every i in 1..result.size { result[i - 1] < result[i] }
   claim every kept in result { results.rows[kept].passes_original }
 
-  leaders = results.merged()
+  left = results.beyond_pinned()
+  unpinned = without_spares(left, cover(left, left.merged()))
 
-  suite = without_spares(results, cover(results, leaders))
+  // Only pinned tests can still be spare. Of two that cost the same, the later is tried first.
+  suite = without_spares(results, unpinned + results.pinned().reversed())
   in_order = results.tests().filter(test => suite.has(test))
   prove every test in suite { 0 <= test < results.rows.size }
   prove every test in suite { in_order.has(test) }

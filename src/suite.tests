@@ -1,8 +1,10 @@
 import ./catches { Row }
 
 // Makes a table from each test's steps and the bugs that it fails on.
-fn table_of(bug_count: Size, tests: [(Int, List<Int>)]) -> Table {
-  rows = tests.map(((steps, bugs)) => Row { passes_original: true, steps, fails_on: Set.of(bugs) })
+fn table_of(bug_count: Size, tests: [(Int, List<Int>)], pinned: [Int] = []) -> Table {
+  var rows =
+    tests.map(((steps, bugs)) => Row { passes_original: true, steps, fails_on: Set.of(bugs) })
+  for test in pinned { rows[test].is_pinned = true }
   Table(rows, bug_count)
 }
 
@@ -37,6 +39,31 @@ test "a test that fails on the original doesn't replace one that works" {
   expect choose(Table([broken, working], 2)) == [1]
 }
 
+test "a pinned test is kept in place of a cheaper or a broader one" {
+  expect choose(table_of(2, [(1, [0, 1]), (9, [0, 1])], pinned: [1])) == [1]
+  expect choose(table_of(3, [(1, [0, 1, 2]), (9, [0, 1]), (9, [2])], pinned: [1, 2])) == [1, 2]
+}
+
+test "other tests are only compared on the bugs that no pinned test catches" {
+  expect choose(table_of(3, [(3, [0, 1, 2]), (2, [2]), (9, [0, 1])], pinned: [2])) == [1, 2]
+  expect choose(table_of(3, [(2, [2]), (2, [0, 1, 2]), (9, [0, 1])], pinned: [2])) == [0, 2]
+}
+
+test "a pinned test with no bug of its own is left out of the smaller suite" {
+  expect choose(table_of(1, [(1, []), (1, [0])], pinned: [0])) == [1]
+  expect choose(table_of(2, [(1, [0]), (9, [0, 1])], pinned: [0])) == [1]
+}
+
+test "of pinned tests that catch the same bugs, the cheaper is kept, and then the earlier" {
+  expect choose(table_of(1, [(1, [0]), (9, [0]), (3, [0]), (3, [0])], pinned: [1, 2, 3])) == [2]
+}
+
+test "a pinned test that fails on the original doesn't replace one that works" {
+  broken = Row { passes_original: false, steps: 0, fails_on: Set.of([0]), is_pinned: true }
+  working = Row { passes_original: true, steps: 9, fails_on: Set.of([0]) }
+  expect choose(Table([broken, working], 1)) == [1]
+}
+
 // Each byte is one test's row, with a bit for each bug.
 fn bugs_caught(masks: [u8], suite: [Int]) -> u8 {
   var caught: u8 = 0
@@ -52,5 +79,29 @@ test "the suite is complete and has no spare test, by a model in bits" (masks: L
   expect bugs_caught(masks, suite) == all_caught
   for dropped in suite {
     expect bugs_caught(masks, suite.filter(test => test != dropped)) != all_caught
+  }
+}
+
+data MadeUp { mask: u8, steps: FewSteps, is_pinned: Bool }
+type FewSteps = Int where 1 <= it <= 3
+
+fn table_in_bits(tests: [MadeUp], ignored: u8, pinned: [Int]) -> Table {
+  bugs: List<Int> = [0, 1, 2, 3, 4, 5, 6, 7]
+  rows = tests.map(
+    test => (Int(test.steps), bugs.filter(bug => (((test.mask & ~ignored) >> bug) & 1) == 1))
+  )
+  table_of(8, rows, pinned)
+}
+
+test "other tests are chosen as if the pinned tests' bugs weren't there" (tests: List<MadeUp>) {
+  masks = tests.map(test => test.mask)
+  all = List.filled_by(tests.size, test => test)
+  pinned = all.filter(test => tests[test].is_pinned)
+  suite = choose(table_in_bits(tests, ignored: 0, pinned))
+  others = choose(table_in_bits(tests, ignored: bugs_caught(masks, pinned), pinned: []))
+  expect suite.filter(test => not pinned.has(test)) == others
+  expect bugs_caught(masks, suite) == bugs_caught(masks, all)
+  for dropped in suite {
+    expect bugs_caught(masks, suite.filter(test => test != dropped)) != bugs_caught(masks, all)
   }
 }
