@@ -66,7 +66,7 @@ pub fn Table.pinned(self) -> List<Int> {
   @tests().filter(test => @rows[test].is_pinned)
 }
 
-pub spec fn Table.is_caught_by_pinned(self, bug: Int) -> Bool {
+pub fn Table.is_caught_by_pinned(self, bug: Int) -> Bool {
   any test in 0..@rows.size { @rows[test].is_pinned and @catches(test, bug) }
 }
 
@@ -87,8 +87,8 @@ pub fn Table.are_equivalent(self, first: Int, second: Int) -> Bool {
   every bug in 0..@bug_count { @catches(first, bug) == @catches(second, bug) }
 }
 
-// Returns the test that stands for each set of equivalent rows, which is its cheapest. They come
-// cheapest first, and in the table's order where they cost the same.
+// Returns the test that stands for each set of equivalent rows, which is its first in this order:
+// pinned tests before the others, then the cheapest, and then the earliest.
 pub fn Table.merged(self) -> List<Int> {
   // No row is lost in merging, and no two equivalent rows are left.
   claim every test in 0..@rows.size {
@@ -99,16 +99,23 @@ pub fn Table.merged(self) -> List<Int> {
     every j in 0..i { not @are_equivalent(result[i], result[j]) }
   }
 
+  // A pinned test is only merged into a pinned one.
+  claim every test in 0..@rows.size {
+    if @rows[test].is_pinned {
+      any leader in result { @pinned().has(leader) and @are_equivalent(test, leader) }
+    }
+  }
+
   var leaders = List<Int>()
-  for test in @cheapest_first() {
+  for test in @cheapest_first(@pinned()) + @cheapest_first(@tests()) {
     if not leaders.any(leader => @are_equivalent(test, leader)) { leaders.push(test) }
   }
 
   leaders
 }
 
-fn Table.cheapest_first(self) -> List<Int> {
-  claim every test in 0..@rows.size { result.has(test) }
+fn Table.cheapest_first(self, tests: [Int]) -> List<Int> {
+  claim every test: Int { result.has(test) == tests.has(test) }
 
-  @tests().sorted_by(test => @rows[test].steps)
+  tests.sorted_by(test => @rows[test].steps)
 }

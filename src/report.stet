@@ -9,7 +9,7 @@ pub data Report { modules: [Module], found: read Bugs, trial: read Trial }
 
 pub fn Report.text(self) -> Text {
   var kept = List<List<Text>>(), redundant = List<List<Text>>(), broken = List<List<Text>>()
-  var kept_but_failing = List<List<Text>>(), kept_steps = 0
+  var kept_but_failing = List<List<Text>>(), only_pinned = List<List<Text>>(), kept_steps = 0
   all = verdicts.judge(@trial.results)
   for test, verdict in all {
     name = @name(test)
@@ -18,10 +18,11 @@ pub fn Report.text(self) -> Text {
         outcome = @trial.in_smaller_suite[kept.size]
         if outcome is not :passed(_) { kept_but_failing.push([name, why_not_passed(outcome)]) }
 
-        caught = @trial.results.caught_by(test).size.with_noun("bug")
-        kept.push([name, "catches {caught}", "dropping it loses {numbers(only_catches)}"])
+        pin = if @trial.results.rows[test].is_pinned { "; pinned" } else { "" }
+        kept.push([name, @catch_count(test), "dropping it loses {numbers(only_catches)}{pin}"])
         kept_steps += @trial.results.rows[test].steps
       }
+      :only_pinned => only_pinned.push([name, @catch_count(test)])
       :same_as(other) =>
         redundant.push(@redundant_row(all, test, "catches the same bugs as {@name(other)}"))
       :covered_by(others) =>
@@ -35,9 +36,14 @@ pub fn Report.text(self) -> Text {
   @summary(uncaught.size, kept.size, kept_steps)
     + section("Keep", kept)
     + section("Kept, but failing when only the smaller suite runs", kept_but_failing)
+    + section("Pinned, to keep beside the smaller suite", only_pinned)
     + section("Redundant", redundant)
     + section("No credit, for failing on the original", broken)
     + section("Bugs that nothing caught", uncaught.map(bug => @bug_row(bug)))
+}
+
+fn Report.catch_count(self, test: Int) -> Text {
+  "catches {@trial.results.caught_by(test).size.with_noun("bug")}"
 }
 
 fn Report.redundant_row(self, all: [Verdict], test: Int, reason: Str) -> List<Text> {

@@ -11,6 +11,12 @@ pub fn depends_on(results: Table, suite: [Int], test: Int, bug: Int) -> Bool {
     and suite.all(other => other == test or not results.catches(other, bug))
 }
 
+// The same, but a bug that a pinned test catches is no reason to keep an unpinned one.
+pub fn is_kept_for(results: Table, suite: [Int], test: Int, bug: Int) -> Bool {
+  depends_on(results, suite, test, bug)
+    and (results.rows[test].is_pinned or not results.is_caught_by_pinned(bug))
+}
+
 fn is_needed(results: Table, suite: [Int], test: Int) -> Bool {
   any bug in 0..results.bug_count { depends_on(results, suite, test, bug) }
 }

@@ -5,6 +5,7 @@ import ./suite
 
 pub type Verdict =
   | keep(only_catches: List<Int>)
+  | only_pinned  // It stays, though the smaller suite needs it for no bug.
   | no_credit
   | catches_nothing
   | same_as(test: Int)
@@ -14,6 +15,13 @@ pub type Verdict =
 spec fn is_only_catch(results: Table, verdicts: [Verdict], test: Int, bug: Int) -> Bool {
   results.catches(test, bug) and every other in 0..verdicts.size {
     if other != test and verdicts[other] is :keep(_) { not results.catches(other, bug) }
+  }
+}
+
+// Whether the test is pinned, or else no pinned test catches the bug.
+spec fn counts_for(results: Table, test: Int, bug: Int) -> Bool {
+  every other in 0..results.rows.size {
+    if results.rows[other].is_pinned and results.catches(other, bug) { results.pinned().has(test) }
   }
 }
 
@@ -36,10 +44,13 @@ pub fn judge(results: Table) -> List<Verdict> {
   }
 
   // "Dropping it loses" names at least one bug, and just those that no other kept test catches.
+  // For an unpinned test, it leaves out those that any pinned test catches.
   claim every test in 0..result.size {
     if result[test] is :keep(lost) {
-      lost.size > 0
-        and every bug: Int { lost.has(bug) == is_only_catch(results, result, test, bug) }
+      lost.size > 0 and every bug: Int {
+        lost.has(bug)
+          == (is_only_catch(results, result, test, bug) and counts_for(results, test, bug))
+      }
     }
   }
 
@@ -55,22 +66,45 @@ pub fn judge(results: Table) -> List<Verdict> {
     }
   }
 
-  // "Catches the same bugs as" is exact, and the test that it names is kept or covered.
+  // "Catches the same bugs as" is exact, and the test that it names is kept, pinned or covered.
   claim every test in 0..result.size {
     if result[test] is :same_as(other) {
       0 <= other < result.size
-        and result[other] is :keep(_) | :covered_by(_)
+        and result[other] is :keep(_) | :only_pinned | :covered_by(_)
         and every bug in 0..results.bug_count {
           results.catches(test, bug) == results.catches(other, bug)
         }
     }
   }
 
-  // "Catches nothing" is said of just the tests that pass on the original and with every bug.
+  // A pinned test is never called redundant, and no other is listed as pinned.
+  claim every test in 0..result.size {
+    if results.rows[test].is_pinned {
+      result[test] is :keep(_) | :only_pinned | :no_credit
+    } else {
+      result[test] is not :only_pinned
+    }
+  }
+
+  // An unpinned test that catches just the same bugs as a pinned one is said to, if it catches any.
+  claim every test in 0..result.size {
+    every twin in results.pinned() {
+      if not results.rows[test].is_pinned
+          and results.are_equivalent(test, twin)
+          and any bug in 0..results.bug_count { results.catches(test, bug) } {
+        result[test] is :same_as(other) and results.pinned().has(other)
+      }
+    }
+  }
+
+  // "Catches nothing" is said of just the unpinned tests that pass on the original and with every
+  // bug.
   claim every test in 0..result.size {
     row = results.rows[test]
     (result[test] is :catches_nothing)
-      == (row.passes_original and every bug in 0..results.bug_count { not row.fails_on.has(bug) })
+      == (not row.is_pinned
+        and row.passes_original
+        and every bug in 0..results.bug_count { not row.fails_on.has(bug) })
   }
 
   // A test that fails on the original is never kept or called redundant.
@@ -105,7 +139,7 @@ fn verdict(results: Table, kept: [Int], leaders: [Int], test: Int) -> Verdict {
   claim if result is :same_as(other) { leaders.has(other) and not leaders.has(test) }
 
   claim if result is :keep(lost) {
-    every bug: Int { lost.has(bug) == suite.depends_on(results, kept, test, bug) }
+    every bug: Int { lost.has(bug) == suite.is_kept_for(results, kept, test, bug) }
   }
 
   claim if result is :covered_by(others) {
@@ -117,17 +151,21 @@ fn verdict(results: Table, kept: [Int], leaders: [Int], test: Int) -> Verdict {
   }
 
   claim (result is :no_credit) == (not kept.has(test) and not results.rows[test].passes_original)
+  claim (result is :only_pinned)
+    == (not kept.has(test) and results.rows[test].passes_original and results.rows[test].is_pinned)
   claim (result is :catches_nothing)
     == (not kept.has(test)
+      and not results.rows[test].is_pinned
       and results.rows[test].passes_original
       and every bug in 0..results.bug_count { not results.catches(test, bug) })
 
   caught = results.caught_by(test)
   if kept.has(test) {
-    return :keep(caught.filter(bug => suite.depends_on(results, kept, test, bug)))
+    return :keep(caught.filter(bug => suite.is_kept_for(results, kept, test, bug)))
   }
 
   if not results.rows[test].passes_original { return :no_credit }
+  if results.rows[test].is_pinned { return :only_pinned }
   if caught.is_empty() { return :catches_nothing }
 
   if leaders.has(test) {

@@ -27,6 +27,33 @@ test "each test gets its reason" {
   ]
 }
 
+fn pinned(take plain: Row) -> Row { Row { ..plain, is_pinned: true } }
+
+test "a pinned test is never redundant, and stands for those that catch the same bugs" {
+  rows: List<Row> = [
+    row([0, 1]),
+    pinned(row([0, 1], steps: 9)),
+    pinned(row([0, 1], steps: 5)),
+    row([2]),
+    pinned(row([2], steps: 9)),
+    row([2, 3]),
+    pinned(row([])),
+    row([]),
+    pinned(row([3], passes_original: false)),
+  ]
+  expect judge(Table(rows, 4)) == [
+    :same_as(2),
+    :only_pinned,
+    :keep([0, 1]),
+    :same_as(4),
+    :only_pinned,
+    :keep([3]),
+    :only_pinned,
+    :catches_nothing,
+    :no_credit,
+  ]
+}
+
 type Bug = Int where 0 <= it < 6
 
 test "every reason is true of the table" (lists: List<List<Bug>>) {
@@ -36,7 +63,7 @@ test "every reason is true of the table" (lists: List<List<Bug>>) {
     caught = rows[test].fails_on
     match each_verdict {
       :keep(only) => expect not only.is_empty() and only.all(bug => caught.has(bug))
-      :no_credit => expect false
+      :no_credit | :only_pinned => expect false
       :catches_nothing => expect caught.is_empty()
       :same_as(other) => expect rows[other].fails_on == caught and all[other] is not :same_as(_)
       :covered_by(others) => {
