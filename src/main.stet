@@ -5,7 +5,8 @@ import cli
 import io
 import system
 import ./bugs { Bugs }
-import ./projects { Limits, Project }
+import ./names { NoSuchTests }
+import ./projects { CantImport, Limits, Project }
 import ./report { Report }
 import ./runner { Budget, Module }
 import ./syntax { Syntax }
@@ -17,6 +18,7 @@ data Options {
   module: cli.File,
   tests: Files,
   table: Bool,                // also print which test caught which bug
+  pin: List<Text>,            // a test that stays anyway, named as in the report
   steps: Positive = 100_000,  // the calls and loop turns that one test may take
   timeout: Timeout = 10s,     // how long one test may take
   memory: Positive = 1024,    // the megabytes that one test may take
@@ -27,7 +29,7 @@ type Positive = Int where it >= 1
 type Timeout = Duration where it > 0s, "must be above 0"
 
 Options is cli.Cli {
-  module as "MODULE", tests as "TESTS", memory as "--memory MB"
+  module as "MODULE", tests as "TESTS", pin as "--pin NAME", memory as "--memory MB"
 }
 
 type Failure { message: Text }
@@ -59,8 +61,13 @@ fn run(options: Options) {
 
   budget = Budget { steps: options.steps, megabytes: options.memory }
   project = Project { modules, limits: Limits { budget, time: options.timeout } }
-  outcome = trial.run(project, found) catch e {
-    fail Failure { message: "can't import {modules[e.module].name}.py: {e.reason}" }
+  outcome = trial.run(project, found, options.pin) catch e {
+    message = match e {
+      CantImport(file) => "can't import {modules[file.module].name}.py: {file.reason}"
+      NoSuchTests(unknown) => "--pin: no test is named {unknown.names.join(" or ")}"
+    }
+
+    fail Failure { message }
   }
 
   if outcome.tests.is_empty() {

@@ -1,6 +1,7 @@
 // Words the findings for the user.
 import unicode
 import ./bugs { Bugs }
+import ./names { name_of }
 import ./runner { Module, Outcome }
 import ./trial { Trial }
 import ./verdicts { Verdict, is_first_lost_with, kept_with_same_code }
@@ -102,12 +103,7 @@ fn Report.bug_row(self, bug: Int) -> List<Text> {
   ]
 }
 
-// A test's file is only named if the tests come from several.
-fn Report.name(self, position: Int) -> Text {
-  test = @trial.tests[position]
-  if @trial.tests.all(other => other.module == test.module) { return test.title() }
-  "{@modules[test.module].name}.py::{test.title()}"
-}
+fn Report.name(self, test: Int) -> Text { name_of(@modules, @trial.tests, test) }
 
 fn Report.names(self, tests: [Int]) -> Text { tests.map(test => @name(test)).join(", ") }
 

@@ -8,6 +8,7 @@ import ./evidence {
   was_caught, was_confirmed, was_missed, was_missed_alone, was_missed_among, was_missed_by_all,
   were_losses_tried,
 }
+import ./names
 import ./projects { Project, ending_of, ran_in_order, was_seen, was_seen_alone }
 import ./runner { Outcome, Runner, Test }
 import ./suite
@@ -25,8 +26,19 @@ spec fn has_rows_for(results: Table, on_original: [Outcome]) -> Bool {
     and every test, row in results.rows { row.passes_original == (on_original[test] is :passed(_)) }
 }
 
-pub fn run(project: Project, found: Bugs) -> Trial {
+pub fn run(project: Project, found: Bugs, pins: [Text] = []) -> Trial {
   proved require found.original == project.modules[0].source
+
+  // Just the named tests are pinned, and a name that matches none is refused before any test is
+  // run.
+  claim if succeeds {
+    every test, row in result.results.rows {
+      row.is_pinned == pins.has(names.shown_name(project.modules, result.tests, test))
+    }
+  }
+
+  claim if succeeds { names.find_all returned _ }
+  claim before Runner.run(_, _, _, _, _) { names.find_all returned _ }
 
   // The tests only ever run on the original, or on a version that passed the one-change check.
   claim before Runner.run(modules, _, _, _, _) { is_allowed(project, found, modules) }
@@ -99,11 +111,12 @@ pub fn run(project: Project, found: Bugs) -> Trial {
   }
 
   tests = project.find_tests()
+  pinned = names.find_all(project.modules, tests, pins)
   var on_original = run_on_original(project, found.original, tests)
   order = credited(on_original)
   batches = List.filled_by(found.edits.size, bug => Batch { bug, order })
   catches = find_catches(project, found, tests, batches, edit on_original)
-  results = confirmed_table(project, found, tests, edit on_original, catches)
+  results = confirmed_table(project, found, tests, pinned, edit on_original, catches)
   prove every test, row in results.rows {
     every bug in 0..found.edits.size {
       if row.fails_on.has(bug) { was_caught(found, tests, test, bug) }
@@ -130,14 +143,21 @@ fn credited(on_original: [Outcome]) -> List<Int> {
   tests
 }
 
-fn table_of(on_original: [Outcome], catches: Set<Catch>, bug_count: Size) -> Table {
+fn table_of(
+  on_original: [Outcome],
+  pinned: Set<Int>,
+  catches: Set<Catch>,
+  bug_count: Size,
+) -> Table {
   claim result.bug_count == bug_count and has_rows_for(result, on_original)
+  claim every test, row in result.rows { row.is_pinned == pinned.has(test) }
   claim every test, row in result.rows {
     every bug: Int { row.fails_on.has(bug) == catches.has(Catch { test, bug }) }
   }
 
-  var rows = on_original.map(outcome => new_row(outcome))
+  var rows = List.filled_by(on_original.size, test => new_row(on_original[test], pinned.has(test)))
   for each in catches {
+    invariant every test, row in rows { row.is_pinned == pinned.has(test) }
     invariant rows.size == on_original.size and every test, row in rows {
       row.passes_original == (on_original[test] is :passed(_)) and every bug: Int {
         row.fails_on.has(bug)
@@ -282,11 +302,13 @@ fn confirmed_table(
   project: Project,
   found: Bugs,
   tests: [Test],
+  pinned: Set<Int>,
   edit on_original: List<Outcome>,
   first_catches: Set<Catch>,
 ) -> Table {
   proved require on_original.size == tests.size
   claim result.bug_count == found.edits.size and has_rows_for(result, on_original)
+  claim every test, row in result.rows { row.is_pinned == pinned.has(test) }
   claim only_loses_credit(found, tests, old on_original, on_original)
   claim every test, row in result.rows {
     every bug in 0..found.edits.size {
@@ -318,7 +340,7 @@ fn confirmed_table(
     invariant every each in confirmed { was_confirmed(found, tests, each.test, each.bug) }
     invariant are_entered(found, tests, done, catches)
 
-    results = table_of(on_original, catches, found.edits.size)
+    results = table_of(on_original, pinned, catches, found.edits.size)
     doubts = catches_to_repeat(results, confirmed, suspect_bugs)
     if doubts.is_empty() {
       reruns = misses_to_rerun(results, credited(on_original), done)
@@ -561,12 +583,12 @@ fn doubts_about(
   [Catch { test, bug }]
 }
 
-fn new_row(on_original: Outcome) -> Row {
+fn new_row(on_original: Outcome, is_pinned: Bool) -> Row {
   claim result.passes_original == (on_original is :passed(_))
 
   match on_original {
-    :passed(steps) => Row { passes_original: true, steps, fails_on: Set() }
-    else => Row { passes_original: false, steps: 0, fails_on: Set() }
+    :passed(steps) => Row { passes_original: true, steps, fails_on: Set(), is_pinned }
+    else => Row { passes_original: false, steps: 0, fails_on: Set(), is_pinned }
   }
 }
 
