@@ -937,3 +937,24 @@ test "a pinned test with no bug of its own is listed apart, and one without cred
   pins: List<Text> = ["test_incident", "test_name", "test_wrong", "test_needy"]
   expect report_pinning(tests, pins) == expected
 }
+
+test "a redundant test says if its code is a pinned test's, and names a kept one first" {
+  tests = """
+    import pytest
+    from fee import fee
+    @pytest.mark.parametrize("x", [0, 1, 11])
+    def test_fee(x): assert x < 11 or fee(x) == 16
+    @pytest.mark.parametrize("x", [0, 1])
+    def test_idle(x): pass
+    @pytest.mark.parametrize("x", [0, 1])
+    def test_old(x): assert x == 0
+    """
+  expected = """
+    Redundant (3):
+      test_fee[1]   catches nothing; keep its code for test_fee[11]
+      test_idle[0]  catches nothing; keep its code for test_idle[1]
+      test_old[0]   catches nothing; keep its code for test_old[1]
+
+    """
+  expect report_pinning(tests, ["test_fee[0]", "test_idle[1]", "test_old[1]"]).contains(expected)
+}

@@ -4,7 +4,7 @@ import ./bugs { Bugs }
 import ./names { name_of }
 import ./runner { Module, Outcome }
 import ./trial { Trial }
-import ./verdicts { Verdict, is_first_lost_with, kept_with_same_code }
+import ./verdicts { Verdict, is_first_lost_with, kept_with_same_code, pinned_with_same_code }
 
 pub data Report { modules: [Module], found: read Bugs, trial: read Trial }
 
@@ -55,8 +55,9 @@ fn Report.redundant_row(self, all: [Verdict], test: Int, reason: Str) -> List<Te
     }
   }
 
-  kept =
-    kept_with_same_code(@trial.tests, all, @trial.tests[test]) else return [@name(test), reason]
+  kept = kept_with_same_code(@trial.tests, all, @trial.tests[test])
+    else pinned_with_same_code(@trial.tests, @trial.results, @trial.tests[test])
+    else return [@name(test), reason]
   [@name(test), "{reason}; keep its code for {@name(kept)}"]
 }
 

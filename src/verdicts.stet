@@ -190,13 +190,27 @@ pub fn kept_with_same_code(tests: [Test], verdicts: [Verdict], test: Test) -> In
   none
 }
 
+// The same, of the pinned tests, which stay even if they aren't on the Keep list.
+pub fn pinned_with_same_code(tests: [Test], results: Table, test: Test) -> Int? {
+  claim (result is none)
+    == every pinned in results.pinned() { not have_same_code(tests[pinned], test) }
+  claim if result is some(first) {
+    results.pinned().has(first) and have_same_code(tests[first], test)
+  }
+
+  results.pinned().first_where(pinned => tests[pinned].shares_code_with(test))
+}
+
+pub spec fn have_same_code(one: Test, other: Test) -> Bool {
+  one.home == other.home and one.name == other.name
+}
+
 // Whether this is a kept test whose code has the same name and home as the other's.
 spec fn is_lost_with(tests: [Test], verdicts: [Verdict], kept: Int, test: Test) -> Bool {
   0 <= kept < verdicts.size
     and kept < tests.size
     and verdicts[kept] is :keep(_)
-    and tests[kept].home == test.home
-    and tests[kept].name == test.name
+    and have_same_code(tests[kept], test)
 }
 
 pub spec fn is_first_lost_with(tests: [Test], verdicts: [Verdict], kept: Int, test: Test) -> Bool {
