@@ -63,6 +63,16 @@ pub fn choose(results: Table) -> List<Int> {
   in_order
 }
 
+// Returns the pinned tests that have credit, and aren't among those kept.
+pub fn pinned_beside(results: Table, kept: [Int]) -> List<Int> {
+  claim every test: Int {
+    result.has(test)
+      == (results.pinned().has(test) and results.rows[test].passes_original and not kept.has(test))
+  }
+
+  results.pinned().filter(test => results.rows[test].passes_original and not kept.has(test))
+}
+
 // Starts from the candidates that nothing can replace, and adds others for the bugs that are left.
 fn cover(results: Table, candidates: [Int]) -> List<Int> {
   claim every bug in 0..results.bug_count {

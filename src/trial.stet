@@ -343,7 +343,8 @@ fn confirmed_table(
     results = table_of(on_original, pinned, catches, found.edits.size)
     doubts = catches_to_repeat(results, confirmed, suspect_bugs)
     if doubts.is_empty() {
-      reruns = misses_to_rerun(results, credited(on_original), done)
+      reruns =
+        misses_to_rerun(results, credited(on_original), done) + pinned_to_rerun(results, done)
       if reruns.is_empty() {
         spec kept = suite.choose(results)
         prove every dropped in kept {
@@ -422,6 +423,22 @@ fn misses_to_rerun(results: Table, with_credit: [Int], done: Set<Batch>) -> List
   }
 
   reruns
+}
+
+// A bug that an unpinned test is kept for is also run with the pinned tests off the Keep list, in
+// case the full suite hid a catch by one of them.
+fn pinned_to_rerun(results: Table, done: Set<Batch>) -> List<Batch> {
+  if results.pinned().is_empty() { return [] }  // This saves choosing the suite again.
+
+  kept = suite.choose(results)
+  order = suite.pinned_beside(results, kept)
+  if order.is_empty() { return [] }
+
+  unpinned = kept.filter(test => not results.rows[test].is_pinned)
+  results.bugs()
+    .filter(bug => unpinned.any(test => suite.is_kept_for(results, kept, test, bug)))
+    .map(bug => Batch { bug, order })
+    .filter(batch => not done.has(batch))
 }
 
 spec fn has_batch_for_each_loss(results: Table, done: Set<Batch>) -> Bool {

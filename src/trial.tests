@@ -11,7 +11,9 @@ fn project_of(calc: Str, checks: Str) -> Project {
   Project { modules, limits }
 }
 
-fn trial_of(calc: Str, checks: Str) -> Trial { run(project_of(calc, checks), Bugs.find(calc)) }
+fn trial_of(calc: Str, checks: Str, pins: [Text] = []) -> Trial {
+  run(project_of(calc, checks), Bugs.find(calc), pins)
+}
 
 fn Trial.catches(self) -> List<List<Int>> { @results.tests().map(test => @results.caught_by(test)) }
 
@@ -121,6 +123,29 @@ test "a test isn't kept for a bug that it hides from another kept test" {
     """
   trial = trial_of("def rate(): return 2\ndef fee(): return 5", checks)
   expect trial.catches() == [[0], [0, 1]] and suite.choose(trial.results) == [1]
+}
+
+test "a test isn't kept for a bug that it hides from a pinned test" {
+  checks = """
+    import math
+    def test_hides(): math.fast = True; assert rate() == 2
+    def test_pinned(): assert hasattr(math, "fast") or rate() == 2
+    """
+  trial = trial_of("def rate(): return 2", checks, ["test_pinned"])
+  expect trial.catches() == [[0], [0]] and suite.choose(trial.results) == [1]
+}
+
+test "a pinned test doesn't replace another by failing in its mess" {
+  checks = """
+    import math
+    def test_messy():
+        pi, math.pi = math.pi, 3
+        assert rate() == 2
+        math.pi = pi
+    def test_bystander(): assert math.pi > 3
+    """
+  trial = trial_of("def rate(): return 2", checks, ["test_bystander"])
+  expect trial.catches() == [[0], []] and suite.choose(trial.results) == [0]
 }
 
 // Each of these tests passes in about half of all processes, whatever the bug.
