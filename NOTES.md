@@ -79,6 +79,9 @@
 - If pinned tests make each other unnecessary, the one with more steps leaves the Keep list first,
   and then the later. Of several that catch the same bugs, a redundant test's line names the one
   with the fewest steps, and then the earliest.
+- With `--pin`, every run with a bug is made that would be made without it, and then those that
+  check the new Keep list, for rules 1, 2 and 13. If tests affect each other, these can show a catch
+  to be false or hidden, and then the report and `--table` follow them.
 - If several names match no test, they're all given. If tests have the same name, it pins them all.
 - The files can't be part of a package, and no two may have the same name.
 - A `conftest.py` that's listed is imported before each test's file, whichever folder it's in.

@@ -298,6 +298,9 @@ fn withdraw_credit(needs: [Need], edit on_original: List<Outcome>) {
 //
 // One test can also hide another's catch. Repeating each miss alone would take a process for each
 // test and bug, so the misses that decide the report get one more run, in other company.
+//
+// Which runs those are depends on the smaller suite. So that pinning skips none of them, the table
+// is first settled as if nothing were pinned.
 fn confirmed_table(
   project: Project,
   found: Bugs,
@@ -332,7 +335,7 @@ fn confirmed_table(
 
   claim were_losses_tried(found, tests, result)
 
-  var catches = copy first_catches
+  var catches = copy first_catches, pinned_so_far = Set<Int>()
   var confirmed = Set<Catch>(), suspect_bugs = Set<Int>(), done = Set<Batch>()
   loop {
     invariant only_loses_credit(found, tests, old on_original, on_original)
@@ -340,12 +343,17 @@ fn confirmed_table(
     invariant every each in confirmed { was_confirmed(found, tests, each.test, each.bug) }
     invariant are_entered(found, tests, done, catches)
 
-    results = table_of(on_original, pinned, catches, found.edits.size)
+    results = table_of(on_original, pinned_so_far, catches, found.edits.size)
     doubts = catches_to_repeat(results, confirmed, suspect_bugs)
     if doubts.is_empty() {
       reruns =
         misses_to_rerun(results, credited(on_original), done) + pinned_to_rerun(results, done)
       if reruns.is_empty() {
+        if pinned_so_far != pinned {
+          pinned_so_far = pinned
+          continue
+        }
+
         spec kept = suite.choose(results)
         prove every dropped in kept {
           every bug in 0..found.edits.size {

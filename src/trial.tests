@@ -148,6 +148,32 @@ test "a pinned test doesn't replace another by failing in its mess" {
   expect trial.catches() == [[0], []] and suite.choose(trial.results) == [0]
 }
 
+test "pinning doesn't bring back a false catch that's struck without it" {
+  checks = """
+    import math
+    def test_messy():
+        pi, math.pi = math.pi, 3
+        assert rate() == 2
+        math.pi = pi
+    def test_bystander(): assert math.pi > 3
+    """
+  expect trial_of("def rate(): return 2", checks).catches() == [[0], []]
+  expect trial_of("def rate(): return 2", checks, ["test_messy"]).catches() == [[0], []]
+}
+
+test "pinning doesn't lose a hidden catch that's found without it" {
+  calc = "def rate(): return 2\ndef fee(): return 5"
+  checks = """
+    import math
+    def test_rate(): assert rate() + rate() == 4
+    def test_fee(): assert fee() + fee() + fee() == 15
+    def test_hides(): math.fast = True; assert rate() == 2
+    def test_both(): assert fee() == 5 and (hasattr(math, "fast") or rate() == 2)
+    """
+  expect trial_of(calc, checks).catches() == [[0], [1], [0], [0, 1]]
+  expect trial_of(calc, checks, ["test_rate", "test_fee"]).catches() == [[0], [1], [0], [0, 1]]
+}
+
 // Each of these tests passes in about half of all processes, whatever the bug.
 test "a test that depends on the order of a set of strings catches nothing by that" {
   calc = "def used(): return 2\ndef unused(a): return a + 1 < 3"
