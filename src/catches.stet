@@ -80,6 +80,7 @@ pub fn Table.beyond_pinned(self) -> Table {
   }
 
   taken = Set.of(@pinned().flat_map(test => @caught_by(test)))
+  prove every bug: Int { taken.has(bug) == @is_caught_by_pinned(bug) }
   Table(@rows.map(row => Row { ..row, fails_on: row.fails_on.difference(taken) }), @bug_count)
 }
 
@@ -106,8 +107,22 @@ pub fn Table.merged(self) -> List<Int> {
     }
   }
 
+  spec pinned = @cheapest_first(@pinned())
+  order = @cheapest_first(@pinned()) + @cheapest_first(@tests())
+  prove every test in 0..@rows.size { order.has(test) }
+
   var leaders = List<Int>()
-  for test in @cheapest_first(@pinned()) + @cheapest_first(@tests()) {
+  for at, test in order {
+    invariant if at <= pinned.size {
+      every leader in leaders { pinned.has(leader) }
+    }
+
+    invariant every done in 0..at {
+      any leader in leaders {
+        @are_equivalent(order[done], leader) and (done >= pinned.size or pinned.has(leader))
+      }
+    }
+
     if not leaders.any(leader => @are_equivalent(test, leader)) { leaders.push(test) }
   }
 

@@ -51,16 +51,65 @@ pub fn choose(results: Table) -> List<Int> {
   claim every i in 1..result.size { result[i - 1] < result[i] }
   claim every kept in result { results.rows[kept].passes_original }
 
-  left = results.beyond_pinned()
-  unpinned = without_spares(left, cover(left, left.merged()))
-
-  // Only pinned tests can still be spare. Of two that cost the same, the later is tried first.
-  suite = without_spares(results, unpinned + results.pinned().reversed())
-  in_order = results.tests().filter(test => suite.has(test))
+  candidates = pinned_and_needed(results)
+  suite = without_spares(results, candidates)  // Only pinned tests can still be spare.
+  in_order = in_table_order(results, suite)
   prove every test in suite { 0 <= test < results.rows.size }
   prove every test in suite { in_order.has(test) }
   proof fewer_tests_stay_needed(results, suite, in_order)
+  proof fewer_tests_stay_needed(results.beyond_pinned(), candidates, in_order)
+  proof needed_beyond_pinned(results, in_order)
   in_order
+}
+
+fn in_table_order(results: Table, suite: [Int]) -> List<Int> {
+  claim every test: Int {
+    result.has(test) == (0 <= test < results.rows.size and suite.has(test))
+  }
+
+  claim every i in 1..result.size { result[i - 1] < result[i] }
+
+  results.tests().filter(test => suite.has(test))
+}
+
+// Returns the tests that are needed for the bugs that no pinned test catches, and then the pinned
+// ones. Those are in reverse, so that of two that cost the same, the later is dropped first.
+fn pinned_and_needed(results: Table) -> List<Int> {
+  claim every bug in 0..results.bug_count {
+    every test in 0..results.rows.size {
+      if results.catches(test, bug) { is_caught(results, result, bug) }
+    }
+  }
+
+  claim every test in result {
+    results.pinned().has(test) or is_needed(results.beyond_pinned(), result, test)
+  }
+
+  left = results.beyond_pinned()
+  needed = without_spares(left, cover(left, left.merged()))
+  prove every bug in 0..left.bug_count {
+    every test in 0..left.rows.size {
+      if left.catches(test, bug) { is_caught(left, needed, bug) }
+    }
+  }
+
+  spec unpinned = needed
+  suite = needed + results.pinned().reversed()
+  prove every test: Int {
+    suite.has(test) == (unpinned.has(test) or results.pinned().has(test))
+  }
+
+  prove every test in results.pinned() {
+    every bug: Int { not left.catches(test, bug) }
+  }
+
+  prove every test in unpinned {
+    every bug: Int {
+      if depends_on(left, unpinned, test, bug) { depends_on(left, suite, test, bug) }
+    }
+  }
+
+  suite
 }
 
 // Returns the pinned tests that have credit, and aren't among those kept.
@@ -115,6 +164,7 @@ fn without_spares(results: Table, tests: [Int]) -> List<Int> {
   }
 
   claim every test in result { is_needed(results, result, test) }
+  claim every test in result { tests.has(test) }
 
   var suite = copy tests
   order = tests.sorted_by(test => -results.rows[test].steps)
@@ -135,5 +185,15 @@ proof fn fewer_tests_stay_needed(results: Table, suite: [Int], fewer: [Int]) {
   require every test in fewer { suite.has(test) }
   claim every test in fewer {
     if is_needed(results, suite, test) { is_needed(results, fewer, test) }
+  }
+}
+
+proof fn needed_beyond_pinned(results: Table, suite: [Int]) {
+  claim every test in suite {
+    every bug in 0..results.bug_count {
+      if depends_on(results.beyond_pinned(), suite, test, bug) {
+        depends_on(results, suite, test, bug) and not results.is_caught_by_pinned(bug)
+      }
+    }
   }
 }

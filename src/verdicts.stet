@@ -114,12 +114,36 @@ pub fn judge(results: Table) -> List<Verdict> {
 
   kept = suite.choose(results)
   leaders = results.merged()
+  prove every twin in results.pinned() {
+    every test in leaders {
+      if results.are_equivalent(test, twin) { results.pinned().has(test) }
+    }
+  }
+
+  prove every twin in results.pinned() {
+    every test in kept {
+      if results.are_equivalent(test, twin) { results.pinned().has(test) }
+    }
+  }
+
   all = List.filled_by(results.rows.size, test => verdict(results, kept, leaders, test))
   prove every test in 0..all.size { (all[test] is :keep(_)) == kept.has(test) }
   prove every test in kept { 0 <= test < all.size and all[test] is :keep(_) }
   prove every test in 0..all.size {
     every bug: Int {
       suite.depends_on(results, kept, test, bug) == is_only_catch(results, all, test, bug)
+    }
+  }
+
+  prove every test in kept {
+    any bug in 0..results.bug_count { suite.is_kept_for(results, kept, test, bug) }
+  }
+
+  prove every test in 0..all.size {
+    every twin in results.pinned() {
+      if all[test] is :same_as(other) and results.are_equivalent(test, twin) {
+        leaders.has(other) and results.are_equivalent(other, twin)
+      }
     }
   }
 
@@ -137,6 +161,7 @@ fn verdict(results: Table, kept: [Int], leaders: [Int], test: Int) -> Verdict {
   }
 
   claim if result is :same_as(other) { leaders.has(other) and not leaders.has(test) }
+  claim if result is :covered_by(_) { leaders.has(test) }
 
   claim if result is :keep(lost) {
     every bug: Int { lost.has(bug) == suite.is_kept_for(results, kept, test, bug) }
@@ -192,6 +217,7 @@ pub fn kept_with_same_code(tests: [Test], verdicts: [Verdict], test: Test) -> In
 
 // The same, of the pinned tests, which stay even if they aren't on the Keep list.
 pub fn pinned_with_same_code(tests: [Test], results: Table, test: Test) -> Int? {
+  require tests.size == results.rows.size
   claim (result is none)
     == every pinned in results.pinned() { not have_same_code(tests[pinned], test) }
   claim if result is some(first) {
