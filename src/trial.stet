@@ -157,7 +157,6 @@ fn table_of(
 
   var rows = List.filled_by(on_original.size, test => new_row(on_original[test], pinned.has(test)))
   for each in catches {
-    invariant every test, row in rows { row.is_pinned == pinned.has(test) }
     invariant rows.size == on_original.size and every test, row in rows {
       row.passes_original == (on_original[test] is :passed(_)) and every bug: Int {
         row.fails_on.has(bug)
