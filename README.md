@@ -41,6 +41,7 @@ standard library is there.
 | Option | Default | What it does |
 |-|-|-|
 | `--table` | | Also prints what each test catches, with equivalent tests merged, and every bug |
+| `--pin NAME` | | Names a test that stays anyway, so its catches count first. You can give it several times |
 | `--steps N` | 100000 | Limits a test's steps. A step is a call or a turn of a loop in your files |
 | `--timeout TIME` | 10s | Limits a test's time, for work that takes no steps, such as `10 ** 10 ** 10` |
 | `--memory MB` | 1024 | Limits the memory of the process that a test runs in |
@@ -48,12 +49,42 @@ standard library is there.
 Running into a limit with a bug is a catch, even by one step. So keep `--steps` well above what your
 slowest test takes, or a bug that only adds a little work will count as caught.
 
-It exits with 0 after a report, 1 if the files can't be used or the report can't be written, and 2
-for a wrong command line. On four cores, 240 bugs and 200 tests took 13 seconds, and 1,200 bugs and
-500 tests took 120.
+It exits with 0 after a report, 1 if the files can't be used, a pin matches no test or the report
+can't be written, and 2 for a wrong command line. On four cores, 240 bugs and 200 tests took 13
+seconds, and 1,200 bugs and 500 tests took 120.
 
 No test can be dropped from the smaller suite without losing a bug, but it isn't always the smallest
 suite that would do.
+
+## Pinning the tests that stay anyway
+If a test has to stay whatever it catches, give `--pin` its whole name, just as the report shows it,
+such as `TestFee::test_large` or `'test_fee[10-0]'`. If a name matches no test, the command says so
+and exits with 1, before any test is run.
+
+A pinned test is never called redundant. Pinned tests' catches count first, and the other tests are
+only chosen for the bugs that are left. With `--pin test_heavy_parcel --pin test_is_documented`, the
+report above has:
+
+```text
+Keep (3):
+  test_heavy_parcel           catches 10 bugs  dropping it loses #4 #5 #6 #7 #8; pinned
+  test_large_order_is_free    catches 4 bugs   dropping it loses #15
+  test_express_is_never_free  catches 6 bugs   dropping it loses #16 #17
+
+Pinned, to keep beside the smaller suite (1):
+  test_is_documented  catches 0 bugs
+```
+
+- **Keep the tests in both lists.** Dropping any test from the smaller suite has to lose a bug, so a
+  pinned test that it doesn't need is listed apart. That test isn't in the summary's count of the
+  smaller suite, or in the run that's described under "When the smaller suite fails".
+- For an unpinned test, "dropping it loses" leaves out the bugs that any pinned test catches.
+- An unpinned test that catches some bugs, and just the same ones as a pinned test, is said to catch
+  the same bugs as that test, even if it's cheaper or comes earlier.
+- Pinning gives no credit. A pinned test that has none is listed under "No credit", as usual.
+- Pinning doesn't change what a test catches, the uncaught bugs or `--table`, unless your tests
+  affect each other or vary. Then the extra runs that check the new Keep list can find that a catch
+  was false or hidden, and the report follows them.
 
 ## Set-up and tear-down
 Every run of a function, after its fresh imports, goes in this order: `setup_module`,
@@ -112,7 +143,8 @@ If importing a file needs something unavailable, the command names it and exits 
 ## Shared code
 The rows of one function share its code, and so do classes that have one method by inheritance. If a
 redundant test shares its code with a kept one, its line names the first such test on the Keep list.
-Delete its row, then, or leave it be, but don't delete the function or the method.
+If there's none, it names a pinned test that has the same code. Delete its row, then, or leave it be,
+but don't delete the function or the method.
 
 ```text
   test_fee[20-25]  is covered by test_fee[11-16]; keep its code for test_fee[11-16]
@@ -169,19 +201,26 @@ These hold whatever Python answers, if the command gets as far as a report.
 
 Of the verdicts that the report prints, for any table of catches:
 - The tests on the Keep list catch every bug that the full suite caught.
-- "Dropping it loses" names at least one bug, and exactly those that no other kept test catches.
+- "Dropping it loses" names at least one bug, and exactly those that no other kept test catches. For
+  an unpinned test, it leaves out those that any pinned test catches. So an unpinned test is only
+  kept for a bug that no pinned test catches.
+- A pinned test is never called redundant.
 - "Is covered by" names only kept tests, which between them catch all that the test does.
-- "Catches the same bugs as" is exact, and names a test that's kept or covered.
-- "Catches nothing" is said of exactly the tests that have credit and no catch.
+- "Catches the same bugs as" is exact, and names a test that's kept, pinned or covered. If an
+  unpinned test catches some bugs, and just the same ones as a pinned test, it names a pinned one.
+- "Catches nothing" is said of exactly the unpinned tests that have credit and no catch.
 - A test without credit catches nothing, and is never kept or called redundant.
 - The uncaught bugs are exactly those that no test with credit fails on.
 - "Keep its code for" ends a redundant test's row if a kept test's code has the same name and is
   written in the same module or class, and it names the first such test. Finding where the code is
-  written, and that each redundant row is made by the proved function, are only tested.
+  written, and that each redundant row is made by the proved function, are only tested. So is that
+  it names a pinned test if no kept one has that code.
 - Merging loses no row and leaves no two equivalent ones.
 
 Of the table:
 - No test that Python finds is left out.
+- Just the tests that you name are pinned, and no test is run unless each name matches one. That
+  those names are the ones in the report is only tested.
 - A test only has credit if it passed on the original, both alone and in a run with all the others
   that have credit. It only lacks credit if it failed there or didn't run, or if it needed something
   unavailable, there or with a bug. A run that's long, hangs or crashes goes on in new processes, and
@@ -220,5 +259,7 @@ It's proved that nothing gets past these three checks.
 - The sandbox: that a test can't read or change your files, reach the network or start a program,
   and that what it prints is dropped.
 - Running uncaught bugs again in the opposite order, and preferring cheaper tests.
+- That pinning leaves the table as it was, and that a bug which an unpinned test is kept for is run
+  again with the pinned tests off the Keep list.
 - Reading the files, and wording the report: its names, numbers and counts, the rows of the warning,
   the code that it shows for each bug, and `--table`.
