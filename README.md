@@ -197,9 +197,18 @@ Kept, but failing when only the smaller suite runs (1):
   modules or in the environment isn't noticed either.
 
 ## What's proved
-These hold whatever Python answers, if the command gets as far as a report.
+The command runs your tests to fill in a table of which test caught which bug, and then gives each
+test a verdict from that table. The rules below hold whenever it gets as far as a report.
 
-Of the verdicts that the report prints, for any table of catches:
+In all of them, "catches" means what the table says, and a real run of your suite can differ:
+- The table only has the tests that the command finds on your original code. It has no row of
+  `parametrize` that only appears with a bug, no doctest that `load_tests` adds, and no `runTest`. A
+  bug that only those would catch is listed as uncaught.
+- It isn't checked that the Keep list still catches each bug when it's run as a whole. If a kept
+  test leaves a patch that only a redundant one undoes, the smaller suite can miss a bug, with no
+  warning.
+
+Of the verdicts, for any table:
 - The tests on the Keep list catch every bug that the full suite caught.
 - "Dropping it loses" names at least one bug, and exactly those that no other kept test catches. For
   an unpinned test, it leaves out those that any pinned test catches. So an unpinned test is only
@@ -211,14 +220,15 @@ Of the verdicts that the report prints, for any table of catches:
 - "Catches nothing" is said of exactly the unpinned tests that have credit and no catch.
 - A test without credit catches nothing, and is never kept or called redundant.
 - The uncaught bugs are exactly those that no test with credit fails on.
-- "Keep its code for" ends a redundant test's row if a kept test's code has the same name and is
-  written in the same module or class, and it names the first such test. Finding where the code is
-  written, and that each redundant row is made by the proved function, are only tested. So is that
-  it names a pinned test if no kept one has that code.
-- Merging loses no row and leaves no two equivalent ones.
+- If a redundant test is found to share its code with kept tests, "keep its code for" names the
+  first of them. Finding shared code is only tested, and **it misses a method that's inherited by a
+  class with `mock.patch` on it.** That the words reach the report, and that they name a pinned test
+  if no kept one has the code, are only tested too.
+- Grouping the tests that catch the same bugs loses no test, and no two groups catch the same bugs.
 
 Of the table:
-- No test that Python finds is left out.
+- Each file after the first is searched for tests, and all that are found go on one list. Finding
+  them, and that the whole list reaches the table, are only tested.
 - Just the tests that you name are pinned, and no test is run unless each name matches one. That
   those names are the ones in the report is only tested.
 - A test only has credit if it passed on the original, both alone and in a run with all the others
@@ -228,15 +238,15 @@ Of the table:
 - Each catch comes from a run in which that test failed with that bug, and each miss by a test with
   credit from one in which it passed or didn't run. A hang or a crash only counts against a test
   that ran alone.
-- So a test is only kept or called redundant if, on the original and with each bug, it had a run in
+- A test is only kept or called redundant if, on the original and with each bug, it had a run in
   which it needed nothing unavailable. Noticing a need is only tested.
 - The tests only ever run on your own files, with the module either as it is or as one bug's
   version, which is the original with just that bug's piece of text replaced.
 
-Of the warning:
-- Unless it's empty, the final Keep list is given to one process, on the original, in its order and
-  with no other test. If that answers, the kept tests' outcomes are just what it said. If it hangs
-  or crashes, at least one of them is recorded as not passing. Finding which is only tested.
+Of the warning that the smaller suite fails:
+- Unless it's empty, the final Keep list is run on the original, in its order, in one process and
+  with no other test. If that run finishes, each kept test is recorded with its result there. If it
+  hangs or crashes, at least one is recorded as not passing. Finding which is only tested.
 
 The proofs start at Python's answers, and stop at the verdicts, before they're put into words. They
 don't show that the command ends.
