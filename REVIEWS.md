@@ -146,3 +146,140 @@ warning in the report.
   listed as uncaught.
 - **An unlisted `conftest.py` is ignored, even beside the tests.** With an autouse fixture that checks
   a result, the report gave 4 of 6 bugs without it and 6 of 6 with it.
+
+## 2027-01-07, second review, of 492903f
+The code hasn't changed since the review above, so its findings still stand. I looked at what a
+test's file does when it's imported, and at how the sandbox differs from a real run. There's still no
+pytest here, so I compared with `unittest`.
+
+These went well:
+- Python's own `colorsys`, `graphlib`, `shlex` and `textwrap`, with their suites. For all 564 bugs,
+  caught or uncaught agreed with a real run of `unittest`.
+- Tests that try to change a file's mode, owner, times, size or name, make links or folders, or read
+  standard input. Deep recursion, thread pools and time zones.
+- Modules named like the standard library's, very small and very large limits, and killing the
+  command during a test, which left no process behind.
+- A table of 1,000 numbers with ten tests (35 seconds), and one of 3,000 (184 seconds).
+
+### Bugs, worst first
+**1. Deleting a redundant row or class loses the bugs that its own values catch.**
+```python
+# money.py
+class Money:
+    def __init__(self, cents):
+        if cents < 0:
+            raise ValueError("negative")
+        self.cents = cents
+    def doubled(self):
+        return self.cents * 2
+
+# test_money.py
+import pytest
+from money import Money
+@pytest.mark.parametrize("money, expected", [(Money(5), 10), (Money(0), 0)])
+def test_doubled(money, expected):
+    assert money.doubled() == expected
+```
+- Right: the second row stays, or the report warns. Only `Money(0)` catches `cents < 0` ->
+  `cents <= 0` and `0` -> `1` (SPEC.md, rule 1).
+- Seen: "The smaller suite catches the same", 5 of 5, and `test_doubled[money1-0]  is covered by
+  test_doubled[money0-10]`. After deleting that row, as "Shared code" in README.md says to, the command
+  itself reports 3 of 5. It's the same with two `TestCase` classes that have `money = Money(5)` and
+  `money = Money(0)`: with `<=`, `unittest` fails before the redundant class is deleted, and passes
+  after.
+
+**2. A test that loops over files of cases "catches nothing".**
+```python
+# fee.py
+def fee(n):
+    return 5 if n > 10 else 0
+
+# test_fee.py, beside cases/low.txt, which holds "10 0", and cases/high.txt, which holds "11 5"
+import pathlib, unittest
+from fee import fee
+class T(unittest.TestCase):
+    def test_recorded_cases(self):
+        for path in (pathlib.Path(__file__).parent / "cases").glob("*.txt"):
+            n, expected = map(int, path.read_text().split())
+            self.assertEqual(fee(n), expected)
+    def test_zero(self):
+        self.assertEqual(fee(0), 0)
+```
+- Right: `test_recorded_cases` isn't called redundant (rules 1, 5 and 11). NOTES.md says that a test
+  can't read the user's files, so "No credit" would do, as it gets if it calls `os.listdir`.
+- Seen: `T::test_recorded_cases  catches nothing`, with no warning, and 3 of 5 bugs listed as
+  uncaught. Under `unittest`, that test fails with each of the three.
+
+**3. A test that checks for a `DeprecationWarning` doesn't see it.**
+```python
+# fee.py
+import warnings
+def fee(n, old=False):
+    if old:
+        warnings.warn("old is going", DeprecationWarning)
+    return n
+
+# test_fee.py
+import unittest, warnings, fee
+class T(unittest.TestCase):
+    def test_no_warning(self):
+        with warnings.catch_warnings(record=True) as seen:
+            fee.fee(3)
+        self.assertEqual(seen, [])
+```
+- Right: `False` -> `True` is caught and the test is kept, since `python3 -m unittest` fails with that
+  bug (rules 1 and 5). README.md says that such suites "run as they stand".
+- Seen: 0 of 1 bug, and `T::test_no_warning  catches nothing`. The opposite test, that `old=True`
+  gives one warning, passes under `unittest` but is listed as failing on the original.
+
+**4. Tests that each fit well within `--memory` lose their credit with `MemoryError`.**
+```python
+# size.py
+def is_small(n): return n < 10
+
+# test_size.py
+import pytest, size
+DATA = list(range(3_000_000))
+@pytest.mark.parametrize("n", range(20))
+def test_small(n):
+    assert size.is_small(DATA[n]) == (n < 10)
+```
+- Right: 3 of 3 bugs, keeping `test_small[10]`, as with `--memory 4000`. The help says that the 1024
+  megabytes are what "one test may take", and that row alone passes with `--memory 200`.
+- Seen: 12 of the 20 rows are listed as failing on the original, and 2 of the 3 bugs as uncaught. With
+  such a list made in `setUp`, the last of 15 tests lost its credit, though `unittest` runs all 15
+  in 134 MB.
+
+**5. A method that another class borrows by assignment isn't said to be shared.**
+```python
+# fee.py
+def fee(n): return n * 2
+
+# test_fee.py
+import unittest
+from fee import fee
+class A(unittest.TestCase):
+    n = 0
+    def test_fee(self): assert fee(self.n) == 2 * self.n
+class B(unittest.TestCase):
+    n = 3
+    test_fee = A.test_fee
+```
+- Right: the line for `A::test_fee` ends in `; keep its code for B::test_fee` (rule 10).
+- Seen: just `A::test_fee  catches nothing`. Deleting it breaks the file's import, so the
+  user would at least notice.
+
+### For the owner to decide
+README.md or NOTES.md allows each of these, or can be read to. I tried them all.
+- **A test that the user's runner never runs can be kept in place of one that it does.** I saw this
+  with `__test__ = False`, and with a plain `class TestOld:` beside a `TestCase`, which `unittest`
+  ignores. The only real test "catches the same bugs as" the dead one, so deleting it leaves none.
+- **`pytest_configure` in a listed `conftest.py` is ignored without a word.** Mine set `REGION=EU`, so
+  the tests were judged on the other branch, and the EU branch's bugs were listed as uncaught.
+- **`logging.basicConfig(stream=LOG)` at the top of a test file only works for the first test.** A
+  later test that reads `LOG` passes under `unittest`, but is listed as failing on the original. One
+  that checks that `LOG` stays empty was said to catch nothing. No test changes the library here.
+- **A type alias is altered,** though "type hints" never are. `Amount: TypeAlias = int | float` becomes
+  `int & float`, and a test whose body is `pass` is kept for catching that.
+- **Anything callable whose name starts with `test` is a test.** `test_gateway = mock.Mock()` is listed
+  as redundant.
