@@ -1,10 +1,5 @@
 # Notes
 
-## Open question
-- Should a pinned test be on the Keep list even if dropping it would lose no bug, as when it catches
-  nothing? That would break rule 2, which SPEC.md gives too, so for now it isn't. It's listed under
-  "Pinned, to keep beside the smaller suite", and the summary doesn't count it in the smaller suite.
-
 ## Rules that must always hold
 1. The smaller suite catches every bug that my full suite caught.
 2. If I drop any test from the smaller suite, I lose at least one bug.
@@ -74,6 +69,8 @@
 - Importing a file has a step limit of its own, and doesn't count towards a test's steps.
 - Between tests that are equally useful, the one with fewer steps is kept, and then the earlier. For
   unpinned tests, only the bugs that no pinned test catches count as useful.
+- A pinned test that the smaller suite doesn't need stays off the Keep list, by rule 2. It's listed
+  under "Pinned, to keep beside the smaller suite", and isn't counted in the smaller suite.
 - A pinned test without credit is listed as it would be unpinned, by rules 4 and 11, and no bug
   counts as caught by it.
 - If pinned tests make each other unnecessary, the one with more steps leaves the Keep list first,
