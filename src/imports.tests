@@ -1,0 +1,90 @@
+// Tests of the lines that catch bugs as a file is imported.
+import ./bugs { Bugs }
+import ./projects { Limits, Project }
+import ./report { Report }
+import ./runner { Budget, Module }
+import ./trial
+
+// Each bug makes one flag true. `check` then raises, and `spin` runs out of steps.
+const calc = """
+  F0 = False; F1 = False; F2 = False; ONLY_MAIN = False; ONLY_OTHER = False
+  def check(flag):
+    if flag: raise ValueError
+  def spin(flag):
+    while flag: pass
+  def spin_quietly(flag):
+    try: spin(flag)
+    except BaseException: pass
+
+  """
+
+// The ways to work a value out on import. HERE marks the line that should be named.
+const forms: List<Text> = [
+  "VALUE HERE",
+  "x = [\n  None,\n  VALUE, HERE\n]",
+  "class A:\n  class B:\n    x = VALUE HERE",
+  "def f(\n  x=VALUE, HERE\n): pass",
+  "def f():\n  VALUE\nf() HERE",
+  "f = lambda: VALUE\nf() HERE",
+  "def f():\n  class A:\n    x = [VALUE for _ in 'a']\nf() HERE",
+  "class A:\n  def __init__(self): VALUE\nA() HERE",
+  "x = [\n  VALUE HERE\n  for _ in 'a'\n]",
+  "x = list(\n  VALUE HERE\n  for _ in 'a'\n)",
+  "try:\n  VALUE HERE\nfinally:\n  pass",
+  "exec('VALUE') HERE",
+]
+
+type File = calc | other | main | helper  // This is their order on the command line.
+type Call = check | spin | spin_quietly
+data Use { file: File, form: Form, call: Call, bug: Bug }
+type Form = Int where 0 <= it < 12
+type Bug = Int where 0 <= it < 3
+type Uses = List<Use> where it.size <= 6
+
+fn report_on(sources: [Text]) -> Text {
+  modules = File.all.map(file => Module { name: file.name, source: sources[Int(file)] })
+  limits = Limits { budget: Budget { steps: 100, megabytes: 256 }, time: 30s }
+  found = Bugs.find(sources[0])
+  outcome = trial.run(Project { modules, limits }, found)
+  Report { modules, found, trial: outcome }.text()
+}
+
+// Returns the rows of the section, with single spaces.
+fn lines_to_keep(report: Str) -> List<Text> {
+  (_, some(rest)) = report.cut_text("\nLines to keep, for what they catch on import") else return []
+  rest.cut_text("\n\n").0.lines()[1..].map(row => row.words().list().join(" "))
+}
+
+test "the report names just the lines on which a kept test's imports catch a bug" (
+  uses: Uses,
+  is_other_kept: Bool,
+) {
+  set_time_limit(120s)  // Each run starts a dozen processes.
+  start = "from calc import *\nimport helper\n"
+  var sources: List<Text> = [calc, start, start, "from calc import *\n"], lines = List<Int>()
+  for each in uses {
+    edit source = sources[Int(each.file)]
+    source.add(forms[each.form].replace("VALUE", "{each.call.name}(F{each.bug})") + "\n")
+    lines.push(source.cut_text(" HERE").0.lines().size)
+    source = source.replace(" HERE", "")
+  }
+
+  sources[Int(File.main)].add("def test(): assert not (F0 or F1 or F2 or ONLY_MAIN)")
+  sources[Int(File.other)].add("def test(): assert not (ONLY_OTHER and {Int(is_other_kept)})")
+
+  // Each kept test meets a bug at its first use, in the order in which its files are imported.
+  var expected = Set<Int>()
+  for own in [File.main, File.other].first_items(if is_other_kept { 2 } else { 1 }) {
+    for bug in 0..3 {
+      met = [File.calc, File.helper, own].filter_map(
+        file => uses.find_where(each => each.file == file and each.bug == bug)
+      )
+      if met.first() is some(at) and uses[at].file is not :calc { expected.add(at) }
+    }
+  }
+
+  rows = expected.keys()
+    .sorted_by(at => (Int(uses[at].file), at))
+    .map(at => "{uses[at].file.name}.py:{lines[at]} catches #{uses[at].bug + 1}")
+  expect lines_to_keep(report_on(sources)) == rows
+}
