@@ -14,6 +14,8 @@
 11. A test that needs something unavailable is never kept or called redundant.
 12. A test that I pin is never called redundant.
 13. A test that I didn't pin is only kept for a bug that no pinned test catches.
+14. If a kept test catches a bug by an error on a line of my test file as it's imported, the report
+    names that line.
 
 ## Other rules
 - A row of the table is a test, and two rows are equivalent if they catch exactly the same bugs.
@@ -66,6 +68,9 @@
   catch that bug. One that's skipped on the original has no credit.
 - A bug that crashes Python is caught by the test that it crashed in. The runtime also logs the
   crash on standard error.
+- For "Lines to keep", running out of steps is an error, and a test's imports include any that it
+  makes as it runs. A comprehension isn't a function, but a lambda is. If a catch is repeated alone,
+  that run says which line it was.
 - Importing a file has a step limit of its own, and doesn't count towards a test's steps.
 - Between tests that are equally useful, the one with fewer steps is kept, and then the earlier. For
   unpinned tests, only the bugs that no pinned test catches count as useful.

@@ -150,6 +150,23 @@ but don't delete the function or the method.
   test_fee[20-25]  is covered by test_fee[11-16]; keep its code for test_fee[11-16]
 ```
 
+## Lines to keep
+A value that's built as a file is imported, such as `Money(0)` in a row of `parametrize` or in a
+class's body, can catch a bug by raising. Every test that imports the file gets that catch, since
+whose value it is would be a guess. So its own row or class may be called redundant.
+
+```text
+Lines to keep, for what they catch on import (2):
+  test_money.py:5  catches #2
+  test_money.py:6  catches #1 #3
+```
+
+**Keep these lines, even if they belong to a redundant test.** For each bug that a test on the Keep
+list catches by an error during its imports, the report names the innermost line of your files that
+was running outside any function's body. It leaves out the lines of the module that's altered.
+- **A hang or a crash on import isn't listed,** though running out of steps is.
+- Nor is a row that's made after the import, by `map` or a generator function.
+
 ## The bugs
 | Code | Becomes |
 |-|-|
@@ -224,6 +241,9 @@ Of the verdicts, for any table:
   first of them. Finding shared code is only tested, and **it misses a method that's inherited by a
   class with `mock.patch` on it.** That the words reach the report, and that they name a pinned test
   if no kept one has the code, are only tested too.
+- Of the catches that are recorded as made on import, "Lines to keep" has just those by tests on the
+  Keep list, outside the altered module. Finding and recording each one's line are only tested, and
+  so is the order of the rows.
 - Grouping the tests that catch the same bugs loses no test, and no two groups catch the same bugs.
 
 Of the table:

@@ -1,5 +1,7 @@
 // The table of which test caught which bug. Tests and bugs are known by their positions.
 
+pub data Catch { test: Int, bug: Int }
+
 // What one test did.
 pub data Row {
   passes_original: Bool,

@@ -1,4 +1,5 @@
 // Tests of the lines that catch bugs as a file is imported.
+import random
 import ./bugs { Bugs }
 import ./projects { Limits, Project }
 import ./report { Report }
@@ -36,10 +37,20 @@ const forms: List<Text> = [
 
 type File = calc | other | main | helper  // This is their order on the command line.
 type Call = check | spin | spin_quietly
-data Use { file: File, form: Form, call: Call, bug: Bug }
-type Form = Int where 0 <= it < 12
-type Bug = Int where 0 <= it < 3
-type Uses = List<Use> where it.size <= 6
+data Use { file: File, form: Int, call: Call, bug: Int }
+
+// Each call gets this form in main.py, and three more uses are drawn, which may come before it.
+fn uses_around(form: Int, seed: Int) -> List<Use> {
+  var rng = random.new(seed)
+  var uses = List.filled_by(3, bug => Use { file: :main, form, call: Call.all[bug], bug })
+  for _ in 0..3 {
+    (file, call) = (File.all[rng.below(4)], Call.all[rng.below(3)])
+    uses.push(Use { file, form: rng.below(forms.size), call, bug: rng.below(3) })
+  }
+
+  rng.shuffle(edit uses)
+  uses
+}
 
 fn report_on(sources: [Text]) -> Text {
   modules = File.all.map(file => Module { name: file.name, source: sources[Int(file)] })
@@ -55,11 +66,10 @@ fn lines_to_keep(report: Str) -> List<Text> {
   rest.cut_text("\n\n").0.lines()[1..].map(row => row.words().list().join(" "))
 }
 
-test "the report names just the lines on which a kept test's imports catch a bug" (
-  uses: Uses,
-  is_other_kept: Bool,
-) {
-  set_time_limit(120s)  // Each run starts a dozen processes.
+test "the report names just the lines on which a kept test's imports catch a bug" {
+  set_time_limit(120s)  // Each run starts some twenty processes, so there are few draws.
+  (form, is_other_kept) = (each(0..forms.size), each(false, true))
+  uses = uses_around(form, seed: 2 * form + Int(is_other_kept))
   start = "from calc import *\nimport helper\n"
   var sources: List<Text> = [calc, start, start, "from calc import *\n"], lines = List<Int>()
   for each in uses {
@@ -87,4 +97,26 @@ test "the report names just the lines on which a kept test's imports catch a bug
     .sorted_by(at => (Int(uses[at].file), at))
     .map(at => "{uses[at].file.name}.py:{lines[at]} catches #{uses[at].bug + 1}")
   expect lines_to_keep(report_on(sources)) == rows
+}
+
+test "a line is named if its file is imported late, or if it makes a test's rows" {
+  (main, helper, rows) = each(
+    ("def test(): import helper", "check(F0)", "helper.py:2 catches #1"),
+    ("def test():\n class A: check(F0)", "", ""),
+    ("later = (check(F0) for _ in 'a')\ndef test(): list(later)", "", ""),
+    (
+      "import pytest\n@pytest.mark.parametrize('x', (check(F0) for _ in 'a'))\ndef test(x): pass",
+      "",
+      "main.py:3 catches #1",
+    ),
+  )
+  start = "from calc import *\n"
+  expect lines_to_keep(report_on([calc, "", start + main, start + helper])).join("\n") == rows
+}
+
+test "a line isn't named if it only fails in the mess that another test left" {
+  other = "import calc, math\ndef test(): math.mess = calc.F0"
+  main = "import calc, math\nassert not getattr(math, 'mess', 0)\ndef test(): assert not calc.F0"
+  text = report_on([calc, other, main, ""])
+  expect text.contains("main.py::test  catches 1 bug") and lines_to_keep(text).is_empty()
 }

@@ -57,6 +57,7 @@ pub spec fn ending_of(outcome: Outcome) -> Ending {
     :not_run(_) => :no_run
     :unavailable(_) => :unmet_need
     :failed(_) | :out_of_steps | :out_of_time | :crashed => :failure
+    :failed_on_import(_, _) | :out_of_steps_on_import(_) => :failure
   }
 }
 

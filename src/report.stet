@@ -38,6 +38,7 @@ pub fn Report.text(self) -> Text {
     + section("Keep", kept)
     + section("Kept, but failing when only the smaller suite runs", kept_but_failing)
     + section("Pinned, to keep beside the smaller suite", only_pinned)
+    + section("Lines to keep, for what they catch on import", @line_rows(all))
     + section("Redundant", redundant)
     + section("No credit, for failing on the original", broken)
     + section("Bugs that nothing caught", uncaught.map(bug => @bug_row(bug)))
@@ -45,6 +46,17 @@ pub fn Report.text(self) -> Text {
 
 fn Report.catch_count(self, test: Int) -> Text {
   "catches {@trial.results.caught_by(test).size.with_noun("bug")}"
+}
+
+fn Report.line_rows(self, all: [Verdict]) -> List<List<Text>> {
+  in_order = verdicts.lines_to_keep(@trial.results, all, @trial.import_lines)
+    .keys()
+    .sorted_by(each => (each.line.module, each.line.number, each.bug))
+  in_order.chunks_by(each => each.line).map(same_line => {
+    line = same_line[0].line
+    bugs = same_line.map(each => each.bug)
+    ["{@modules[line.module].name}.py:{line.number}", "catches {numbers(bugs)}"]
+  })
 }
 
 fn Report.redundant_row(self, all: [Verdict], test: Int, reason: Str) -> List<Text> {
@@ -112,9 +124,9 @@ fn numbers(positions: [Int]) -> Text { positions.map(bug => "#{bug + 1}").join("
 
 fn why_not_passed(outcome: Outcome) -> Text {
   match outcome {
-    :failed(reason) | :not_run(reason) => reason
+    :failed(reason) | :failed_on_import(reason, _) | :not_run(reason) => reason
     :unavailable(name) => "needs {name}, which isn't available"
-    :out_of_steps => "ran out of steps (see --steps)"
+    :out_of_steps | :out_of_steps_on_import(_) => "ran out of steps (see --steps)"
     :out_of_time => "ran out of time (see --timeout)"
     :crashed => "crashed Python"
     :passed(_) => panic("only a test that didn't pass is given a reason")

@@ -17,10 +17,11 @@ from earn_keep.cases import module_clean_ups
 from earn_keep.layers import NotRun, Skipped, is_skip
 from earn_keep.needs import need, needed
 from earn_keep.plans import Plan
-from stet import Outcome, Test
+from stet import Line, Outcome, Test
 
 BUILTINS = vars(builtins)
 USUAL_BUILTINS = BUILTINS.copy()
+CO_OPTIMIZED = 1  # This is inspect's, but importing that would slow down each process.
 
 
 class OutOfSteps(BaseException):
@@ -67,15 +68,28 @@ def compile_with_steps(source, filename):
     return compile(tree, filename, "exec", dont_inherit=True, optimize=0)
 
 
+def is_outside_functions(code):
+    """Whether it's a module's own code, or that of a class or a comprehension in no function."""
+    is_comprehension = code.co_name.startswith("<") and code.co_name != "<lambda>"
+    is_function = code.co_flags & CO_OPTIMIZED and not is_comprehension
+    return not is_function and "<locals>" not in code.co_qualname
+
+
+def places_in(frames):
+    return [(frame.f_code, line) for frame, line in frames]
+
+
 class Session:
     """Imports the given modules from memory, and counts the steps that they take."""
 
     def __init__(self, modules, budget):
         self.modules = modules
         self.sources = dict(modules)
+        self.positions = {f"{module.name}.py": at for at, module in enumerate(modules)}
         self.compiled = {}
         self.step_limit = budget.steps
         self.steps = 0
+        self.overrun = []  # This is what was running, innermost first, when the steps ran out.
         self.nowhere = os.open(os.devnull, os.O_WRONLY)
         self.environ, self.variables = os.environ, dict(os.environ)
         sys.meta_path.insert(0, self)
@@ -121,6 +135,7 @@ class Session:
     def step(self):
         self.steps += 1
         if self.steps > self.step_limit:
+            self.overrun = self.overrun or places_in(traceback.walk_stack(sys._getframe()))
             raise OutOfSteps("the step limit was reached")
         return True
 
@@ -148,7 +163,7 @@ class Session:
         self.drop_output()
         self.restore_environment()
         random.seed(0)
-        self.steps = 0
+        self.steps, self.overrun = 0, []
         name = self.modules[position].name
         names = ["conftest", name] if "conftest" in self.sources and name != "conftest" else [name]
         return [importlib.import_module(name) for name in names]
@@ -161,6 +176,19 @@ class Session:
                 break
         return " ".join(message.split()).encode(errors="backslashreplace").decode()
 
+    def import_line(self, places, is_loading):
+        """Returns the first of these places that's in a given file and outside any function.
+
+        Returns None unless a file was being imported, since a generator's code may run later. One
+        that gives a test its rows runs while the test is loading, and that counts as its import.
+        """
+        own = [(code, line) for code, line in places if code.co_filename in self.positions]
+        if is_loading or any(code.co_name == "<module>" for code, _ in own):
+            for code, line in own:
+                if line is not None and is_outside_functions(code):
+                    return Line(module=self.positions[code.co_filename], number=line)
+        return None
+
 
 class Attempt:
     """One run of a test, from its imports to its last tear-down."""
@@ -168,6 +196,7 @@ class Attempt:
     def __init__(self, session, stops_at_trouble=False):
         self.session = session
         self.stops_at_trouble = stops_at_trouble
+        self.plan = None
         self.troubles = []  # These are the things that went wrong, of which the first decides.
 
     def run(self, test):
@@ -227,7 +256,7 @@ class Attempt:
             self.note(error)
 
         if self.session.is_out_of_steps():  # The part may have caught OutOfSteps.
-            self.troubles.append(Outcome.out_of_steps)
+            self.note(OutOfSteps())
         return self.troubles == earlier
 
     def note(self, error):
@@ -239,12 +268,18 @@ class Attempt:
             BUILTINS.update(patched)
 
     def outcome_of(self, error):
+        is_loading = self.plan is None
         if self.session.is_out_of_steps():
-            return Outcome.out_of_steps
+            line = self.session.import_line(self.session.overrun, is_loading)
+            return Outcome.out_of_steps if line is None else Outcome.out_of_steps_on_import(line)
         if isinstance(error, NotRun):
             return Outcome.not_run(error.args[0])
         reason = self.session.describe(error)
-        return Outcome.not_run(reason) if is_skip(error) else Outcome.failed(reason)
+        if is_skip(error):
+            return Outcome.not_run(reason)
+        places = places_in(traceback.walk_tb(error.__traceback__))[::-1]
+        line = self.session.import_line(places, is_loading)
+        return Outcome.failed(reason) if line is None else Outcome.failed_on_import(reason, line)
 
 
 def list_tests(modules, module, budget):

@@ -29,17 +29,27 @@ pub data Row { position: Size, id: Text }
 // A step is one call of a function, or one turn of a loop, in any of the given modules.
 pub data Budget { steps: Int, megabytes: Int }
 
+// A line of the module at this position.
+pub data Line { module: Size, number: Size }
+
+// For trouble during an import, the line is the innermost that was running outside any function.
 pub type Outcome =
   | passed(steps: Size)
   | not_run(reason: Text)    // It was skipped or missing, or isn't a plain function.
   | unavailable(name: Text)  // It needs this, which is pytest's or which nothing supplies.
   | failed(reason: Text)
+  | failed_on_import(reason: Text, line: Line)
   | out_of_steps
+  | out_of_steps_on_import(line: Line)
   | out_of_time
   | crashed
 
 // Only a failure can be a catch, and only a pass can earn credit.
 pub fn Outcome.is_failure(self) -> Bool { self is not :passed(_) | :not_run(_) | :unavailable(_) }
+
+pub fn Outcome.import_line(self) -> Line? {
+  if self is :failed_on_import(_, line) | :out_of_steps_on_import(line) { line } else { none }
+}
 
 pub port Runner {
   // Imports a module and lists its tests, in order.

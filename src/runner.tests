@@ -154,7 +154,9 @@ test "importing and testing each have the whole step limit, wherever the import 
     "for _ in range({to_import}): pass",
     checks.replace("WORK", "for _ in range({to_test}): pass"),
   )
-  expected: Outcome = if to_import > 100 or to_test + 1 > 100 {
+  expected: Outcome = if to_import > 100 {
+    :out_of_steps_on_import(Line { module: 0, number: 1 })
+  } else if to_test + 1 > 100 {
     :out_of_steps
   } else {
     :passed(to_test + 1)
@@ -250,10 +252,10 @@ fn Model.run(edit self, name: Str, part: Part?) -> Bool {
 fn summary(outcome: Outcome) -> Text {
   match outcome {
     :passed(steps) => "passed in {steps}"
-    :failed(reason) => "failed {reason.cut_text(" (").0}"
+    :failed(reason) | :failed_on_import(reason, _) => "failed {reason.cut_text(" (").0}"
     :not_run(reason) => "not run {reason.cut_text(" (").0}"
     :unavailable(name) => "needs {name}"
-    :out_of_steps => "out of steps"
+    :out_of_steps | :out_of_steps_on_import(_) => "out of steps"
     :out_of_time | :crashed => panic("Python can't answer that")
   }
 }

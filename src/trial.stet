@@ -2,7 +2,7 @@
 import cores
 import tasks
 import ./bugs { Bugs }
-import ./catches { Row, Table }
+import ./catches { Catch, Row, Table }
 import ./evidence {
   passed_together, is_allowed, is_ground_for_no_credit, was_need_seen, is_original_or_version,
   was_caught, was_confirmed, was_missed, was_missed_alone, was_missed_among, was_missed_by_all,
@@ -10,13 +10,14 @@ import ./evidence {
 }
 import ./names
 import ./projects { Project, ending_of, ran_in_order, was_seen, was_seen_alone }
-import ./runner { Outcome, Runner, Test }
+import ./runner { Line, Outcome, Runner, Test }
 import ./suite
 
 pub data Trial {
   tests: List<Test>,
   on_original: List<Outcome>,  // A need that only a bug brought out is recorded here too.
   results: Table,
+  import_lines: Map<Catch, Line>,   // Where a test failed on import, in its latest catch of a bug.
   in_smaller_suite: List<Outcome>,  // Each kept test's, when only those run on the original.
 }
 
@@ -115,8 +116,10 @@ pub fn run(project: Project, found: Bugs, pins: [Text] = []) -> Trial {
   var on_original = run_on_original(project, found.original, tests)
   order = credited(on_original)
   batches = List.filled_by(found.edits.size, bug => Batch { bug, order })
-  catches = find_catches(project, found, tests, batches, edit on_original)
-  results = confirmed_table(project, found, tests, pinned, edit on_original, catches)
+  var import_lines = Map<Catch, Line>()
+  catches = find_catches(project, found, tests, batches, edit on_original, edit import_lines)
+  results =
+    confirmed_table(project, found, tests, pinned, edit on_original, edit import_lines, catches)
   prove every test, row in results.rows {
     every bug in 0..found.edits.size {
       if row.fails_on.has(bug) { was_caught(found, tests, test, bug) }
@@ -125,10 +128,8 @@ pub fn run(project: Project, found: Bugs, pins: [Text] = []) -> Trial {
 
   smaller_suite = suite.choose(results).map(test => tests[test])
   in_smaller_suite = project.run_in_order(found.original, smaller_suite)
-  Trial { tests, on_original, results, in_smaller_suite }
+  Trial { tests, on_original, results, import_lines, in_smaller_suite }
 }
-
-data Catch { test: Int, bug: Int }
 
 fn credited(on_original: [Outcome]) -> List<Int> {
   claim every test: Int {
@@ -181,6 +182,7 @@ fn find_catches(
   tests: [Test],
   batches: [Batch],
   edit on_original: List<Outcome>,
+  edit import_lines: Map<Catch, Line>,
 ) -> Set<Catch> {
   claim only_loses_credit(found, tests, old on_original, on_original)
   claim every each in result { was_caught(found, tests, each.test, each.bug) }
@@ -236,13 +238,25 @@ fn find_catches(
     }
 
     catches.extend(runs[at].failed.map(test => Catch { test, bug: batch.bug }))
+    for test in runs[at].failed {
+      note_line(edit import_lines, Catch { test, bug: batch.bug }, runs[at].import_lines.get(test))
+    }
   }
 
   catches
 }
 
-// The positions of the tests that failed, and what others needed in vain.
-data BatchRun { failed: List<Int>, needs: List<Need> }
+fn note_line(edit import_lines: Map<Catch, Line>, latest: Catch, line: Line?) {
+  if line is some(known) {
+    import_lines[latest] = known
+  } else {
+    _ = import_lines.swap_remove(latest)
+  }
+}
+
+// The positions of the tests that failed, where any did so on import, and what others needed in
+// vain.
+data BatchRun { failed: List<Int>, import_lines: Map<Int, Line>, needs: List<Need> }
 data Need { test: Int, name: Text }
 
 spec fn has_credit(on_original: [Outcome], test: Int) -> Bool {
@@ -269,13 +283,14 @@ fn run_batch(project: Project, found: Bugs, tests: [Test], batch: Batch) -> Batc
   }
 
   outcomes = project.run_together(found.version(batch.bug), batch.order.map(test => tests[test]))
-  var failed = List<Int>(), needs = List<Need>()
+  var failed = List<Int>(), import_lines = Map<Int, Line>(), needs = List<Need>()
   for at, test in batch.order {
     if outcomes[at].is_failure() { failed.push(test) }
+    if outcomes[at].import_line() is some(line) { import_lines[test] = line }
     if outcomes[at] is :unavailable(name) { needs.push(Need { test, name }) }
   }
 
-  BatchRun { failed, needs }
+  BatchRun { failed, import_lines, needs }
 }
 
 fn withdraw_credit(needs: [Need], edit on_original: List<Outcome>) {
@@ -306,6 +321,7 @@ fn confirmed_table(
   tests: [Test],
   pinned: Set<Int>,
   edit on_original: List<Outcome>,
+  edit import_lines: Map<Catch, Line>,
   first_catches: Set<Catch>,
 ) -> Table {
   proved require on_original.size == tests.size
@@ -374,7 +390,7 @@ fn confirmed_table(
         return results
       }
 
-      hidden = find_catches(project, found, tests, reruns, edit on_original)
+      hidden = find_catches(project, found, tests, reruns, edit on_original, edit import_lines)
       catches.add_all(hidden)
       done.extend(reruns)
       for each in hidden { suspect_bugs.add(each.bug) }
@@ -389,7 +405,10 @@ fn confirmed_table(
       invariant are_entered(found, tests, done, catches)
 
       match repeats[at] {
-        :caught => confirmed.add(doubt)
+        :caught(line) => {
+          confirmed.add(doubt)
+          note_line(edit import_lines, doubt, line)
+        }
         :missed => {
           catches.swap_remove(doubt)
           suspect_bugs.add(doubt.bug)
@@ -493,11 +512,11 @@ spec fn are_entered(found: Bugs, tests: [Test], done: Set<Batch>, catches: Set<C
   }
 }
 
-type Repeat = caught | missed | loses_credit(Outcome)
+type Repeat = caught(import_line: Line?) | missed | loses_credit(Outcome)
 
 spec fn is_borne_out(found: Bugs, tests: [Test], doubt: Catch, repeated: Repeat) -> Bool {
   0 <= doubt.test < tests.size and match repeated {
-    :caught => was_confirmed(found, tests, doubt.test, doubt.bug)
+    :caught(_) => was_confirmed(found, tests, doubt.test, doubt.bug)
     :missed => was_missed(found, tests, doubt.test, doubt.bug)
       and was_missed_alone(found, tests, doubt.test, doubt.bug)
     :loses_credit(outcome) => is_ground_for_no_credit(found, tests[doubt.test], outcome)
@@ -512,7 +531,7 @@ fn repeat_all(project: Project, found: Bugs, tests: [Test], doubts: [Catch]) -> 
     tasks.map(doubts, max_tasks: cores.count(), doubt => repeat(project, found, tests, doubt))
   prove every doubt in doubts { 0 <= doubt.test < tests.size }
   prove every at, doubt in doubts {
-    if repeats[at] is :caught { was_confirmed(found, tests, doubt.test, doubt.bug) }
+    if repeats[at] is :caught(_) { was_confirmed(found, tests, doubt.test, doubt.bug) }
   }
 
   prove every at, doubt in doubts {
@@ -539,13 +558,13 @@ fn repeat(project: Project, found: Bugs, tests: [Test], doubt: Catch) -> Repeat 
     else return taken_alone(project.run_alone(version, test))
 
   if not with_bug.is_failure() { return taken_alone(with_bug) }
-  if on_original is :passed(_) { return :caught }
+  if on_original is :passed(_) { return :caught(with_bug.import_line()) }
 
   // The first failure may have left a mess that caused the second, so try the original first.
   if project.run_twice(found.original, version, test) is some((before, after))
       and before is :passed(_)
       and after.is_failure() {
-    return :caught
+    return :caught(with_bug.import_line())
   }
 
   :loses_credit(on_original)
@@ -554,7 +573,7 @@ fn repeat(project: Project, found: Bugs, tests: [Test], doubt: Catch) -> Repeat 
 // What a run with the bug shows, with no run on the original to compare it with.
 fn taken_alone(with_bug: Outcome) -> Repeat {
   if with_bug is :unavailable(_) { return :loses_credit(with_bug) }
-  if with_bug.is_failure() { :caught } else { :missed }
+  if with_bug.is_failure() { :caught(with_bug.import_line()) } else { :missed }
 }
 
 // Whether the bug, if the kept tests catch it at all, has a confirmed catch by one of them.

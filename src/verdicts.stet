@@ -1,6 +1,6 @@
 // Says why each test is in the smaller suite, or isn't.
-import ./catches { Table }
-import ./runner { Test }
+import ./catches { Catch, Table }
+import ./runner { Line, Test }
 import ./suite
 
 pub type Verdict =
@@ -200,6 +200,48 @@ fn verdict(results: Table, kept: [Int], leaders: [Int], test: Int) -> Verdict {
   leader = leaders.first_where(leader => results.are_equivalent(test, leader))
     else panic("merging loses no row")
   :same_as(leader)
+}
+
+// A bug that's caught as this line is imported.
+pub data LineCatch { line: Line, bug: Int }
+
+// Deleting such a line can lose a bug, though every kept test stays. The first module is the one
+// that's altered, and isn't the user's to trim.
+pub fn lines_to_keep(
+  results: Table,
+  verdicts: [Verdict],
+  import_lines: Map<Catch, Line>,
+) -> Set<LineCatch> {
+  require verdicts.size == results.rows.size
+
+  // No line is left out on which a kept test catches a bug, unless it's in the altered module.
+  claim every each, line in import_lines {
+    if is_kept_catch(results, verdicts, each) and line.module != 0 {
+      result.has(LineCatch { line, bug: each.bug })
+    }
+  }
+
+  // No other line is named, and no other bug.
+  claim every named in result {
+    named.line.module != 0 and any each, line in import_lines {
+      is_kept_catch(results, verdicts, each) and each.bug == named.bug and line == named.line
+    }
+  }
+
+  var lines = Set<LineCatch>()
+  for each, line in import_lines {
+    if results.catches(each.test, each.bug)
+        and verdicts[each.test] is :keep(_)
+        and line.module > 0 {
+      lines.add(LineCatch { line, bug: each.bug })
+    }
+  }
+
+  lines
+}
+
+spec fn is_kept_catch(results: Table, verdicts: [Verdict], each: Catch) -> Bool {
+  verdicts.get(each.test) is some(:keep(_)) and results.catches(each.test, each.bug)
 }
 
 // Returns the first kept test that would be deleted along with this test's code.
