@@ -1048,3 +1048,46 @@ test "the report names the line of a class that catches bugs as it is imported" 
     """
   expect report_on([("money.py", module), ("test_money.py", tests)]) == expected
 }
+
+test "a redundant test says if a patched subclass has its code" {
+  module = """
+    import os
+
+    def gross(net):
+        if os.environ.get("REGION") == "EU":
+            return net + 20
+        return net
+    """
+  tests = """
+    import os, unittest
+    from unittest import mock
+    from vat import gross
+
+    class TestHome(unittest.TestCase):
+        expected = 100
+
+        def test_gross(self):
+            self.assertEqual(gross(100), self.expected)
+
+    @mock.patch.dict(os.environ, REGION="EU")
+    class TestEU(TestHome):
+        expected = 120
+
+    @mock.patch.dict(os.environ, REGION="US")
+    class TestUS(TestHome):
+        def test_gross(self):
+            self.assertEqual(gross(50), 50)
+    """
+  expected = """
+    The full suite catches 3 of 3 bugs, with 3 tests and 6 steps.
+    The smaller suite catches the same, with 1 test and 2 steps.
+
+    Keep (1):
+      TestEU::test_gross  catches 3 bugs  dropping it loses #1 #2 #3
+
+    Redundant (2):
+      TestHome::test_gross  is covered by TestEU::test_gross; keep its code for TestEU::test_gross
+      TestUS::test_gross    catches the same bugs as TestHome::test_gross
+    """
+  expect report_on([("vat.py", module), ("test_vat.py", tests)]) == expected
+}
