@@ -49,6 +49,9 @@
   nobody takes them for redundant.
 - A test or a class that a file imports belongs to the file that it's written in.
 - A method that overrides another isn't inherited: it goes where it's written, and has its own code.
+- A test that's made by a call, as in `test_a = make(check)`, comes from the function inside it
+  that's written as a test, if there is one. Otherwise it comes from the outermost function of my
+  test files that doesn't seem to just pass its arguments on to another.
 - A `Test…` class inside a plain one is shown as `Outer::Inner::method`. It gets the outer one's
   marks, fixtures and `setup_class`.
 - A `TestCase` that has both styles of set-up gets both, as in pytest. A plain class's `setUp` and

@@ -141,10 +141,13 @@ What's unavailable includes pytest's own fixtures, a fixture with `params`, `ind
 If importing a file needs something unavailable, the command names it and exits with 1.
 
 ## Shared code
-The rows of one function share its code, and so do classes that have one method by inheritance. If a
-redundant test shares its code with a kept one, its line names the first such test on the Keep list.
-If there's none, it names a pinned test that has the same code. Delete its row, then, or leave it be,
-but don't delete the function or the method.
+Tests share their code if they come from one written function or method, however it's wrapped. That
+covers the rows of a function, a method that's inherited, borrowed or given a second name, and the
+tests that one factory makes. Two that are written separately don't, even under the same decorator.
+
+If a redundant test shares its code with a kept one, its line names the first such test on the Keep
+list. If there's none, it names a pinned test that has the same code. Delete its row, then, unless
+that's under "Lines to keep", but don't delete the function or the method.
 
 ```text
   test_fee[20-25]  is covered by test_fee[11-16]; keep its code for test_fee[11-16]
@@ -238,9 +241,8 @@ Of the verdicts, for any table:
 - A test without credit catches nothing, and is never kept or called redundant.
 - The uncaught bugs are exactly those that no test with credit fails on.
 - If a redundant test is found to share its code with kept tests, "keep its code for" names the
-  first of them. Finding shared code is only tested, and **it misses a method that's inherited by a
-  class with `mock.patch` on it.** That the words reach the report, and that they name a pinned test
-  if no kept one has the code, are only tested too.
+  first of them. Finding shared code is only tested. That the words reach the report, and that they
+  name a pinned test if no kept one has the code, are only tested too.
 - Of the catches that are recorded as made on import, "Lines to keep" has just those by tests on the
   Keep list, outside the altered module. Finding and recording each one's line are only tested, and
   so is the order of the rows.

@@ -42,13 +42,14 @@ def wider_limits():
 
 
 @wider_limits()
-def compile_with_steps(source, filename):
+def compile_with_steps(source, filename, prepare):
     """Compiles a module so that each call and each turn of a loop begins with __step__().
 
     sys.settrace would be shorter, but Python turns it off once it raises, so a loop around a bare
     `except:` could go on forever.
     """
     tree = ast.parse(source, filename)
+    prepare(tree)
 
     def step(place):
         call = ast.Call(ast.copy_location(ast.Name("__step__", ast.Load()), place), [], [])
@@ -82,8 +83,9 @@ def places_in(frames):
 class Session:
     """Imports the given modules from memory, and counts the steps that they take."""
 
-    def __init__(self, modules, budget):
+    def __init__(self, modules, budget, prepare=lambda tree: None):
         self.modules = modules
+        self.prepare = prepare  # This may change each module's syntax tree before it's compiled.
         self.sources = dict(modules)
         self.positions = {f"{module.name}.py": at for at, module in enumerate(modules)}
         self.compiled = {}
@@ -118,7 +120,8 @@ class Session:
         module.__file__ = f"{name}.py"
         module.__step__ = self.step
         if name not in self.compiled:
-            self.compiled[name] = compile_with_steps(self.sources[name], module.__file__)
+            source = self.sources[name]
+            self.compiled[name] = compile_with_steps(source, module.__file__, self.prepare)
 
         # An import has a budget of its own, and isn't part of a test's cost unless it runs out.
         outside, self.steps = self.steps, 0
@@ -283,11 +286,12 @@ class Attempt:
 
 
 def list_tests(modules, module, budget):
-    from earn_keep.finding import find_tests  # At the top, this would slow down each process.
+    from earn_keep.finding import find_tests  # At the top, these would slow down each process.
+    from earn_keep.origins import watch_decorators
 
-    session, tests, reason = Session(modules, budget), [], None
+    session, tests, reason = Session(modules, budget, watch_decorators), [], None
     try:
-        tests = find_tests(session.import_afresh(module)[-1], module)
+        tests = find_tests(session.import_afresh(module)[-1], module, session.positions)
     except BaseException as error:
         if isinstance(error, Skipped) and error.allow_module_level:
             tests = [Test(module=module, classes=[], name="(whole file)")]

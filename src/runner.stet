@@ -11,12 +11,10 @@ pub data Test {
   classes: List<Text> = [],  // These are the classes around a method, from the outside in.
   name: Text,
   row: Row? = none,
-  home: Text = "",  // This stands for the module or the class in which its code is written.
+  home: Text = "",  // This stands for the written function or method that it comes from.
 }
 
-pub fn Test.shares_code_with(self, other: Test) -> Bool {
-  @home == other.home and @name == other.name
-}
+pub fn Test.shares_code_with(self, other: Test) -> Bool { @home == other.home }
 
 pub fn Test.title(self) -> Text {
   path = (@classes + [@name]).join("::")

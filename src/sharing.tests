@@ -13,6 +13,7 @@ const wrappers = """
   def bare(f):
     def wrapper(*given): return f(*given)
     return wrapper
+  def narrow(f): return lambda: f()
   def misnamed(f):
     def test_wrapper(*given): return f(*given)
     return test_wrapper
@@ -35,6 +36,7 @@ table Wrapper | code: Str {
   same        | "same"
   wrapped     | "wrapped"
   bare        | "bare"
+  narrow      | "narrow"
   misnamed    | "misnamed"
   by_default  | "by_default"
   after       | "after(helper)"
@@ -116,6 +118,8 @@ test "tests that one function makes share their code" {
     "def make(f):\n @bare\n def test(): helper(f)\n return test",
     "def check(f): f()\ndef make(f): return functools.partial(check, f)",
     "make = Holder",
+    "def make(f, same=lambda g: g): return lambda: same(f)",
+    "def check(g): g()\ndef make(f): return functools.partial(check, helper)",
   )
   expect first_sharers("import calc\n{maker}\ntest_a, test_b = make(calc.fee), make(calc.tax)")
     == [0, 0]

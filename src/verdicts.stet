@@ -269,11 +269,9 @@ pub fn pinned_with_same_code(tests: [Test], results: Table, test: Test) -> Int? 
   results.pinned().first_where(pinned => tests[pinned].shares_code_with(test))
 }
 
-pub spec fn have_same_code(one: Test, other: Test) -> Bool {
-  one.home == other.home and one.name == other.name
-}
+pub spec fn have_same_code(one: Test, other: Test) -> Bool { one.home == other.home }
 
-// Whether this is a kept test whose code has the same name and home as the other's.
+// Whether this is a kept test whose code is written in the same place as the other's.
 spec fn is_lost_with(tests: [Test], verdicts: [Verdict], kept: Int, test: Test) -> Bool {
   0 <= kept < verdicts.size
     and kept < tests.size

@@ -6,16 +6,18 @@ from stet import Row, Test
 from .cases import is_case
 from .layers import is_fixture
 from .marks import marks_of
+from .origins import origin_of
 from .rows import axes_of, row_ids
 
 
-def find_tests(module, position):
+def find_tests(module, position, positions):
+    """`positions` has the position of each given file."""
     members = list(vars(module).items())
     own = [(name, value) for name, value in members if not was_imported(module, name, value)]
     tests = []
     for around, name in walk(own, {}):
         classes, names = list(around), list(around.values())
-        home = home_of(module, classes, name)
+        home = home_of(module, classes, name, positions)
         for row in rows_of(module, classes, name):
             tests.append(Test(module=position, classes=names, name=name, row=row, home=home))
     return tests
@@ -26,13 +28,12 @@ def rows_of(module, classes, name):
     return [Row(position=at, id=id) for at, id in enumerate(row_ids(axes))] if axes else [None]
 
 
-def home_of(module, classes, name):
+def home_of(module, classes, name, positions):
     """Each file is searched in a process of its own, so this has to be the same in all of them."""
     if not classes:
-        return module.__name__
+        return origin_of(vars(module)[name], positions) or f"{module.__name__}.{name}"
     cls = owner(classes[-1], name)
-    code = getattr(getattr(cls, name), "__code__", None)  # Two classes can have the same name.
-    return f"{cls.__module__}.{cls.__qualname__}:{getattr(code, 'co_firstlineno', 0)}"
+    return origin_of(vars(cls)[name], positions) or f"{cls.__module__}.{cls.__qualname__}.{name}"
 
 
 def was_imported(module, name, value):
