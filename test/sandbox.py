@@ -41,7 +41,6 @@ escapes = {
     "fork": "os.fork()",
     "read": f"open('{notes}')",
     "read_source": "open('calc.py')",
-    "list": f"os.listdir('{folder}')",
     "create": f"open('{folder}/planted', 'w')",
     "append": f"open('{notes}', 'a')",
     "truncate": f"os.truncate('{notes}', 0)",
@@ -53,6 +52,22 @@ report = run(escapes).stdout
 assert re.findall(r"test_(\w+) +PermissionError", report) == list(escapes), report
 assert select.select([tcp, udp, unix], [], [], 0)[0] == []
 assert os.listdir(folder) == ["notes"] and notes.stat() == notes_before
+
+# A listing is refused too, as a need. That holds for a folder beside a file that's given by a path.
+report = run({"list": f"os.listdir('{folder}')"}).stdout
+assert "test_list  needs a folder listing, which isn't available" in report, report
+
+(folder / "cases").mkdir()
+(folder / "beside.py").write_text("""import pathlib, sys
+def test_cases(): list((pathlib.Path(__file__).parent / "cases").glob("*"))
+def test_file(): assert sys._getframe().f_code.co_filename == __file__
+def test_wrong(): assert False
+""")
+for path in ["private/beside.py", folder / "beside.py"]:
+    report = subprocess.check_output([os.environ["PROGRAM"], "calc.py", path], text=True)
+    assert "test_cases  needs a folder listing, which isn't available" in report, report
+    assert "test_file  catches nothing" in report, report
+    assert "test_wrong  AssertionError (beside.py, line 4)" in report, report
 
 # However a test prints, it passes and nothing comes out.
 prints = {
