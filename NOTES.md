@@ -16,6 +16,7 @@
 13. A test that I didn't pin is only kept for a bug that no pinned test catches.
 14. If a kept test catches a bug by an error on a line of my test file as it's imported, the report
     names that line.
+15. A test that's refused a folder's listing is never kept or called redundant.
 
 ## Other rules
 - A row of the table is a test, and two rows are equivalent if they catch exactly the same bugs.
@@ -61,6 +62,8 @@
 - As in pytest, the methods of a `TestCase` get no rows, and no fixtures as arguments.
 - A mark to skip comes before a mark as failing, and both come before what the test needs. Needing
   something comes before anything else that went wrong in the run.
+- Being refused when opening a folder with `os.open` counts as being refused its listing. A folder
+  that doesn't exist isn't refused, but `""` counts as the working folder.
 - Just naming something unavailable needs it, as in `from pytest import warns` or a type hint.
 - A test that uses a fixture with `params` is one test, and is said to need that fixture.
 - With several `parametrize` marks, a row's position is among all the rows of its function. A

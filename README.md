@@ -134,11 +134,22 @@ These tests are listed with no credit:
 |-|-|
 | `is marked as skipped`, `is expected to fail` | It's marked so, in either style. It isn't run |
 | `needs tmp_path, which isn't available` | It needs an argument that nothing supplies, or anything else of pytest's, even if it swallows the error or only needs it with a bug |
+| `needs a folder listing, which isn't available` | It's refused one, as described below |
 | `only a plain function can be run as a test` | It's async or a generator |
 
 What's unavailable includes pytest's own fixtures, a fixture with `params`, `indirect` rows, the mark
 `filterwarnings`, `pytest_plugins`, and hooks that run around tests, such as `pytest_runtest_setup`.
 If importing a file needs something unavailable, the command names it and exits with 1.
+
+## Tests that read files
+Tests can't read your files or list your folders. One that's refused a listing, by `glob`, `os.walk`
+or any other means, has no credit, even if the error is swallowed. Keep it, and expect the bugs
+that only it catches to be listed as uncaught. If importing a file is refused one, the command says
+so and exits with 1. Searching for a module to import doesn't count.
+- Any other refusal, such as of opening a file, is just a `PermissionError`. **A test that swallows
+  one can still look redundant.**
+- So can one that finds no folder to list. Tests run in the folder that you're in, and `__file__` is
+  the path that you gave, so give a whole path if a test climbs above it by `.parent`.
 
 ## Shared code
 Tests share their code if they come from one written function or method, however it's wrapped. That
@@ -261,7 +272,7 @@ Of the table:
   credit from one in which it passed or didn't run. A hang or a crash only counts against a test
   that ran alone.
 - A test is only kept or called redundant if, on the original and with each bug, it had a run in
-  which it needed nothing unavailable. Noticing a need is only tested.
+  which it needed nothing unavailable. Noticing a need, such as a refused listing, is only tested.
 - The tests only ever run on your own files, with the module either as it is or as one bug's
   version, which is the original with just that bug's piece of text replaced.
 

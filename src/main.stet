@@ -41,7 +41,7 @@ fn read_module(file: cli.File) -> Module {
     else fail Failure { message: "{path}: the name has to end in .py" }
   bytes = io.read(file.path()) catch e { fail Failure { message: e.unquoted() } }
   source = Syntax.decode(bytes) catch e { fail Failure { message: "{path}: {e.message}" } }
-  Module { name, source }
+  Module { name, source, folder: path.trim_suffix("{name}.py") }
 }
 
 fn run(options: Options) {

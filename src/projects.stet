@@ -90,6 +90,7 @@ spec fn shows(process: Process, tests: [Test], test: Test, ending: Ending) -> Bo
 pub spec fn Project.is_sent_as(self, modules: [Module], source: Str) -> Bool {
   modules.size == @modules.size
     and modules[0].name == @modules[0].name
+    and modules[0].folder == @modules[0].folder
     and modules[0].source == source
     and every at in 1..modules.size { modules[at] == @modules[at] }
 }

@@ -15,6 +15,7 @@ import traceback
 
 from earn_keep.cases import module_clean_ups
 from earn_keep.layers import NotRun, Skipped, is_skip
+from earn_keep.listings import notice_listing
 from earn_keep.needs import need, needed
 from earn_keep.plans import Plan
 from stet import Line, Outcome, Test
@@ -86,8 +87,9 @@ class Session:
     def __init__(self, modules, budget, prepare=lambda tree: None):
         self.modules = modules
         self.prepare = prepare  # This may change each module's syntax tree before it's compiled.
-        self.sources = dict(modules)
-        self.positions = {f"{module.name}.py": at for at, module in enumerate(modules)}
+        self.sources = {module.name: module.source for module in modules}
+        self.paths = {module.name: f"{module.folder}{module.name}.py" for module in modules}
+        self.positions = {path: at for at, path in enumerate(self.paths.values())}
         self.compiled = {}
         self.step_limit = budget.steps
         self.steps = 0
@@ -95,6 +97,7 @@ class Session:
         self.nowhere = os.open(os.devnull, os.O_WRONLY)
         self.environ, self.variables = os.environ, dict(os.environ)
         sys.meta_path.insert(0, self)
+        sys.addaudithook(notice_listing)
 
         _, most = resource.getrlimit(resource.RLIMIT_DATA)
         allowed = sys.maxsize if most == resource.RLIM_INFINITY else most
@@ -117,7 +120,7 @@ class Session:
 
             return stand_in.fill(module)
 
-        module.__file__ = f"{name}.py"
+        module.__file__ = self.paths[name]
         module.__step__ = self.step
         if name not in self.compiled:
             source = self.sources[name]
@@ -174,8 +177,8 @@ class Session:
     def describe(self, error):
         message = "".join(traceback.format_exception_only(error)).strip()
         for frame, line in reversed(list(traceback.walk_tb(error.__traceback__))):
-            if frame.f_code.co_filename.removesuffix(".py") in self.sources:
-                message += f" ({frame.f_code.co_filename}, line {line})"
+            if (at := self.positions.get(frame.f_code.co_filename)) is not None:
+                message += f" ({self.modules[at].name}.py, line {line})"
                 break
         return " ".join(message.split()).encode(errors="backslashreplace").decode()
 

@@ -3,7 +3,11 @@
 import glue
 
 // A Python file, which the other files import by this name.
-pub data Module { name: Text, source: Text }
+pub data Module {
+  name: Text,
+  source: Text,
+  folder: Text = "",  // This is what comes before its name on the command line, such as "tests/".
+}
 
 // A function or a method in the module at this position.
 pub data Test {
@@ -34,7 +38,7 @@ pub data Line { module: Size, number: Size }
 pub type Outcome =
   | passed(steps: Size)
   | not_run(reason: Text)    // It was skipped or missing, or isn't a plain function.
-  | unavailable(name: Text)  // It needs this, which is pytest's or which nothing supplies.
+  | unavailable(name: Text)  // It needs this, which is pytest's, is refused or nothing supplies.
   | failed(reason: Text)
   | failed_on_import(reason: Text, line: Line)
   | out_of_steps
