@@ -77,6 +77,9 @@
 - For "Lines to keep", running out of steps is an error, and a test's imports include any that it
   makes as it runs. A comprehension isn't a function, but a lambda is. If a catch is repeated alone,
   that run says which line it was.
+- Memory that earlier tests leave in use, as in the standard library's caches, doesn't count against
+  a later one either. Once it's over a quarter of `--memory`, the other tests go on in a new
+  process, except when the smaller suite is run on the original.
 - Importing a file has a step limit of its own, and doesn't count towards a test's steps.
 - Between tests that are equally useful, the one with fewer steps is kept, and then the earlier. For
   unpinned tests, only the bugs that no pinned test catches count as useful.

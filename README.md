@@ -44,7 +44,7 @@ standard library is there.
 | `--pin NAME` | | Names a test that stays anyway, so its catches count first. You can give it several times |
 | `--steps N` | 100000 | Limits a test's steps. A step is a call or a turn of a loop in your files |
 | `--timeout TIME` | 10s | Limits a test's time, for work that takes no steps, such as `10 ** 10 ** 10` |
-| `--memory MB` | 1024 | Limits the memory of the process that a test runs in |
+| `--memory MB` | 1024 | Limits the memory of the process that a test runs in, apart from what earlier tests left there |
 
 Running into a limit with a bug is a catch, even by one step. So keep `--steps` well above what your
 slowest test takes, or a bug that only adds a little work will count as caught.
@@ -266,8 +266,8 @@ Of the table:
   those names are the ones in the report is only tested.
 - A test only has credit if it passed on the original, both alone and in a run with all the others
   that have credit. It only lacks credit if it failed there or didn't run, or if it needed something
-  unavailable, there or with a bug. A run that's long, hangs or crashes goes on in new processes, and
-  how it's split is only tested.
+  unavailable, there or with a bug. A run that's long, clutters memory, hangs or crashes goes on in
+  new processes, and how it's split is only tested.
 - Each catch comes from a run in which that test failed with that bug, and each miss by a test with
   credit from one in which it passed or didn't run. A hang or a crash only counts against a test
   that ran alone.
@@ -299,6 +299,7 @@ It's proved that nothing gets past these three checks.
   with its set-ups, fixtures and tear-downs, and says whether it passed. The stand-in is tested
   against cases written by hand, and hasn't been compared with pytest itself.
 - The limits, noticing that Python has hung or crashed, and finding what had gone wrong before that.
+- That earlier tests' memory doesn't count against a later one.
 - The sandbox: that a test can't read or change your files, reach the network or start a program,
   and that what it prints is dropped.
 - Running uncaught bugs again in the opposite order, and preferring cheaper tests.

@@ -1,6 +1,6 @@
 // Tests of the limit on memory, when tests share a process.
 import ./projects { Limits, Project }
-import ./runner { Budget, Module, Outcome, Test }
+import ./runner { Budget, Module, Outcome, Runner, Test }
 
 // Each of these holds DATA, in a way that may outlast its test.
 const holders: List<Text> = [
@@ -43,4 +43,13 @@ test "a test passes just if it fits by itself, whatever ran before it and howeve
   expect passes(project.run_together(source, tests)) == fits
   expect passes(project.run_in_order(source, tests)) == fits
   expect project.run_twice(source, source, tests[1]) is some((:passed(_), :passed(_)))
+}
+
+test "tests only go on in a new process if much of their memory can't be freed" {
+  (holder, processes) =
+    each((holders[0], 1), ("sys.held = [vars(sys).get('held'), DATA]\ndef test(): pass", 3))
+  project = project_of(holder, [30])
+  tests = List.filled(6, Test { module: 0, name: "test" })
+  expect passes(project.run_together(project.modules[0].source, tests)) == List.filled(6, true)
+  expect Runner.run.calls.size == processes
 }

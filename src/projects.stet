@@ -1,6 +1,6 @@
 // Runs a project's tests in sandboxed processes, with any source for the module under test.
 import tasks
-import ./runner { Budget, Module, Outcome, Runner, Test }
+import ./runner { Budget, Module, Outcome, Pause, Runner, Test }
 
 // The time limit is for work that takes no steps, such as 10 ** 10 ** 10.
 pub data Limits { budget: Budget, time: Duration }
@@ -210,20 +210,22 @@ fn Project.run_to_end(self, source: Str, tests: [Test], stops_at_trouble: Bool =
     given == source and offered == tests and stops == stops_at_trouble and process == result
   }
 
-  var pause_after = @usual_pace().pause_after
+  var pause_after = @usual_pace().pause.after
   loop {
-    pace = Pace { pause_after, time: pause_after + @limits.time }
+    pace = Pace { pause: Pause { after: pause_after }, time: pause_after + @limits.time }
     process = @run_in_one_process(source, tests, pace, stops_at_trouble)
     if not (process is :answered(outcomes) and outcomes.size < tests.size) { return process }
     pause_after = pause_after * 2
   }
 }
 
-// A process starts no test after `pause_after`, and is taken to have hung after `time`.
-data Pace { pause_after: Duration, time: Duration }
+// A process starts no test after its pause, and is taken to have hung after `time`.
+data Pace { pause: Pause, time: Duration }
 
 // Pausing early keeps a long suite of quick tests within the time limit.
-fn Project.usual_pace(self) -> Pace { Pace { pause_after: @limits.time / 4, time: @limits.time } }
+fn Project.usual_pace(self) -> Pace {
+  Pace { pause: Pause { after: @limits.time / 4, if_cluttered: true }, time: @limits.time }
+}
 
 type Process = answered(List<Outcome>) | hung | crashed
 
@@ -267,13 +269,7 @@ fn Project.ask_to_run(
 
   answer = tasks.limit_waits(
     pace.time,
-    () => Runner.run(
-      @modules_with(source),
-      tests,
-      @limits.budget,
-      pace.pause_after,
-      stops_at_trouble,
-    ),
+    () => Runner.run(@modules_with(source), tests, @limits.budget, pace.pause, stops_at_trouble),
   )
 
   match answer {

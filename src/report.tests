@@ -1,6 +1,6 @@
 import sim
 import ./projects { Limits, Project }
-import ./runner { Budget, Runner, Test }
+import ./runner { Budget, Pause, Runner, Test }
 import ./trial
 
 const calc = "A = 1\nB = 1\nC = 1\nD = 1"
@@ -44,7 +44,7 @@ FakeRunner is Runner {
     modules: [Module],
     tests: [Test],
     _budget: Budget,
-    pause: Duration,
+    pause: Pause,
     _stops: Bool,
   ) -> Runner.run {
     var outcomes = List<Outcome>(), is_messy = false, ms = 0
@@ -66,7 +66,7 @@ FakeRunner is Runner {
       })
 
       if made_up.leaves is not :as_found { is_messy = made_up.leaves is :messy }
-      if ms >= pause.ms() { break }
+      if ms >= pause.after.ms() { break }
     }
 
     Sim.delay(ms)

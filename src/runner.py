@@ -8,7 +8,6 @@ import importlib.util
 import io
 import os
 import random
-import resource
 import sys
 import time
 import traceback
@@ -16,6 +15,7 @@ import traceback
 from earn_keep.cases import module_clean_ups
 from earn_keep.layers import NotRun, Skipped, is_skip
 from earn_keep.listings import notice_listing
+from earn_keep.memory import Memory
 from earn_keep.needs import need, needed
 from earn_keep.plans import Plan
 from stet import Line, Outcome, Test
@@ -98,10 +98,7 @@ class Session:
         self.environ, self.variables = os.environ, dict(os.environ)
         sys.meta_path.insert(0, self)
         sys.addaudithook(notice_listing)
-
-        _, most = resource.getrlimit(resource.RLIMIT_DATA)
-        allowed = sys.maxsize if most == resource.RLIM_INFINITY else most
-        resource.setrlimit(resource.RLIMIT_DATA, (min(budget.megabytes << 20, allowed), most))
+        self.memory = Memory(budget.megabytes)
 
     def find_spec(self, name, path, target=None):
         if name in self.sources or name == "pytest":
@@ -161,11 +158,20 @@ class Session:
             os.environ.clear()
             os.environ.update(self.variables)
 
+    def forget_modules(self):
+        for name in [*self.sources, "pytest"]:
+            sys.modules.pop(name, None)
+
+    def clear_away(self):
+        """Comes between runs, so that one isn't charged for what the last has finished with."""
+        self.forget_modules()
+        self.steps = 0  # Freeing an object can run its __del__.
+        self.memory.reclaim()
+
     def import_afresh(self, position):
         """Returns any conftest.py, and then the module at this position."""
         needed.clear()
-        for name in [*self.sources, "pytest"]:
-            sys.modules.pop(name, None)
+        self.forget_modules()
         self.drop_output()
         self.restore_environment()
         random.seed(0)
@@ -308,14 +314,16 @@ def list_tests(modules, module, budget):
     return tests
 
 
-def run(modules, tests, budget, pause_after, stops_at_trouble):
+def run(modules, tests, budget, pause, stops_at_trouble):
     session = Session(modules, budget)
     now = time.monotonic  # A test may replace the module's clock.
-    pause_at = now() + pause_after.total_seconds()
+    pause_at = now() + pause.after.total_seconds()
     outcomes, count = [], len(tests)
     for number, test in enumerate(tests, 1):
         outcomes.append(Attempt(session, stops_at_trouble and number == count).run(test))
-        if now() >= pause_at:
+        if number < count:
+            session.clear_away()
+        if now() >= pause_at or (pause.if_cluttered and session.memory.is_cluttered()):
             break
     return outcomes
 
@@ -323,5 +331,6 @@ def run(modules, tests, budget, pause_after, stops_at_trouble):
 def run_twice(modules, test, second_source, budget):
     session = Session(modules, budget)
     first = Attempt(session).run(test)
+    session.clear_away()
     session.replace_source(modules[0].name, second_source)
     return first, Attempt(session).run(test)

@@ -31,6 +31,10 @@ pub data Row { position: Size, id: Text }
 // A step is one call of a function, or one turn of a loop, in any of the given modules.
 pub data Budget { steps: Int, megabytes: Int }
 
+// When a process stops starting tests. It's cluttered once earlier tests have left much memory in
+// use. That doesn't count against the next, but the process would grow without end.
+pub data Pause { after: Duration, if_cluttered: Bool = false }
+
 // A line of the module at this position.
 pub data Line { module: Size, number: Size }
 
@@ -58,14 +62,14 @@ pub port Runner {
   list_tests(modules: [Module], module: Size, budget: Budget) within forever
     -> ok(List<Test>) | failed(glue.LibraryError)
 
-  // Runs the tests in order, importing the modules afresh for each. It starts no more once
-  // `pause_after` has passed, so it may answer for just the first few, but always for at least one.
+  // Runs the tests in order, importing the modules afresh for each. It starts no more once it's
+  // time to pause, so it may answer for just the first few, but always for at least one.
   // With `stops_at_trouble`, the last test gets no tear-down once something has gone wrong with it.
   run(
     modules: [Module],
     tests: [Test],
     budget: Budget,
-    pause_after: Duration,
+    pause: Pause,
     stops_at_trouble: Bool,
   ) within forever -> ok(List<Outcome>) | failed(glue.LibraryError)
 

@@ -17,7 +17,7 @@ fn outcomes(calc: Str, checks: Str, pause_after: Duration = 1m) -> List<Outcome>
     modules(calc, checks),
     tests,
     budget,
-    pause_after,
+    Pause { after: pause_after },
     stops_at_trouble: false,
   ) else panic("it should run")
   found
@@ -166,7 +166,7 @@ test "importing and testing each have the whole step limit, wherever the import 
     project,
     [Test { module: 1, name: "test" }],
     budget,
-    1m,
+    Pause { after: 1m },
     stops_at_trouble: false,
   ) == :ok([expected])
 }
@@ -288,7 +288,7 @@ fn expect_as_modeled(around: [Part?; 4], test: Part) {
     modules(reader, checks),
     tests,
     budget,
-    1m,
+    Pause { after: 1m },
     stops_at_trouble: false,
   ) else panic("it should run")
   expect summary(ran) == (model.troubles.first() else "passed in {counted}")

@@ -1,5 +1,5 @@
 // Helpers for the tests of each style of suite, which all call the real Python.
-import ./runner { Budget, Module, Outcome, Runner, Test }
+import ./runner { Budget, Module, Outcome, Pause, Runner, Test }
 
 const budget = Budget { steps: 100, megabytes: 256 }
 
@@ -25,8 +25,13 @@ pub fn Suite.tests(self) -> List<Test> {
 
 // Says how each of these tests ends, when they're run in one process.
 pub fn Suite.run(self, tests: [Test]) -> List<Text> {
-  :ok(outcomes) =
-    Runner.run(@modules(), tests, budget, 1m, stops_at_trouble: false) else panic("it should run")
+  :ok(outcomes) = Runner.run(
+    @modules(),
+    tests,
+    budget,
+    Pause { after: 1m },
+    stops_at_trouble: false,
+  ) else panic("it should run")
   outcomes.map(outcome => summary(outcome))
 }
 

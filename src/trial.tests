@@ -1,6 +1,6 @@
 import sim
 import ./projects { CantImport, Limits }
-import ./runner { Budget, Module }
+import ./runner { Budget, Module, Pause }
 
 fn project_of(calc: Str, checks: Str) -> Project {
   modules: List<Module> = [
@@ -340,11 +340,11 @@ FakeRunner is Runner {
     modules: [Module],
     tests: [Test],
     _budget: Budget,
-    pause: Duration,
+    pause: Pause,
     _stops: Bool,
   ) -> Runner.run {
     var outcomes = List<Outcome>(), is_spoiled = false, is_hidden = false
-    for test in tests.first_items(@batch * (pause / 7.5s)) {
+    for test in tests.first_items(@batch * (pause.after / 7.5s)) {
       deed: Deed = if is_hidden { :passes } else { @deed(modules[0].source, test) }
       if deed is :hangs { Sim.delay(60_000) }
       if deed is :crashes { return :malformed }
