@@ -1260,3 +1260,44 @@ test "what a set-up made doesn't count against later tests, but a test can need 
     """
   expect report_on([("size.py", module), ("test_size.py", tests)], "--memory 200") == expected
 }
+
+test "a test that records warnings sees a deprecation" {
+  module = """
+    import warnings
+
+    def fee(n, old=False):
+        if old:
+            warnings.warn("old is going", DeprecationWarning)
+        return n
+    """
+  tests = """
+    import unittest, warnings
+    from fee import fee
+
+    class TestFee(unittest.TestCase):
+        def test_no_warning(self):
+            with warnings.catch_warnings(record=True) as seen:
+                fee(3)
+            self.assertEqual(seen, [])
+
+        def test_unwatched(self):
+            self.assertEqual(fee(3, old=True), 3)
+
+        def test_warning(self):
+            with warnings.catch_warnings(record=True) as seen:
+                fee(3, old=True)
+            self.assertEqual(len(seen), 1)
+    """
+  expected = """
+    The full suite catches 1 of 1 bug, with 3 tests and 6 steps.
+    The smaller suite catches the same, with 1 test and 2 steps.
+
+    Keep (1):
+      TestFee::test_no_warning  catches 1 bug  dropping it loses #1
+
+    Redundant (2):
+      TestFee::test_unwatched  catches nothing
+      TestFee::test_warning    catches nothing
+    """
+  expect report_on([("fee.py", module), ("test_fee.py", tests)]) == expected
+}
