@@ -30,6 +30,9 @@
   `random.seed(0)`. What it prints is dropped. It can't read or change the user's files, make
   temporary ones, reach the network or start a program. It doesn't run on the main thread, so it
   can't handle signals.
+- A filter for warnings only lasts for the run that sets it, and one that's set on import only lasts
+  for the imports. As under unittest, a `TestCase` gets a line's warning once, on its `sys.stderr`.
+  As under pytest, other tests get a deprecation each time, and nothing on `sys.stderr`.
 - A set-up or tear-down that a test's file gets by `from … import` counts as that file's own. They
   are looked up once, after the imports, and a name that can't be called is ignored.
 - A set-up or tear-down that's async or a generator wouldn't run, so the tests that reach it have no

@@ -36,7 +36,8 @@ The first file is the module to alter. The others hold tests, or anything else t
 imported, and `shipping.py` is imported as `shipping`. A test is a function or a method whose name
 starts with `test`, and it fails by raising anything but a skip. Suites written for unittest or
 pytest run as they stand, with nothing to install, as described below. Apart from that, only the
-standard library is there.
+standard library is there. As under those runners, a test sees every kind of warning that it doesn't
+filter out itself. A warning alone fails no test, and is never printed.
 
 | Option | Default | What it does |
 |-|-|-|
@@ -195,8 +196,9 @@ Some bugs make no difference that any test could see, so read the uncaught ones 
 tests for them. And a redundant test may still catch a kind of bug that isn't in this table.
 
 ## Tests that affect each other, or vary
-To save time, your tests share a process for each bug. Each gets your modules imported afresh, and a
-fresh `os.environ`, but what it changes elsewhere in the standard library stays for the next one.
+To save time, your tests share a process for each bug. Each gets your modules imported afresh, a
+fresh `os.environ` and fresh filters for warnings, but what it changes elsewhere in the standard
+library stays for the next one.
 - **A false catch.** One catch of each bug, by a kept test, is repeated alone. The others usually
   aren't, so a count such as "catches 4 bugs" can be too high.
 - **A hidden catch.** Misses aren't repeated alone. A bug that nothing caught is only run again with
@@ -299,7 +301,7 @@ It's proved that nothing gets past these three checks.
   with its set-ups, fixtures and tear-downs, and says whether it passed. The stand-in is tested
   against cases written by hand, and hasn't been compared with pytest itself.
 - The limits, noticing that Python has hung or crashed, and finding what had gone wrong before that.
-- That earlier tests' memory doesn't count against a later one.
+- That earlier tests' memory doesn't count against a later one, and which warnings a test sees.
 - The sandbox: that a test can't read or change your files, reach the network or start a program,
   and that what it prints is dropped.
 - Running uncaught bugs again in the opposite order, and preferring cheaper tests.

@@ -1301,3 +1301,8 @@ test "a test that records warnings sees a deprecation" {
     """
   expect report_on([("fee.py", module), ("test_fee.py", tests)]) == expected
 }
+
+test "a module may be named warnings" {
+  tests = "import warnings\ndef test_level(): assert warnings.LEVEL == 2"
+  expect report_on([("warnings.py", "LEVEL = 2"), ("test_it.py", tests)]).contains("1 of 1 bug")
+}

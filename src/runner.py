@@ -18,6 +18,7 @@ from earn_keep.listings import notice_listing
 from earn_keep.memory import Memory
 from earn_keep.needs import need, needed
 from earn_keep.plans import Plan
+from earn_keep.warning_filters import as_under_runner, show_every_kind
 from stet import Line, Outcome, Test
 
 BUILTINS = vars(builtins)
@@ -174,6 +175,7 @@ class Session:
         self.forget_modules()
         self.drop_output()
         self.restore_environment()
+        show_every_kind()
         random.seed(0)
         self.steps, self.overrun = 0, []
         name = self.modules[position].name
@@ -219,7 +221,8 @@ class Attempt:
 
     def run_all(self, test):
         if self.goes_well(self.load, test):
-            self.run_layers(self.plan.outer, self.run_outer, self.run_counted)
+            with as_under_runner(is_unittest=self.plan.case is not None):
+                self.run_layers(self.plan.outer, self.run_outer, self.run_counted)
         for clean_up in module_clean_ups():  # Even an import can register one.
             self.run_outer(clean_up)
 

@@ -75,9 +75,11 @@ prints = {
     "print": "print('noise'); print('noise', file=sys.stderr)",
     "first_stdout": "print('noise', file=sys.__stdout__, flush=True)",
     "first_stderr": "print('noise', file=sys.__stderr__, flush=True)",
+    "warning": "import warnings; warnings.warn('noise', DeprecationWarning)",
     "unflushed": "sys.__stdout__.write('noise')",
     "descriptors": "os.write(1, b'noise'); os.write(2, b'noise')",
 }
+pathlib.Path("calc.py").write_text("import warnings; warnings.warn('noise')")
 result = run(prints)
 assert re.findall(r"test_(\w+) +catches nothing", result.stdout) == list(prints), result.stdout
 assert "noise" not in result.stdout and result.stderr == "", result
