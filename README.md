@@ -50,6 +50,9 @@ filter out itself. A warning alone fails no test, and is never printed.
 Running into a limit with a bug is a catch, even by one step. So keep `--steps` well above what your
 slowest test takes, or a bug that only adds a little work will count as caught.
 
+If each import of your files leaves memory that can't be freed, as by adding a handler to `logging`,
+a process that runs several tests can grow beyond `--memory`.
+
 It exits with 0 after a report, 1 if the files can't be used, a pin matches no test or the report
 can't be written, and 2 for a wrong command line. On four cores, 240 bugs and 200 tests took 13
 seconds, and 1,200 bugs and 500 tests took 120.
@@ -144,11 +147,11 @@ If importing a file needs something unavailable, the command names it and exits 
 
 ## Tests that read files
 Tests can't read your files or list your folders. One that's refused a listing, by `glob`, `os.walk`
-or any other means, has no credit, even if the error is swallowed. Keep it, and expect the bugs
-that only it catches to be listed as uncaught. If importing a file is refused one, the command says
-so and exits with 1. Searching for a module to import doesn't count.
-- Any other refusal, such as of opening a file, is just a `PermissionError`. **A test that swallows
-  one can still look redundant.**
+or any other means, has no credit, even if the error is swallowed. Keep it, and expect the bugs that
+only it catches to be listed as uncaught. If importing a file is refused one, the command says so
+and exits with 1. Searching for a module to import doesn't count.
+- Any other refusal, such as of opening a file or starting `ls`, is just an error, and so is that of
+  a call straight to C by `ctypes`. **A test that swallows one can still look redundant.**
 - So can one that finds no folder to list. Tests run in the folder that you're in, and `__file__` is
   the path that you gave, so give a whole path if a test climbs above it by `.parent`.
 
@@ -156,6 +159,8 @@ so and exits with 1. Searching for a module to import doesn't count.
 Tests share their code if they come from one written function or method, however it's wrapped. That
 covers the rows of a function, a method that's inherited, borrowed or given a second name, and the
 tests that one factory makes. Two that are written separately don't, even under the same decorator.
+For a call such as `test_a = make(check)`, it's a guess whether `make` wraps `check` or just uses
+it, unless `check` is written as a test.
 
 If a redundant test shares its code with a kept one, its line names the first such test on the Keep
 list. If there's none, it names a pinned test that has the same code. Delete its row, then, unless
