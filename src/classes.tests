@@ -1,5 +1,5 @@
 // Tests of suites that are written as classes.
-import ./suites { Suite, endings, noted, titles }
+import ./helpers/samples { Sample, endings, noted, titles }
 
 test "a plain class's methods go as written, with the inherited ones first" {
   checks = """
@@ -34,7 +34,7 @@ test "a plain class's methods go as written, with the inherited ones first" {
 
 test "a class that a file imports isn't among its tests" {
   calc = "class TestSums:\n def test(self): pass"
-  expect Suite { calc, checks: "from calc import TestSums" }.tests().is_empty()
+  expect Sample { calc, checks: "from calc import TestSums" }.tests().is_empty()
 }
 
 test "each run gets a new instance of a new class" {
@@ -79,10 +79,11 @@ test "a plain class's setUp is only called if it has no setup_method" {
 
 test "a method that a bug removes isn't run, and neither is its set-up" {
   checks = "def setup_module(): 1 / 0\nclass TestSums:\n def test(self): pass\n"
-  tests = Suite { checks }.tests()
-  expect Suite { checks: checks + "del TestSums.test" }.run(tests)
+  tests = Sample { checks }.tests()
+  expect Sample { checks: checks + "del TestSums.test" }.endings(tests)
     == ["not run: there is no such function"]
-  expect Suite { checks: checks + "del TestSums" }.run(tests) == ["not run: there is no such class"]
+  expect Sample { checks: checks + "del TestSums" }.endings(tests)
+    == ["not run: there is no such class"]
 }
 
 test "a TestCase's methods go by name, whatever the class is called" {

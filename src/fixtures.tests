@@ -1,5 +1,5 @@
 // Tests of pytest's fixtures.
-import ./suites { endings, noted }
+import ./helpers/samples { endings, noted }
 
 // Returns a fixture that notes its name on the way in and on the way out.
 fn fixture(name: Str, arguments: Str = "", options: Str = "", indent: Str = "") -> Text {

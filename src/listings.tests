@@ -1,5 +1,5 @@
 // Tests of listing folders. Python runs in this project's own folder, which it may not list.
-import ./suites { endings }
+import ./helpers/samples { endings }
 
 const imports = "import glob, os, pathlib, pkgutil, posix, sys, threading\n"
 

@@ -1,5 +1,5 @@
 // Tests of suites that are written for pytest.
-import ./suites { Suite, endings, noted, titles }
+import ./helpers/samples { Sample, endings, noted, titles }
 
 // Runs one test, which has this body.
 fn ending(body: Str) -> Text {

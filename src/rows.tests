@@ -1,5 +1,5 @@
 // Tests of parametrize, and of the other arguments that a test may ask for.
-import ./suites { Suite, endings, titles }
+import ./helpers/samples { Sample, endings, titles }
 
 fn parametrized(arguments: Str, body: Str = "pass") -> Text {
   "import enum, pytest, re\n@pytest.mark.parametrize({arguments})\ndef test(x, *y, **z): {body}"
@@ -47,10 +47,10 @@ test "no two rows have the same name, even if their parts run together" {
 
 test "with a bug, a row is found by its position, or else isn't run" {
   checks = "import calc\n" + parametrized("'x', calc.ROWS", "assert x == 1, x")
-  tests = Suite { calc: "ROWS = [1, 2]", checks }.tests()
-  expect Suite { calc: "ROWS = [2, 1, 3]", checks }.run(tests)
+  tests = Sample { calc: "ROWS = [1, 2]", checks }.tests()
+  expect Sample { calc: "ROWS = [2, 1, 3]", checks }.endings(tests)
     == ["failed: AssertionError: 2", "passed in 1"]
-  expect Suite { calc: "ROWS = [1]", checks }.run(tests)
+  expect Sample { calc: "ROWS = [1]", checks }.endings(tests)
     == ["passed in 1", "not run: there is no such row"]
 }
 

@@ -1,27 +1,4 @@
-const budget = Budget { steps: 100, megabytes: 256 }
-
-fn modules(calc: Str, checks: Str) -> List<Module> {
-  [Module { name: "calc", source: calc }, Module { name: "checks", source: checks }]
-}
-
-fn tests_in(calc: Str, checks: Str) -> List<Test> {
-  :ok(found) = Runner.list_tests(modules(calc, checks), 1, budget) else panic("it should load")
-  found
-}
-
-fn names(calc: Str, checks: Str) -> List<Text> { tests_in(calc, checks).map(test => test.title()) }
-
-fn outcomes(calc: Str, checks: Str, pause_after: Duration = 1m) -> List<Outcome> {
-  tests = tests_in(calc, checks)
-  :ok(found) = Runner.run(
-    modules(calc, checks),
-    tests,
-    budget,
-    Pause { after: pause_after },
-    stops_at_trouble: false,
-  ) else panic("it should run")
-  found
-}
+import ./helpers/samples { Sample, budget, outcomes, summary }
 
 // Runs one test, which has this body.
 fn outcome(body: Str) -> Outcome {
@@ -39,11 +16,13 @@ test "tests are found in order, without helpers or what was imported" {
     class TestSums:
       def test_c(self): pass
     """
-  expect names("def test_prime(n): pass", checks) == ["test_b", "test_a", "TestSums::test_c"]
+  tests = Sample { calc: "def test_prime(n): pass", checks }.tests()
+  expect tests.map(test => test.title()) == ["test_b", "test_a", "TestSums::test_c"]
 }
 
 test "a test file that can't be imported says why" {
-  expect Runner.list_tests(modules("", "\nimport lost"), 1, budget) is :failed(error)
+  expect Runner.list_tests(Sample { checks: "\nimport lost" }.modules(), 1, budget)
+      is :failed(error)
     and error.message.ends_with("No module named 'lost' (checks.py, line 2)")
 }
 
@@ -128,12 +107,14 @@ test "a test can be run with two sources in one process" {
         assert math.seen == "a", math.seen
     """
   test = Test { module: 1, name: "test" }
-  expect Runner.run_twice(modules("letter = 'a'", checks), test, "letter = 'b'", budget)
+  modules = Sample { calc: "letter = 'a'", checks }.modules()
+  expect Runner.run_twice(modules, test, "letter = 'b'", budget)
     == :ok((:passed(1), :failed("AssertionError: ab (checks.py, line 4)")))
 }
 
 test "a run that's out of time still answers for its first test" {
-  expect outcomes("", "def test_a(): pass\ndef test_b(): pass", 0s) == [:passed(1)]
+  sample = Sample { checks: "def test_a(): pass\ndef test_b(): pass" }
+  expect sample.run(sample.tests(), pause_after: 0s) == [:passed(1)]
 }
 
 test "an import inside a test doesn't use up the test's steps" {
@@ -150,10 +131,11 @@ test "importing and testing each have the whole step limit, wherever the import 
     "import calc, importlib\ndef test():\n WORK\n importlib.reload(calc)",
   )
   (to_import, to_test) = each((0, 0), (100, 99), (101, 0), (100, 100))
-  project = modules(
-    "for _ in range({to_import}): pass",
-    checks.replace("WORK", "for _ in range({to_test}): pass"),
-  )
+  sample = Sample {
+    calc: "for _ in range({to_import}): pass",
+    checks: checks.replace("WORK", "for _ in range({to_test}): pass"),
+  }
+
   expected: Outcome = if to_import > 100 {
     :out_of_steps_on_import(Line { module: 0, number: 1 })
   } else if to_test + 1 > 100 {
@@ -162,13 +144,7 @@ test "importing and testing each have the whole step limit, wherever the import 
     :passed(to_test + 1)
   }
 
-  expect Runner.run(
-    project,
-    [Test { module: 1, name: "test" }],
-    budget,
-    Pause { after: 1m },
-    stops_at_trouble: false,
-  ) == :ok([expected])
+  expect sample.run([Test { module: 1, name: "test" }]) == [expected]
 }
 
 test "a module that reopens standard output doesn't break the later tests" {
@@ -226,7 +202,7 @@ fn Part.source(self, name: Str, argument: Str) -> Text {
     """
 }
 
-// What the ticket's rules say of one run. A trouble is how the reason should start.
+// What README.md's rules for set-ups say of one run. A trouble is worded as `summary` words it.
 type Model { noted: Text = "", troubles: List<Text> = [], steps: Int = 0 }
 
 // Returns whether the part went well, as one that's absent does.
@@ -239,25 +215,14 @@ fn Model.run(edit self, name: Str, part: Part?) -> Bool {
   if @steps > budget.steps {
     @troubles.push("out of steps")
   } else if present.deed is :raises {
-    @troubles.push("failed KeyError: '{name}'")
+    @troubles.push("failed: KeyError: '{name}'")
   } else if present.deed is :skips {
-    @troubles.push("not run unittest.case.SkipTest: {name}")
+    @troubles.push("not run: unittest.case.SkipTest: {name}")
   } else {
     return true
   }
 
   false
-}
-
-fn summary(outcome: Outcome) -> Text {
-  match outcome {
-    :passed(steps) => "passed in {steps}"
-    :failed(reason) | :failed_on_import(reason, _) => "failed {reason.cut_text(" (").0}"
-    :not_run(reason) => "not run {reason.cut_text(" (").0}"
-    :unavailable(name) => "needs {name}"
-    :out_of_steps | :out_of_steps_on_import(_) => "out of steps"
-    :out_of_time | :crashed => panic("Python can't answer that")
-  }
 }
 
 // The parts are setup_module, setup_function, teardown_function and teardown_module.
@@ -284,13 +249,7 @@ fn expect_as_modeled(around: [Part?; 4], test: Part) {
   // This runs next, and is in a file that has no set-up.
   reader = "import math\ndef test(): raise KeyError(math.noted)"
   tests = [1, 0].map(module => Test { module, name: "test" })
-  :ok([ran, :failed(noted)]) = Runner.run(
-    modules(reader, checks),
-    tests,
-    budget,
-    Pause { after: 1m },
-    stops_at_trouble: false,
-  ) else panic("it should run")
+  [ran, :failed(noted)] = Sample { calc: reader, checks }.run(tests) else panic("it should run")
   expect summary(ran) == (model.troubles.first() else "passed in {counted}")
   expect noted == "KeyError: '{model.noted}' (calc.py, line 2)"
 }

@@ -1,5 +1,5 @@
 // Tests of which tests are found to share their code.
-import ./suites { Suite }
+import ./helpers/samples { Sample }
 
 const wrappers = """
   import functools, os, unittest
@@ -59,7 +59,7 @@ type Steps = List<Step> where it.size <= 8
 
 // For each test, returns the position of the first that shares its code.
 fn first_sharers(checks: Str) -> List<Int> {
-  tests = Suite { calc: "def fee(): pass\ndef tax(): pass", checks: wrappers + checks }.tests()
+  tests = Sample { calc: "def fee(): pass\ndef tax(): pass", checks: wrappers + checks }.tests()
   tests.map(test => tests.find_where(other => other.shares_code_with(test)) else panic("itself"))
 }
 

@@ -1,5 +1,5 @@
 // Tests of the warnings that a test sees.
-import ./suites { endings }
+import ./helpers/samples { endings }
 
 const start = """
   import contextlib, gc, io, os, unittest, warnings

@@ -1,12 +1,12 @@
-// Helpers for the tests of each style of suite, which all call the real Python.
-import ./runner { Budget, Module, Outcome, Pause, Runner, Test }
+// Sample Python files, and ways to run their tests in the real Python.
+import /src/runner { Budget, Module, Outcome, Pause, Runner, Test }
 
-const budget = Budget { steps: 100, megabytes: 256 }
+pub const budget = Budget { steps: 100, megabytes: 256 }
 
 // The files are calc.py, checks.py and, unless it's empty, conftest.py.
-pub data Suite { calc: Text = "", checks: Text, conftest: Text = "" }
+pub data Sample { calc: Text = "", checks: Text, conftest: Text = "" }
 
-fn Suite.modules(self) -> List<Module> {
+pub fn Sample.modules(self) -> List<Module> {
   var modules: List<Module> = [
     Module { name: "calc", source: @calc },
     Module { name: "checks", source: @checks },
@@ -15,7 +15,7 @@ fn Suite.modules(self) -> List<Module> {
   modules
 }
 
-pub fn Suite.tests(self) -> List<Test> {
+pub fn Sample.tests(self) -> List<Test> {
   match Runner.list_tests(@modules(), 1, budget) {
     :ok(found) => found
     :failed(error) => panic("it should load: {error.message}")
@@ -23,19 +23,20 @@ pub fn Suite.tests(self) -> List<Test> {
   }
 }
 
-// Says how each of these tests ends, when they're run in one process.
-pub fn Suite.run(self, tests: [Test]) -> List<Text> {
-  :ok(outcomes) = Runner.run(
-    @modules(),
-    tests,
-    budget,
-    Pause { after: 1m },
-    stops_at_trouble: false,
-  ) else panic("it should run")
-  outcomes.map(outcome => summary(outcome))
+// Runs these tests in one process.
+pub fn Sample.run(self, tests: [Test], pause_after: Duration = 1m) -> List<Outcome> {
+  pause = Pause { after: pause_after }
+  :ok(found) = Runner.run(@modules(), tests, budget, pause, stops_at_trouble: false)
+    else panic("it should run")
+  found
 }
 
-fn summary(outcome: Outcome) -> Text {
+// The same, with each outcome in a few words.
+pub fn Sample.endings(self, tests: [Test]) -> List<Text> {
+  @run(tests).map(outcome => summary(outcome))
+}
+
+pub fn summary(outcome: Outcome) -> Text {
   match outcome {
     :passed(steps) => "passed in {steps}"
     :failed(reason) | :failed_on_import(reason, _) => "failed: {reason.cut_text(" (checks.py").0}"
@@ -46,24 +47,29 @@ fn summary(outcome: Outcome) -> Text {
   }
 }
 
-pub fn titles(checks: Str) -> List<Text> { Suite { checks }.tests().map(test => test.title()) }
-
-pub fn endings(checks: Str, conftest: Str = "") -> List<Text> {
-  suite = Suite { checks, conftest }
-  suite.run(suite.tests())
+pub fn outcomes(calc: Str, checks: Str) -> List<Outcome> {
+  sample = Sample { calc, checks }
+  sample.run(sample.tests())
 }
 
-// Runs the suite's one test. Returns how it ended, and the words that were given to `note`, which
+pub fn titles(checks: Str) -> List<Text> { Sample { checks }.tests().map(test => test.title()) }
+
+pub fn endings(checks: Str, conftest: Str = "") -> List<Text> {
+  sample = Sample { checks, conftest }
+  sample.endings(sample.tests())
+}
+
+// Runs the sample's one test. Returns how it ended, and the words that were given to `note`, which
 // takes no step. Importing calc.py reads them back, before any fixture could add to them.
 pub fn noted(checks: Str, conftest: Str = "") -> (Text, Text) {
   note = "import math; note = vars(math).setdefault('noted', []).append\n"
-  suite = Suite {
+  sample = Sample {
     calc: "import math\nraise Exception(' '.join(math.noted) + '.')",
     checks: note + checks,
     conftest: if conftest == "" { "" } else { note + conftest },
   }
 
-  [ending, words] = suite.run(suite.tests() + [Test { module: 0, name: "test" }])
+  [ending, words] = sample.endings(sample.tests() + [Test { module: 0, name: "test" }])
     else panic("it should have one test")
   (ending, "{words.trim_prefix("failed: Exception: ").cut('.').0}")
 }
