@@ -1,6 +1,4 @@
-fn row(fails_on: [Int], steps: Int = 1, passes_original: Bool = true) -> Row {
-  Row { passes_original, steps, fails_on: Set.of(fails_on) }
-}
+import ./helpers/builders { row }
 
 test "the bugs that no test fails on are uncaught" {
   expect Table([row([0, 3]), row([3]), row([])], 5).uncaught() == [1, 2, 4]

@@ -1,9 +1,9 @@
 // Tests of the lines that catch bugs as a file is imported.
 import random
 import ./bugs { Bugs }
-import ./projects { Limits, Project }
+import ./helpers/builders { project_of }
 import ./report { Report }
-import ./runner { Budget, Module }
+import ./runner { Module }
 import ./trial
 
 // Each bug makes one flag true. `check` then raises, and `spin` runs out of steps.
@@ -54,9 +54,8 @@ fn uses_around(form: Int, seed: Int) -> List<Use> {
 
 fn report_on(sources: [Text]) -> Text {
   modules = File.all.map(file => Module { name: file.name, source: sources[Int(file)] })
-  limits = Limits { budget: Budget { steps: 100, megabytes: 256 }, time: 30s }
   found = Bugs.find(sources[0])
-  outcome = trial.run(Project { modules, limits }, found)
+  outcome = trial.run(project_of(modules), found)
   Report { modules, found, trial: outcome }.text()
 }
 

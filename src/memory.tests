@@ -1,6 +1,7 @@
 // Tests of the limit on memory, when tests share a process.
-import ./projects { Limits, Project }
-import ./runner { Budget, Module, Outcome, Runner, Test }
+import ./helpers/builders { project_of }
+import ./projects { Project }
+import ./runner { Module, Outcome, Runner, Test }
 
 // Each of these holds DATA, in a way that may outlast its test.
 const holders: List<Text> = [
@@ -17,7 +18,7 @@ const holders: List<Text> = [
 ]
 
 // The test at each position is in a file of its own, and takes this many of the 200 megabytes.
-fn project_of(holder: Str, sizes: [Int]) -> Project {
+fn project_holding(holder: Str, sizes: [Int]) -> Project {
   modules = List.filled_by(sizes.size, at => {
     source = holder.replace("DATA", "bytes({sizes[at]} << 20)")
     Module {
@@ -26,7 +27,7 @@ fn project_of(holder: Str, sizes: [Int]) -> Project {
     }
   })
 
-  Project { modules, limits: Limits { budget: Budget { steps: 99, megabytes: 200 }, time: 30s } }
+  project_of(modules, megabytes: 200)
 }
 
 fn passes(outcomes: [Outcome]) -> List<Bool> { outcomes.map(outcome => outcome is :passed(_)) }
@@ -34,7 +35,7 @@ fn passes(outcomes: [Outcome]) -> List<Bool> { outcomes.map(outcome => outcome i
 test "a test passes just if it fits by itself, whatever ran before it and however that's held" {
   holder = each(holders)
   sizes = each([150, 150, 150, 210, 150, 150], [30, 160, 20, 20, 210, 160])
-  project = project_of(holder, sizes)
+  project = project_holding(holder, sizes)
   classes: List<Text> = if holder.contains("TestIt") { ["TestIt"] } else { [] }
   tests = List.filled_by(sizes.size, module => Test { module, classes, name: "test" })
   source = project.modules[0].source
@@ -48,7 +49,7 @@ test "a test passes just if it fits by itself, whatever ran before it and howeve
 test "tests only go on in a new process if much of their memory can't be freed" {
   (holder, processes) =
     each((holders[0], 1), ("sys.held = [vars(sys).get('held'), DATA]\ndef test(): pass", 3))
-  project = project_of(holder, [30])
+  project = project_holding(holder, [30])
   tests = List.filled(6, Test { module: 0, name: "test" })
   expect passes(project.run_together(project.modules[0].source, tests)) == List.filled(6, true)
   expect Runner.run.calls.size == processes

@@ -1,9 +1,7 @@
-fn run_two_tests() -> List<Outcome> {
-  project = Project {
-    modules: [Module { name: "checks", source: "def a(): pass\ndef b(): a()" }],
-    limits: Limits { budget: Budget { steps: 9, megabytes: 256 }, time: 30s },
-  }
+import ./helpers/builders { project_of }
 
+fn run_two_tests() -> List<Outcome> {
+  project = project_of([Module { name: "checks", source: "def a(): pass\ndef b(): a()" }])
   project.run_together(project.modules[0].source, [
     Test { module: 0, name: "a" },
     Test { module: 0, name: "b" },

@@ -1,5 +1,5 @@
 import sim
-import ./projects { Limits, Project }
+import ./helpers/builders { project_of }
 import ./runner { Budget, Pause, Runner, Test }
 import ./trial
 
@@ -97,10 +97,9 @@ test "the warning lists just the kept tests that don't pass when they're run in 
   }
 
   modules: List<Module> = [Module { name: "calc", source: calc }, Module { name: "t", source: "" }]
-  limits = Limits { budget: Budget { steps: 9, megabytes: 9 }, time: 30s }
   found = Bugs.find(calc)
   with Runner = FakeRunner { tests } {
-    outcome = simulate(only: [], () => trial.run(Project { modules, limits }, found))
+    outcome = simulate(only: [], () => trial.run(project_of(modules), found))
     text = Report { modules, found, trial: outcome }.text()
     title = "Kept, but failing when only the smaller suite runs"
     expect text.contains(title) == not rows.is_empty()

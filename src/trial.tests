@@ -1,18 +1,18 @@
 import sim
-import ./projects { CantImport, Limits }
+import ./helpers/builders { project_of }
+import ./projects { CantImport }
 import ./runner { Budget, Module, Pause }
 
-fn project_of(calc: Str, checks: Str) -> Project {
+fn calc_project(calc: Str, checks: Str) -> Project {
   modules: List<Module> = [
     Module { name: "calc", source: calc },
     Module { name: "checks", source: "from calc import *\n{checks}" },
   ]
-  limits = Limits { budget: Budget { steps: 1000, megabytes: 256 }, time: 30s }
-  Project { modules, limits }
+  project_of(modules, steps: 1000)
 }
 
 fn trial_of(calc: Str, checks: Str, pins: [Text] = []) -> Trial {
-  run(project_of(calc, checks), Bugs.find(calc), pins)
+  run(calc_project(calc, checks), Bugs.find(calc), pins)
 }
 
 fn Trial.catches(self) -> List<List<Int>> { @results.tests().map(test => @results.caught_by(test)) }
@@ -377,7 +377,7 @@ test "the kept tests catch what any test would alone, however the runs overlap" 
   found = Bugs.find(small)
   sources: List<Text> = [small, found.version(0), found.version(1), found.version(2)]
   with Runner = FakeRunner { sources, tests, batch: if pauses { 2 } else { 6 } } {
-    trial = simulate(only: [], () => run(project_of(small, ""), found))
+    trial = simulate(only: [], () => run(calc_project(small, ""), found))
     kept = suite.choose(trial.results)
     for test, made_up in tests {
       has_credit = trial.results.rows[test].passes_original
@@ -420,7 +420,7 @@ test "dropping a kept test loses the bugs that it's kept for" (tests: UntidySuit
   sources: List<Text> = [small, found.version(0), found.version(1), found.version(2)]
   hiders = List.filled_by(tests.size, at => at).filter(at => tests[at].hides).map(at => "{at}")
   with Runner = FakeRunner { sources, tests: tests.map(each => each.made_up()), batch: 6, hiders } {
-    results = run(project_of(small, ""), found).results
+    results = run(calc_project(small, ""), found).results
     kept = suite.choose(results)
     for dropped in kept {
       rest = kept.filter(test => test != dropped)

@@ -1,8 +1,5 @@
 import ./catches { Row }
-
-fn row(fails_on: [Int], steps: Int = 1, passes_original: Bool = true) -> Row {
-  Row { passes_original, steps, fails_on: Set.of(fails_on) }
-}
+import ./helpers/builders { pinned, row }
 
 test "each test gets its reason" {
   rows: List<Row> = [
@@ -26,8 +23,6 @@ test "each test gets its reason" {
     :no_credit,
   ]
 }
-
-fn pinned(take plain: Row) -> Row { Row { ..plain, is_pinned: true } }
 
 test "a pinned test is never redundant, and stands for those that catch the same bugs" {
   rows: List<Row> = [
