@@ -1,10 +1,6 @@
 // Tests of the lines that catch bugs as a file is imported.
 import random
-import ./bugs { Bugs }
-import ./helpers/builders { project_of }
-import ./report { Report }
-import ./runner { Module }
-import ./trial
+import ./helpers/command { report_on }
 
 // Each bug makes one flag true. `check` then raises, and `spin` runs out of steps.
 const calc = """
@@ -52,11 +48,10 @@ fn uses_around(form: Int, seed: Int) -> List<Use> {
   uses
 }
 
-fn report_on(sources: [Text]) -> Text {
-  modules = File.all.map(file => Module { name: file.name, source: sources[Int(file)] })
-  found = Bugs.find(sources[0])
-  outcome = trial.run(project_of(modules), found)
-  Report { modules, found, trial: outcome }.text()
+fn report_on_sources(sources: [Text]) -> Text {
+  report_on(File.all.map(file => ("{file.name}.py", sources[Int(file)])), [
+    "--steps", "100", "--timeout", "30s",
+  ])
 }
 
 // Returns the rows of the section, with single spaces.
@@ -95,7 +90,7 @@ test "the report names just the lines on which a kept test's imports catch a bug
   rows = expected.keys()
     .sorted_by(at => (Int(uses[at].file), at))
     .map(at => "{uses[at].file.name}.py:{lines[at]} catches #{uses[at].bug + 1}")
-  expect lines_to_keep(report_on(sources)) == rows
+  expect lines_to_keep(report_on_sources(sources)) == rows
 }
 
 test "a line is named if its file is imported late, or if it makes a test's rows" {
@@ -110,12 +105,13 @@ test "a line is named if its file is imported late, or if it makes a test's rows
     ),
   )
   start = "from calc import *\n"
-  expect lines_to_keep(report_on([calc, "", start + main, start + helper])).join("\n") == rows
+  expect lines_to_keep(report_on_sources([calc, "", start + main, start + helper])).join("\n")
+    == rows
 }
 
 test "a line isn't named if it only fails in the mess that another test left" {
   other = "import calc, math\ndef test(): math.mess = calc.F0"
   main = "import calc, math\nassert not getattr(math, 'mess', 0)\ndef test(): assert not calc.F0"
-  text = report_on([calc, other, main, ""])
+  text = report_on_sources([calc, other, main, ""])
   expect text.contains("main.py::test  catches 1 bug") and lines_to_keep(text).is_empty()
 }

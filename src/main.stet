@@ -82,7 +82,7 @@ fn run(options: Options) {
   }
 }
 
-fn main() -> u8 {
+pub fn main() -> u8 {
   options = cli.read<Options>("earn-keep") catch e { return cli.report(e) }
   run(options) catch failure {
     return io.report(1, "earn-keep: {system.unquoted_line(failure.message)}")

@@ -1,4 +1,4 @@
-import system { FakeDisk, FakeEnv, FakeLog, FakeStdout }
+import ./helpers/command { Finished, disk_with, fee, report_on, run_command, run_on }
 import ./runner { Runner }
 
 const calc = "def is_small(n):\n  return n < 5 or n == 9\n"
@@ -13,8 +13,9 @@ const checks = """
   def test_wrong(): assert is_small(7), '\\x1b[2J'
   """
 
-fn project_files() -> FakeDisk {
-  files: List<(Text, Text)> = [
+// Runs the command beside these files.
+fn run_with(arguments: Str) -> Finished {
+  var disk = disk_with([
     ("lib/calc.py", calc),
     ("checks.py", checks),
     ("more.py", "from helper import nine\ndef test_zero(): assert nine()"),
@@ -24,21 +25,15 @@ fn project_files() -> FakeDisk {
     ("cases.py", "match 'a':\n  case \{1: b, 2: c}: pass"),
     ("tabs.py", "rate = 1\t# a\tb"),
     ("idle.py", "def test_idle(): pass"),
-  ]
-  var disk = FakeDisk.new()
-  for (path, text) in files { disk.files[path] = text.bytes }
+  ])
   disk.files["latin.py"] = [0xa3]
-  disk
+  run_command(disk, arguments.words().map(word => "{word}"))
 }
 
-with Env = FakeEnv.new(),
-  Fs, Disk = project_files(),
-  Log = FakeLog.new(),
-  Stdout, Console = FakeStdout.new()
-
-fn exit_code(arguments: Str) -> u8 {
-  Env.arguments = arguments.words().map(word => "{word}")
-  main()
+fn output_of(arguments: Str) -> Text {
+  finished = run_with(arguments)
+  expect finished.exit_code == 0
+  finished.output
 }
 
 const expected_report = """
@@ -62,10 +57,7 @@ const expected_report = """
 
   """
 
-test "the whole report" {
-  expect exit_code("lib/calc.py checks.py") == 0
-  expect Stdout.out == expected_report
-}
+test "the whole report" { expect output_of("lib/calc.py checks.py") == expected_report }
 
 test "the table follows the report" {
   listing = """
@@ -83,44 +75,43 @@ test "the table follows the report" {
       #5  calc.py:2:19  `n == 9` -> `n != 9` in `return n < 5 or n == 9`
       #6  calc.py:2:24  `9` -> `10` in `return n < 5 or n == 9`
     """
-  expect exit_code("lib/calc.py checks.py --table") == 0
-  expect Stdout.out == "{expected_report}\n{listing}\n"
+  expect output_of("lib/calc.py checks.py --table") == "{expected_report}\n{listing}\n"
 }
 
 test "tests may come from several files, and use a helper" {
-  expect exit_code("lib/calc.py checks.py more.py helper.py") == 0
-  expect Stdout.out.contains("catches 6 of 6 bugs")
-  expect Stdout.out.contains("more.py::test_zero    catches 3 bugs  dropping it loses #1 #6\n")
+  output = output_of("lib/calc.py checks.py more.py helper.py")
+  expect output.contains("catches 6 of 6 bugs")
+  expect output.contains("more.py::test_zero    catches 3 bugs  dropping it loses #1 #6\n")
 }
 
 test "a test that needs more steps says which option to raise" {
-  expect exit_code("lib/calc.py checks.py --steps 2") == 0
-  expect Stdout.out.contains("test_slow   ran out of steps (see --steps)\n")
+  expect output_of("lib/calc.py checks.py --steps 2")
+    .contains("test_slow   ran out of steps (see --steps)\n")
 }
 
 test "a test that hangs or crashes on the original says which it did" {
   hangs = each(true, false)
   Runner.run.answer_next(if hangs { :timed_out } else { :malformed })
   reason = if hangs { "ran out of time (see --timeout)" } else { "crashed Python" }
-  expect exit_code("calc.py idle.py") == 0
-  expect Stdout.out.ends_with("failing on the original (1):\n  test_idle  {reason}\n")
+  expect output_of("calc.py idle.py")
+    .ends_with("failing on the original (1):\n  test_idle  {reason}\n")
 }
 
 test "a file that crashes Python as it's imported is refused, and not skipped" {
   Runner.list_tests.answer_next(:malformed)
-  expect exit_code("lib/calc.py checks.py idle.py") == 1 and Stdout.out == ""
-  expect Log.lines.join("\n").contains("can't import checks.py: it crashed Python")
+  expect run_with("lib/calc.py checks.py idle.py")
+    .refusal()
+    .contains("can't import checks.py: it crashed Python")
 }
 
 test "the report counts the changes that were left out" {
-  expect exit_code("cases.py idle.py") == 0
-  expect Stdout.out.contains("catches 0 of 1 bug,")
-  expect Stdout.out.contains("\nLeft out: 1 change that didn't make a valid version.\n")
+  output = output_of("cases.py idle.py")
+  expect output.contains("catches 0 of 1 bug,")
+  expect output.contains("\nLeft out: 1 change that didn't make a valid version.\n")
 }
 
 test "a tab in a line of code is shown as a space" {
-  expect exit_code("tabs.py idle.py") == 0
-  expect Stdout.out.ends_with("`1` -> `2` in `rate = 1 # a b`\n")
+  expect output_of("tabs.py idle.py").ends_with("`1` -> `2` in `rate = 1 # a b`\n")
 }
 
 table Mistake  | arguments: Str          | message: Str {
@@ -136,22 +127,12 @@ table Mistake  | arguments: Str          | message: Str {
 
 test "input that can't be used is refused, with the reason" {
   mistake = each(Mistake.all)
-  expect exit_code(mistake.arguments) == 1 and Stdout.out == ""
-  expect Log.lines.join("\n").contains(mistake.message)
+  expect run_with(mistake.arguments).refusal().contains(mistake.message)
 }
 
 test "a wrong command line exits with 2" {
-  expect exit_code(each("calc.py", "a.py b.py --steps 0", "a.py b.py --timeout 0s")) == 2
+  expect run_with(each("calc.py", "a.py b.py --steps 0", "a.py b.py --timeout 0s")).exit_code == 2
 }
-
-// Returns the report on these files, of which the first is the module.
-fn report_on(files: [(Text, Text)], options: Str = "") -> Text {
-  for (path, text) in files { Fs.files[path] = text.bytes }
-  expect exit_code(files.map(((path, _)) => path).join(" ") + " {options}") == 0
-  Stdout.out.utf8_lossy().trim_suffix("\n")
-}
-
-const fee = "def fee(x):\n    return x + 5 if x > 10 else 0\n"
 
 test "a test that needs its set-up is run with it" {
   tests = """
@@ -275,8 +256,10 @@ test "a file's outer set-up and tear-down have their own steps, and only serve i
       test_a.py::test_low   catches 5 bugs  dropping it loses #1 #2 #3 #6
       test_b.py::test_edge  catches 2 bugs  dropping it loses #5
     """
-  expect report_on([("fee.py", fee), ("test_a.py", test_a), ("test_b.py", test_b)], "--steps 5")
-    == expected
+  expect report_on(
+    [("fee.py", fee), ("test_a.py", test_a), ("test_b.py", test_b)],
+    ["--steps", "5"],
+  ) == expected
 }
 
 test "a bug that keeps a tear-down from ending is caught" {
@@ -518,12 +501,12 @@ test "each kind of redundant test says if its code is needed, and only then" {
 }
 
 test "a file whose import needs something unavailable is refused, even if it swallows the error" {
-  Fs.files["test_fee.py"] = each(
+  tests = each(
     "import pytest\nmath = pytest.importorskip('math')\ndef test(): pass",
     "try: from pytest import importorskip\nexcept BaseException: pass\ndef test(): pass",
-  ).bytes
-  expect exit_code("lib/calc.py test_fee.py") == 1 and Stdout.out == ""
-  expect Log.lines.join("\n").contains("it needs pytest.importorskip, which isn't available")
+  )
+  refusal = run_on([("fee.py", fee), ("test_fee.py", tests)]).refusal()
+  expect refusal.contains("it needs pytest.importorskip, which isn't available")
 }
 
 test "each row of parametrize is a test" {
@@ -630,7 +613,7 @@ test "a row whose value comes from the module catches a bug in that value" {
       #4  tax.py:4:14  `0` -> `1` in `if pay < 0:`
       #5  tax.py:6:12  `pay * RATE` -> `pay / RATE` in `return pay * RATE`
     """
-  expect report_on([("tax.py", tax), ("test_tax.py", test_tax)], "--table") == expected
+  expect report_on([("tax.py", tax), ("test_tax.py", test_tax)], ["--table"]) == expected
 }
 
 test "fixtures come from the file and from conftest.py, and pytest's own are unavailable" {
@@ -696,19 +679,7 @@ test "fixtures come from the file and from conftest.py, and pytest's own are una
     == expected
 }
 
-// Runs the command on fee.py and test_fee.py, with these names pinned.
-fn exit_code_pinning(tests: Str, pins: [Text]) -> u8 {
-  Fs.files["fee.py"] = fee.bytes
-  Fs.files["test_fee.py"] = tests.bytes
-  Env.arguments = ["fee.py", "test_fee.py"]
-  for pin in pins { Env.arguments.append(["--pin", pin]) }
-  main()
-}
-
-fn report_pinning(tests: Str, pins: [Text]) -> Text {
-  expect exit_code_pinning(tests, pins) == 0
-  Stdout.out.utf8_lossy().trim_suffix("\n")
-}
+fn pinning(names: [Text]) -> List<Text> { names.flat_map(name => ["--pin", name]) }
 
 const incident_tests = """
   from fee import fee
@@ -736,7 +707,8 @@ test "a pinned test is kept in place of a cheaper one that catches the same bugs
     Redundant (1):
       test_large  catches the same bugs as test_incident
     """
-  expect report_pinning(incident_tests, ["test_incident"]) == expected
+  expect report_on([("fee.py", fee), ("test_fee.py", incident_tests)], pinning(["test_incident"]))
+    == expected
 }
 
 test "other tests are only chosen for the bugs that no pinned test catches" {
@@ -764,7 +736,7 @@ test "other tests are only chosen for the bugs that no pinned test catches" {
     Redundant (1):
       test_both  is covered by test_small, test_large
     """
-  expect report_pinning(tests, ["test_large"]) == expected
+  expect report_on([("fee.py", fee), ("test_fee.py", tests)], pinning(["test_large"])) == expected
 }
 
 const row_and_method_tests = """
@@ -793,7 +765,9 @@ test "a row and a method can be pinned" {
       test_fee[11-16]  catches the same bugs as TestFee::test_large; keep its code for test_fee[10-0]
       test_fee[0-0]    is covered by test_fee[10-0]; keep its code for test_fee[10-0]
     """
-  expect report_pinning(row_and_method_tests, ["TestFee::test_large", "test_fee[10-0]"]) == expected
+  expect report_on([("fee.py", fee), ("test_fee.py", row_and_method_tests)], pinning([
+    "TestFee::test_large", "test_fee[10-0]",
+  ])) == expected
 }
 
 test "a pin names the file if the report does, may be repeated, and leaves the table alone" {
@@ -839,7 +813,9 @@ test "a pin names the file if the report does, may be repeated, and leaves the t
       #5  fee.py:2:25  `10` -> `11` in `return x + 5 if x > 10 else 0`
       #6  fee.py:2:33  `0` -> `1` in `return x + 5 if x > 10 else 0`
     """
-  options = "--pin test_b.py::test_large --table --pin test_b.py::test_large"
+  options: List<Text> = [
+    "--pin", "test_b.py::test_large", "--table", "--pin", "test_b.py::test_large",
+  ]
   expect report_on([("fee.py", fee), ("test_a.py", test_a), ("test_b.py", test_b)], options)
     == expected
 }
@@ -877,7 +853,8 @@ test "a pinned name may have a comma and a space" {
       test_large  is covered by test_import[10, 11]
       test_both   catches the same bugs as test_import[10, 11]
     """
-  expect report_pinning(tests, ["test_import[10, 11]"]) == expected
+  expect report_on([("fee.py", fee), ("test_fee.py", tests)], pinning(["test_import[10, 11]"]))
+    == expected
 }
 
 test "a name with odd characters is pinned as the report shows it" {
@@ -888,21 +865,24 @@ test "a name with odd characters is pinned as the report shows it" {
     def test_row(note): assert fee(11) == 16
     globals()["test_\\t"] = lambda: 1 / (fee(10) == 0)
     """
-  text = report_pinning(tests, [`test_row[caf\xe9\n]`, "test_\u{fffd}"])
+  text = report_on([("fee.py", fee), ("test_fee.py", tests)], pinning([
+    `test_row[caf\xe9\n]`,
+    "test_\u{fffd}",
+  ]))
   expect text.contains("Keep (2)") and text.count("; pinned") == 2
 }
 
 test "the names that match no test are refused before anything is run" {
   pins: List<Text> = ["test_small", "test_incidnet", "test_gone", "test_incidnet"]
-  expect exit_code_pinning(incident_tests, pins) == 1 and Stdout.out == ""
-  expect Log.lines == ["earn-keep: --pin: no test is named test_incidnet or test_gone"]
+  finished = run_on([("fee.py", fee), ("test_fee.py", incident_tests)], pinning(pins))
+  expect finished.refusal() == "earn-keep: --pin: no test is named test_incidnet or test_gone"
   expect Runner.run never called
 }
 
 test "only a test's whole name, as the report shows it, can be pinned" {
   name = each("test_large", "TestFee", "test_fee", "test_fee.py::TestFee::test_large", "")
-  expect exit_code_pinning(row_and_method_tests, [name]) == 1 and Stdout.out == ""
-  expect Log.lines == ["earn-keep: --pin: no test is named {name}"]
+  finished = run_on([("fee.py", fee), ("test_fee.py", row_and_method_tests)], pinning([name]))
+  expect finished.refusal() == "earn-keep: --pin: no test is named {name}"
 }
 
 test "a pinned test with no bug of its own is listed apart, and one without credit is as before" {
@@ -935,7 +915,7 @@ test "a pinned test with no bug of its own is listed apart, and one without cred
       test_needy  needs pytest.exit, which isn't available
     """
   pins: List<Text> = ["test_incident", "test_name", "test_wrong", "test_needy"]
-  expect report_pinning(tests, pins) == expected
+  expect report_on([("fee.py", fee), ("test_fee.py", tests)], pinning(pins)) == expected
 }
 
 test "a redundant test says if its code is a pinned test's, and names a kept one first" {
@@ -956,7 +936,9 @@ test "a redundant test says if its code is a pinned test's, and names a kept one
       test_old[0]   catches nothing; keep its code for test_old[1]
 
     """
-  expect report_pinning(tests, ["test_fee[0]", "test_idle[1]", "test_old[1]"]).contains(expected)
+  expect report_on([("fee.py", fee), ("test_fee.py", tests)], pinning([
+    "test_fee[0]", "test_idle[1]", "test_old[1]",
+  ])).contains(expected)
 }
 
 test "the report names the rows whose values catch bugs as they're imported" {
@@ -1154,11 +1136,8 @@ test "a file that lists a folder as it's imported is refused" {
             n, expected = map(int, open(path).read().split())
             assert fee(n) == expected
     """
-  Fs.files["fee.py"] = fee.bytes
-  Fs.files["test_fee.py"] = tests.bytes
-  expect exit_code("fee.py test_fee.py") == 1 and Stdout.out == ""
-  expect Log.lines
-    == ["earn-keep: can't import test_fee.py: it needs a folder listing, which isn't available"]
+  expect run_on([("fee.py", fee), ("test_fee.py", tests)]).refusal()
+    == "earn-keep: can't import test_fee.py: it needs a folder listing, which isn't available"
 }
 
 test "rows that each fit in the memory all have credit" {
@@ -1193,7 +1172,7 @@ test "rows that each fit in the memory all have credit" {
       test_small[9]   catches the same bugs as test_small[3]; keep its code for test_small[10]
       test_small[11]  catches the same bugs as test_small[3]; keep its code for test_small[10]
     """
-  expect report_on([("size.py", module), ("test_size.py", tests)], "--memory 200") == expected
+  expect report_on([("size.py", module), ("test_size.py", tests)], ["--memory", "200"]) == expected
 }
 
 test "what a set-up made doesn't count against later tests, but a test can need too much" {
@@ -1258,7 +1237,7 @@ test "what a set-up made doesn't count against later tests, but a test can need 
     No credit, for failing on the original (1):
       test_huge  MemoryError (test_size.py, line 36)
     """
-  expect report_on([("size.py", module), ("test_size.py", tests)], "--memory 200") == expected
+  expect report_on([("size.py", module), ("test_size.py", tests)], ["--memory", "200"]) == expected
 }
 
 test "a test that records warnings sees a deprecation" {
