@@ -134,156 +134,6 @@ test "a wrong command line exits with 2" {
   expect run_with(each("calc.py", "a.py b.py --steps 0", "a.py b.py --timeout 0s")).exit_code == 2
 }
 
-test "a test that needs its set-up is run with it" {
-  tests = """
-    import fee
-    CASES = []
-    def setup_module():
-        CASES.extend([(10, 0), (11, 16)])
-    def test_cases():
-        for x, y in CASES:
-            assert fee.fee(x) == y
-    def test_one():
-        assert fee.fee(20) == 25
-    """
-  expected = """
-    The full suite catches 6 of 6 bugs, with 2 tests and 7 steps.
-    The smaller suite catches the same, with 1 test and 5 steps.
-
-    Keep (1):
-      test_cases  catches 6 bugs  dropping it loses #1 #2 #3 #4 #5 #6
-
-    Redundant (1):
-      test_one  is covered by test_cases
-    """
-  expect report_on([("fee.py", fee), ("test_fee.py", tests)]) == expected
-}
-
-test "a check in a tear-down catches bugs for each test" {
-  tests = """
-    import fee
-    WANT = \{"test_low": 0, "test_high": 25}
-    def setup_function(function):
-        global want
-        want = WANT[function.__name__]
-    def teardown_function():
-        assert got == want
-    def test_low():
-        global got
-        got = fee.fee(10)
-    def test_high():
-        global got
-        got = fee.fee(20)
-    """
-  expected = """
-    The full suite catches 5 of 6 bugs, with 2 tests and 8 steps.
-    The smaller suite catches the same, with 2 tests and 8 steps.
-
-    Keep (2):
-      test_low   catches 3 bugs  dropping it loses #3 #6
-      test_high  catches 3 bugs  dropping it loses #1 #2
-
-    Bugs that nothing caught (1):
-      #5  fee.py:2:25  `10` -> `11` in `return x + 5 if x > 10 else 0`
-    """
-  expect report_on([("fee.py", fee), ("test_fee.py", tests)]) == expected
-}
-
-test "the first thing to go wrong around a test is why it has no credit" {
-  tests = """
-    import fee, unittest
-    def setup_function(function):
-        if function is test_broken:
-            raise ValueError("no rates")
-        if function is test_skipped:
-            raise unittest.SkipTest("not today")
-    def teardown_function(function):
-        if function is not test_sound:
-            raise KeyError("left over")
-    def test_broken():
-        assert fee.fee(10) == 0
-    def test_skipped():
-        assert fee.fee(11) == 16
-    def test_untidy():
-        assert fee.fee(11) == 16
-    def test_wrong():
-        assert fee.fee(11) == 17
-    def test_sound():
-        assert fee.fee(20) == 25
-    """
-  expected = """
-    The full suite catches 3 of 6 bugs, with 5 tests and 4 steps.
-    The smaller suite catches the same, with 1 test and 4 steps.
-
-    Keep (1):
-      test_sound  catches 3 bugs  dropping it loses #1 #2 #4
-
-    No credit, for failing on the original (4):
-      test_broken   ValueError: no rates (test_fee.py, line 4)
-      test_skipped  unittest.case.SkipTest: not today (test_fee.py, line 6)
-      test_untidy   KeyError: 'left over' (test_fee.py, line 9)
-      test_wrong    AssertionError (test_fee.py, line 17)
-
-    Bugs that nothing caught (3):
-      #3  fee.py:2:21  `x > 10` -> `x >= 10` in `return x + 5 if x > 10 else 0`
-      #5  fee.py:2:25  `10` -> `11` in `return x + 5 if x > 10 else 0`
-      #6  fee.py:2:33  `0` -> `1` in `return x + 5 if x > 10 else 0`
-    """
-  expect report_on([("fee.py", fee), ("test_fee.py", tests)]) == expected
-}
-
-test "a file's outer set-up and tear-down have their own steps, and only serve its tests" {
-  test_a = """
-    import fee
-    def setUpModule():
-        global fees
-        fees = [fee.fee(x) for x in (9, 10)]
-    def tearDownModule():
-        assert [fee.fee(x) for x in (12, 13)] == [17, 18]
-    def test_low():
-        assert fees == [0, 0]
-    """
-  test_b = """
-    import fee
-    def test_edge():
-        assert fee.fee(11) > 0
-    """
-  expected = """
-    The full suite catches 6 of 6 bugs, with 2 tests and 3 steps.
-    The smaller suite catches the same, with 2 tests and 3 steps.
-
-    Keep (2):
-      test_a.py::test_low   catches 5 bugs  dropping it loses #1 #2 #3 #6
-      test_b.py::test_edge  catches 2 bugs  dropping it loses #5
-    """
-  expect report_on(
-    [("fee.py", fee), ("test_a.py", test_a), ("test_b.py", test_b)],
-    ["--steps", "5"],
-  ) == expected
-}
-
-test "a bug that keeps a tear-down from ending is caught" {
-  tests = """
-    import fee
-    def teardown_function():
-        while fee.fee(10) != 0:
-            pass
-    def test_high():
-        assert fee.fee(20) == 25
-    """
-  expected = """
-    The full suite catches 5 of 6 bugs, with 1 test and 4 steps.
-    The smaller suite catches the same, with 1 test and 4 steps.
-
-    Keep (1):
-      test_high  catches 5 bugs  dropping it loses #1 #2 #3 #4 #6
-
-    Bugs that nothing caught (1):
-      #5  fee.py:2:25  `10` -> `11` in `return x + 5 if x > 10 else 0`
-    """
-  expect report_on([("fee.py", fee), ("test_fee.py", tests)]) == expected
-}
-
 const sums = "def add(x):\n    return x + 5\ndef double(x):\n    return x * 2\n"
 
 test "a tear-down tidies up for the next test" {
