@@ -1,4 +1,5 @@
 // Tests of suites that are written as classes.
+import ./helpers/command { fee, report_on }
 import ./helpers/samples { Sample, endings, noted, titles }
 
 test "a plain class's methods go as written, with the inherited ones first" {
@@ -224,4 +225,95 @@ test "a TestCase doesn't pass if any part of it is async or a generator" {
       {member}
     """
   expect endings(checks) == ["not run: only a plain function can be run as {role}"]
+}
+
+test "each method of a TestCase is judged with its set-ups" {
+  test_fee = """
+    import unittest
+    from fee import fee
+
+    def setup_function():
+        assert fee(0) == 0
+
+    class FeeTests(unittest.TestCase):
+        @classmethod
+        def setUpClass(cls):
+            cls.extra = 5
+
+        def setUp(self):
+            self.limit = 10
+
+        def test_large(self):
+            self.assertEqual(fee(20), 20 + self.extra)
+
+        def test_old(self):
+            self.assertEqual(fee(11), 17)
+
+        def test_edge(self):
+            self.assertEqual(fee(self.limit), 0)
+
+        def test_above(self):
+            self.assertEqual(fee(self.limit + 1), 16)
+
+    def test_plain():
+        pass
+    """
+  expected = """
+    The full suite catches 6 of 6 bugs, with 5 tests and 12 steps.
+    The smaller suite catches the same, with 2 tests and 6 steps.
+
+    Keep (2):
+      FeeTests::test_above  catches 4 bugs  dropping it loses #1 #2 #5
+      FeeTests::test_edge   catches 3 bugs  dropping it loses #3 #6
+
+    Redundant (2):
+      FeeTests::test_large  is covered by FeeTests::test_above
+      test_plain            is covered by FeeTests::test_edge
+
+    No credit, for failing on the original (1):
+      FeeTests::test_old  AssertionError: 16 != 17 (test_fee.py, line 19)
+    """
+  expect report_on([("fee.py", fee), ("test_fee.py", test_fee)]) == expected
+}
+
+test "subtests and clean-ups catch bugs, and marked methods aren't run" {
+  test_fee = """
+    import unittest
+    from fee import fee
+
+    class FeeTests(unittest.TestCase):
+        def test_table(self):
+            for x, want in [(5, None), (11, 16)]:
+                with self.subTest(x=x):
+                    if want is None:
+                        self.skipTest("not agreed")
+                    self.assertEqual(fee(x), want)
+
+        def test_clean_up(self):
+            self.addCleanup(lambda: self.assertEqual(fee(0), 0))
+
+        @unittest.skip("later")
+        def test_edge(self):
+            self.assertEqual(fee(10), 0)
+
+        @unittest.expectedFailure
+        def test_known(self):
+            self.assertEqual(fee(10), 15)
+    """
+  expected = """
+    The full suite catches 5 of 6 bugs, with 4 tests and 7 steps.
+    The smaller suite catches the same, with 2 tests and 7 steps.
+
+    Keep (2):
+      FeeTests::test_clean_up  catches 2 bugs  dropping it loses #6
+      FeeTests::test_table     catches 4 bugs  dropping it loses #1 #2 #5
+
+    No credit, for failing on the original (2):
+      FeeTests::test_edge   is marked as skipped
+      FeeTests::test_known  is expected to fail
+
+    Bugs that nothing caught (1):
+      #3  fee.py:2:21  `x > 10` -> `x >= 10` in `return x + 5 if x > 10 else 0`
+    """
+  expect report_on([("fee.py", fee), ("test_fee.py", test_fee)]) == expected
 }

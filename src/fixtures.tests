@@ -1,4 +1,5 @@
 // Tests of pytest's fixtures.
+import ./helpers/command { fee, report_on }
 import ./helpers/samples { endings, noted }
 
 // Returns a fixture that notes its name on the way in and on the way out.
@@ -114,4 +115,67 @@ test "what's unavailable only costs the tests that use it" {
     def test_c(): pass
     """
   expect endings(checks, conftest) == ["needs size", "needs capsys", "passed in 1"]
+}
+
+test "fixtures come from the file and from conftest.py, and pytest's own are unavailable" {
+  conftest = """
+    import pytest
+    from fee import fee
+
+    @pytest.fixture(scope="session")
+    def limit():
+        return 20
+
+    @pytest.fixture
+    def above(limit):
+        return limit + 1
+
+    @pytest.fixture(autouse=True)
+    def check():
+        yield
+        assert fee(0) == 0
+    """
+  test_fee = """
+    import pytest
+    from fee import fee
+
+    @pytest.fixture
+    def limit():
+        return 10
+
+    def test_above(above):
+        assert fee(above) == 16
+
+    def test_empty():
+        pass
+
+    def test_file(tmp_path):
+        assert fee(10) == 0
+
+    def test_warning():
+        try:
+            pytest.warns(UserWarning)
+        except BaseException:
+            pass
+        assert fee(10) == 0
+    """
+  expected = """
+    The full suite catches 5 of 6 bugs, with 4 tests and 9 steps.
+    The smaller suite catches the same, with 1 test and 6 steps.
+
+    Keep (1):
+      test_above  catches 5 bugs  dropping it loses #1 #2 #4 #5 #6
+
+    Redundant (1):
+      test_empty  is covered by test_above
+
+    No credit, for failing on the original (2):
+      test_file     needs tmp_path, which isn't available
+      test_warning  needs pytest.warns, which isn't available
+
+    Bugs that nothing caught (1):
+      #3  fee.py:2:21  `x > 10` -> `x >= 10` in `return x + 5 if x > 10 else 0`
+    """
+  expect report_on([("fee.py", fee), ("conftest.py", conftest), ("test_fee.py", test_fee)])
+    == expected
 }

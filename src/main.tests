@@ -188,347 +188,6 @@ test "the report warns of a kept test that needs a redundant one" {
   expect report_on([("calc.py", sums), ("test_calc.py", tests)]) == expected
 }
 
-test "each method of a TestCase is judged with its set-ups" {
-  test_fee = """
-    import unittest
-    from fee import fee
-
-    def setup_function():
-        assert fee(0) == 0
-
-    class FeeTests(unittest.TestCase):
-        @classmethod
-        def setUpClass(cls):
-            cls.extra = 5
-
-        def setUp(self):
-            self.limit = 10
-
-        def test_large(self):
-            self.assertEqual(fee(20), 20 + self.extra)
-
-        def test_old(self):
-            self.assertEqual(fee(11), 17)
-
-        def test_edge(self):
-            self.assertEqual(fee(self.limit), 0)
-
-        def test_above(self):
-            self.assertEqual(fee(self.limit + 1), 16)
-
-    def test_plain():
-        pass
-    """
-  expected = """
-    The full suite catches 6 of 6 bugs, with 5 tests and 12 steps.
-    The smaller suite catches the same, with 2 tests and 6 steps.
-
-    Keep (2):
-      FeeTests::test_above  catches 4 bugs  dropping it loses #1 #2 #5
-      FeeTests::test_edge   catches 3 bugs  dropping it loses #3 #6
-
-    Redundant (2):
-      FeeTests::test_large  is covered by FeeTests::test_above
-      test_plain            is covered by FeeTests::test_edge
-
-    No credit, for failing on the original (1):
-      FeeTests::test_old  AssertionError: 16 != 17 (test_fee.py, line 19)
-    """
-  expect report_on([("fee.py", fee), ("test_fee.py", test_fee)]) == expected
-}
-
-test "subtests and clean-ups catch bugs, and marked methods aren't run" {
-  test_fee = """
-    import unittest
-    from fee import fee
-
-    class FeeTests(unittest.TestCase):
-        def test_table(self):
-            for x, want in [(5, None), (11, 16)]:
-                with self.subTest(x=x):
-                    if want is None:
-                        self.skipTest("not agreed")
-                    self.assertEqual(fee(x), want)
-
-        def test_clean_up(self):
-            self.addCleanup(lambda: self.assertEqual(fee(0), 0))
-
-        @unittest.skip("later")
-        def test_edge(self):
-            self.assertEqual(fee(10), 0)
-
-        @unittest.expectedFailure
-        def test_known(self):
-            self.assertEqual(fee(10), 15)
-    """
-  expected = """
-    The full suite catches 5 of 6 bugs, with 4 tests and 7 steps.
-    The smaller suite catches the same, with 2 tests and 7 steps.
-
-    Keep (2):
-      FeeTests::test_clean_up  catches 2 bugs  dropping it loses #6
-      FeeTests::test_table     catches 4 bugs  dropping it loses #1 #2 #5
-
-    No credit, for failing on the original (2):
-      FeeTests::test_edge   is marked as skipped
-      FeeTests::test_known  is expected to fail
-
-    Bugs that nothing caught (1):
-      #3  fee.py:2:21  `x > 10` -> `x >= 10` in `return x + 5 if x > 10 else 0`
-    """
-  expect report_on([("fee.py", fee), ("test_fee.py", test_fee)]) == expected
-}
-
-test "a redundant test that has a kept test's method by inheritance says so" {
-  test_a = """
-    from fee import fee
-
-    class TestSmall:
-        x, want = 0, 0
-
-        def setup_method(self):
-            self.got = fee(self.x)
-
-        def test_value(self):
-            assert self.got == self.want
-
-    class TestEdge(TestSmall):
-        x = 10
-
-        def test_sign(self):
-            assert self.got >= 0
-    """
-  test_b = """
-    import test_a
-
-    class TestAbove(test_a.TestSmall):
-        x, want = 11, 16
-
-    class TestLarge(test_a.TestSmall):
-        x, want = 20, 25
-    """
-  expected = """
-    The full suite catches 6 of 6 bugs, with 5 tests and 15 steps.
-    The smaller suite catches the same, with 2 tests and 6 steps.
-
-    Keep (2):
-      test_a.py::TestEdge::test_value   catches 3 bugs  dropping it loses #3 #6
-      test_b.py::TestAbove::test_value  catches 4 bugs  dropping it loses #1 #2 #5
-
-    Redundant (3):
-      test_a.py::TestSmall::test_value  is covered by test_a.py::TestEdge::test_value; keep its code for test_a.py::TestEdge::test_value
-      test_a.py::TestEdge::test_sign    catches nothing
-      test_b.py::TestLarge::test_value  is covered by test_b.py::TestAbove::test_value; keep its code for test_a.py::TestEdge::test_value
-    """
-  expect report_on([("fee.py", fee), ("test_a.py", test_a), ("test_b.py", test_b)]) == expected
-}
-
-test "each kind of redundant test says if its code is needed, and only then" {
-  tests = """
-    from fee import fee
-    class Base:
-        def test(self): assert self.x is None or fee(self.x) == self.want
-    class TestIdle(Base): x = None
-    class TestKept(Base): x, want = 11, 16
-    class TestSame(TestKept): pass
-    class TestOwn(TestKept):
-        def test(self): assert fee(11) == 16
-    class Base:
-        def test(self): pass
-    class TestNamesake(Base): pass
-    def test(): pass
-    """
-  expected = """
-    Redundant (5):
-      TestIdle::test      catches nothing; keep its code for TestKept::test
-      TestSame::test      catches the same bugs as TestKept::test; keep its code for TestKept::test
-      TestOwn::test       catches the same bugs as TestKept::test
-      TestNamesake::test  catches nothing
-      test                catches nothing
-
-    """
-  expect report_on([("fee.py", fee), ("test_fee.py", tests)]).contains(expected)
-}
-
-test "a file whose import needs something unavailable is refused, even if it swallows the error" {
-  tests = each(
-    "import pytest\nmath = pytest.importorskip('math')\ndef test(): pass",
-    "try: from pytest import importorskip\nexcept BaseException: pass\ndef test(): pass",
-  )
-  refusal = run_on([("fee.py", fee), ("test_fee.py", tests)]).refusal()
-  expect refusal.contains("it needs pytest.importorskip, which isn't available")
-}
-
-test "each row of parametrize is a test" {
-  test_fee = """
-    import pytest
-    from fee import fee
-
-    @pytest.mark.slow
-    @pytest.mark.parametrize("x, want", [
-        (20, 25),
-        (11, 16),
-        pytest.param(10, 0, id="edge"),
-        pytest.param(10, 15, marks=pytest.mark.xfail),
-    ])
-    def test_fee(x, want):
-        assert fee(x) == want
-
-    @pytest.mark.parametrize("x", [0, 1])
-    @pytest.mark.parametrize("kind", ["int", "float"])
-    def test_small(kind, x):
-        assert fee(float(x) if kind == "float" else x) == 0
-    """
-  expected = """
-    The full suite catches 6 of 6 bugs, with 8 tests and 14 steps.
-    The smaller suite catches the same, with 2 tests and 4 steps.
-
-    Keep (2):
-      test_fee[11-16]  catches 4 bugs  dropping it loses #1 #2 #5
-      test_fee[edge]   catches 3 bugs  dropping it loses #3 #6
-
-    Redundant (5):
-      test_fee[20-25]      is covered by test_fee[11-16]; keep its code for test_fee[11-16]
-      test_small[int-0]    is covered by test_fee[edge]
-      test_small[int-1]    catches the same bugs as test_small[int-0]
-      test_small[float-0]  catches the same bugs as test_small[int-0]
-      test_small[float-1]  catches the same bugs as test_small[int-0]
-
-    No credit, for failing on the original (1):
-      test_fee[10-15]  is expected to fail
-    """
-  expect report_on([("fee.py", fee), ("test_fee.py", test_fee)]) == expected
-}
-
-test "a row whose value comes from the module catches a bug in that value" {
-  tax = """
-    RATE = 0.2
-
-    def tax(pay):
-        if pay < 0:
-            raise ValueError("negative pay")
-        return pay * RATE
-    """
-  test_tax = """
-    import pytest
-    from tax import RATE, tax
-
-    @pytest.mark.parametrize("rate", [RATE])
-    def test_rate(rate):
-        assert rate == 0.2
-
-    def test_negative():
-        with pytest.raises(ValueError, match="negative"):
-            tax(-1)
-
-    def test_share():
-        assert tax(3) == pytest.approx(0.6)
-
-    def test_other_error():
-        with pytest.raises(KeyError):
-            tax(-1)
-
-    @pytest.mark.skipif(True, reason="later")
-    def test_zero():
-        assert tax(0) == 0
-    """
-  expected = """
-    The full suite catches 3 of 5 bugs, with 5 tests and 5 steps.
-    The smaller suite catches the same, with 1 test and 2 steps.
-
-    Keep (1):
-      test_share  catches 3 bugs  dropping it loses #1 #3 #5
-
-    Redundant (2):
-      test_rate[0.2]  is covered by test_share
-      test_negative   is covered by test_share
-
-    No credit, for failing on the original (2):
-      test_other_error  ValueError: negative pay (tax.py, line 5)
-      test_zero         is marked as skipped
-
-    Bugs that nothing caught (2):
-      #2  tax.py:4:8   `pay < 0` -> `pay <= 0` in `if pay < 0:`
-      #4  tax.py:4:14  `0` -> `1` in `if pay < 0:`
-
-    Catches, with equivalent tests merged (3):
-      test_rate[0.2]: #1
-      test_negative: #3
-      test_share: #1 #3 #5
-
-    All bugs (5):
-      #1  tax.py:1:8   `0.2` -> `1.2` in `RATE = 0.2`
-      #2  tax.py:4:8   `pay < 0` -> `pay <= 0` in `if pay < 0:`
-      #3  tax.py:4:8   `pay < 0` -> `pay >= 0` in `if pay < 0:`
-      #4  tax.py:4:14  `0` -> `1` in `if pay < 0:`
-      #5  tax.py:6:12  `pay * RATE` -> `pay / RATE` in `return pay * RATE`
-    """
-  expect report_on([("tax.py", tax), ("test_tax.py", test_tax)], ["--table"]) == expected
-}
-
-test "fixtures come from the file and from conftest.py, and pytest's own are unavailable" {
-  conftest = """
-    import pytest
-    from fee import fee
-
-    @pytest.fixture(scope="session")
-    def limit():
-        return 20
-
-    @pytest.fixture
-    def above(limit):
-        return limit + 1
-
-    @pytest.fixture(autouse=True)
-    def check():
-        yield
-        assert fee(0) == 0
-    """
-  test_fee = """
-    import pytest
-    from fee import fee
-
-    @pytest.fixture
-    def limit():
-        return 10
-
-    def test_above(above):
-        assert fee(above) == 16
-
-    def test_empty():
-        pass
-
-    def test_file(tmp_path):
-        assert fee(10) == 0
-
-    def test_warning():
-        try:
-            pytest.warns(UserWarning)
-        except BaseException:
-            pass
-        assert fee(10) == 0
-    """
-  expected = """
-    The full suite catches 5 of 6 bugs, with 4 tests and 9 steps.
-    The smaller suite catches the same, with 1 test and 6 steps.
-
-    Keep (1):
-      test_above  catches 5 bugs  dropping it loses #1 #2 #4 #5 #6
-
-    Redundant (1):
-      test_empty  is covered by test_above
-
-    No credit, for failing on the original (2):
-      test_file     needs tmp_path, which isn't available
-      test_warning  needs pytest.warns, which isn't available
-
-    Bugs that nothing caught (1):
-      #3  fee.py:2:21  `x > 10` -> `x >= 10` in `return x + 5 if x > 10 else 0`
-    """
-  expect report_on([("fee.py", fee), ("conftest.py", conftest), ("test_fee.py", test_fee)])
-    == expected
-}
-
 test "the report names the rows whose values catch bugs as they're imported" {
   module = """
     class Money:
@@ -617,49 +276,6 @@ test "the report names the line of a class that catches bugs as it's imported" {
       #6  money.py:10:13  `9` -> `10` in `FEE = Money(9)`
     """
   expect report_on([("money.py", module), ("test_money.py", tests)]) == expected
-}
-
-test "a redundant test says if a patched subclass has its code" {
-  module = """
-    import os
-
-    def gross(net):
-        if os.environ.get("REGION") == "EU":
-            return net + 20
-        return net
-    """
-  tests = """
-    import os, unittest
-    from unittest import mock
-    from vat import gross
-
-    class TestHome(unittest.TestCase):
-        expected = 100
-
-        def test_gross(self):
-            self.assertEqual(gross(100), self.expected)
-
-    @mock.patch.dict(os.environ, REGION="EU")
-    class TestEU(TestHome):
-        expected = 120
-
-    @mock.patch.dict(os.environ, REGION="US")
-    class TestUS(TestHome):
-        def test_gross(self):
-            self.assertEqual(gross(50), 50)
-    """
-  expected = """
-    The full suite catches 3 of 3 bugs, with 3 tests and 6 steps.
-    The smaller suite catches the same, with 1 test and 2 steps.
-
-    Keep (1):
-      TestEU::test_gross  catches 3 bugs  dropping it loses #1 #2 #3
-
-    Redundant (2):
-      TestHome::test_gross  is covered by TestEU::test_gross; keep its code for TestEU::test_gross
-      TestUS::test_gross    catches the same bugs as TestHome::test_gross
-    """
-  expect report_on([("vat.py", module), ("test_vat.py", tests)]) == expected
 }
 
 // Python runs in this project's own folder, so src/ stands for the folder of cases.

@@ -1,4 +1,5 @@
 // Tests of suites that are written for pytest.
+import ./helpers/command { fee, run_on }
 import ./helpers/samples { Sample, endings, noted, titles }
 
 // Runs one test, which has this body.
@@ -147,4 +148,13 @@ test "a class's mark doesn't reach the class that it inherits from" {
     class TestLater(TestBase): pass
     """
   expect endings(checks) == ["passed in 1", "not run: is marked as skipped"]
+}
+
+test "a file whose import needs something unavailable is refused, even if it swallows the error" {
+  tests = each(
+    "import pytest\nmath = pytest.importorskip('math')\ndef test(): pass",
+    "try: from pytest import importorskip\nexcept BaseException: pass\ndef test(): pass",
+  )
+  refusal = run_on([("fee.py", fee), ("test_fee.py", tests)]).refusal()
+  expect refusal.contains("it needs pytest.importorskip, which isn't available")
 }

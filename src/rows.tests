@@ -1,4 +1,5 @@
 // Tests of parametrize, and of the other arguments that a test may ask for.
+import ./helpers/command { fee, report_on }
 import ./helpers/samples { Sample, endings, titles }
 
 fn parametrized(arguments: Str, body: Str = "pass") -> Text {
@@ -82,4 +83,111 @@ test "a decorator may supply a test's arguments" {
     "@functools.wraps(lambda x: 0)\ndef test(*arguments): pass",
   )
   expect endings("import functools, pytest\nfrom unittest import mock\n{checks}") == ["passed in 1"]
+}
+
+test "each row of parametrize is a test" {
+  test_fee = """
+    import pytest
+    from fee import fee
+
+    @pytest.mark.slow
+    @pytest.mark.parametrize("x, want", [
+        (20, 25),
+        (11, 16),
+        pytest.param(10, 0, id="edge"),
+        pytest.param(10, 15, marks=pytest.mark.xfail),
+    ])
+    def test_fee(x, want):
+        assert fee(x) == want
+
+    @pytest.mark.parametrize("x", [0, 1])
+    @pytest.mark.parametrize("kind", ["int", "float"])
+    def test_small(kind, x):
+        assert fee(float(x) if kind == "float" else x) == 0
+    """
+  expected = """
+    The full suite catches 6 of 6 bugs, with 8 tests and 14 steps.
+    The smaller suite catches the same, with 2 tests and 4 steps.
+
+    Keep (2):
+      test_fee[11-16]  catches 4 bugs  dropping it loses #1 #2 #5
+      test_fee[edge]   catches 3 bugs  dropping it loses #3 #6
+
+    Redundant (5):
+      test_fee[20-25]      is covered by test_fee[11-16]; keep its code for test_fee[11-16]
+      test_small[int-0]    is covered by test_fee[edge]
+      test_small[int-1]    catches the same bugs as test_small[int-0]
+      test_small[float-0]  catches the same bugs as test_small[int-0]
+      test_small[float-1]  catches the same bugs as test_small[int-0]
+
+    No credit, for failing on the original (1):
+      test_fee[10-15]  is expected to fail
+    """
+  expect report_on([("fee.py", fee), ("test_fee.py", test_fee)]) == expected
+}
+
+test "a row whose value comes from the module catches a bug in that value" {
+  tax = """
+    RATE = 0.2
+
+    def tax(pay):
+        if pay < 0:
+            raise ValueError("negative pay")
+        return pay * RATE
+    """
+  test_tax = """
+    import pytest
+    from tax import RATE, tax
+
+    @pytest.mark.parametrize("rate", [RATE])
+    def test_rate(rate):
+        assert rate == 0.2
+
+    def test_negative():
+        with pytest.raises(ValueError, match="negative"):
+            tax(-1)
+
+    def test_share():
+        assert tax(3) == pytest.approx(0.6)
+
+    def test_other_error():
+        with pytest.raises(KeyError):
+            tax(-1)
+
+    @pytest.mark.skipif(True, reason="later")
+    def test_zero():
+        assert tax(0) == 0
+    """
+  expected = """
+    The full suite catches 3 of 5 bugs, with 5 tests and 5 steps.
+    The smaller suite catches the same, with 1 test and 2 steps.
+
+    Keep (1):
+      test_share  catches 3 bugs  dropping it loses #1 #3 #5
+
+    Redundant (2):
+      test_rate[0.2]  is covered by test_share
+      test_negative   is covered by test_share
+
+    No credit, for failing on the original (2):
+      test_other_error  ValueError: negative pay (tax.py, line 5)
+      test_zero         is marked as skipped
+
+    Bugs that nothing caught (2):
+      #2  tax.py:4:8   `pay < 0` -> `pay <= 0` in `if pay < 0:`
+      #4  tax.py:4:14  `0` -> `1` in `if pay < 0:`
+
+    Catches, with equivalent tests merged (3):
+      test_rate[0.2]: #1
+      test_negative: #3
+      test_share: #1 #3 #5
+
+    All bugs (5):
+      #1  tax.py:1:8   `0.2` -> `1.2` in `RATE = 0.2`
+      #2  tax.py:4:8   `pay < 0` -> `pay <= 0` in `if pay < 0:`
+      #3  tax.py:4:8   `pay < 0` -> `pay >= 0` in `if pay < 0:`
+      #4  tax.py:4:14  `0` -> `1` in `if pay < 0:`
+      #5  tax.py:6:12  `pay * RATE` -> `pay / RATE` in `return pay * RATE`
+    """
+  expect report_on([("tax.py", tax), ("test_tax.py", test_tax)], ["--table"]) == expected
 }

@@ -1,4 +1,5 @@
 // Tests of which tests are found to share their code.
+import ./helpers/command { fee, report_on }
 import ./helpers/samples { Sample }
 
 const wrappers = """
@@ -142,4 +143,118 @@ test "a decorated test is the one that's written, whatever the decorator holds o
     test_e, test_f = bare(test_b), test_c
     """
   expect first_sharers(checks) == [0, 1, 2, 3, 1, 2]
+}
+
+test "a redundant test that has a kept test's method by inheritance says so" {
+  test_a = """
+    from fee import fee
+
+    class TestSmall:
+        x, want = 0, 0
+
+        def setup_method(self):
+            self.got = fee(self.x)
+
+        def test_value(self):
+            assert self.got == self.want
+
+    class TestEdge(TestSmall):
+        x = 10
+
+        def test_sign(self):
+            assert self.got >= 0
+    """
+  test_b = """
+    import test_a
+
+    class TestAbove(test_a.TestSmall):
+        x, want = 11, 16
+
+    class TestLarge(test_a.TestSmall):
+        x, want = 20, 25
+    """
+  expected = """
+    The full suite catches 6 of 6 bugs, with 5 tests and 15 steps.
+    The smaller suite catches the same, with 2 tests and 6 steps.
+
+    Keep (2):
+      test_a.py::TestEdge::test_value   catches 3 bugs  dropping it loses #3 #6
+      test_b.py::TestAbove::test_value  catches 4 bugs  dropping it loses #1 #2 #5
+
+    Redundant (3):
+      test_a.py::TestSmall::test_value  is covered by test_a.py::TestEdge::test_value; keep its code for test_a.py::TestEdge::test_value
+      test_a.py::TestEdge::test_sign    catches nothing
+      test_b.py::TestLarge::test_value  is covered by test_b.py::TestAbove::test_value; keep its code for test_a.py::TestEdge::test_value
+    """
+  expect report_on([("fee.py", fee), ("test_a.py", test_a), ("test_b.py", test_b)]) == expected
+}
+
+test "each kind of redundant test says if its code is needed, and only then" {
+  tests = """
+    from fee import fee
+    class Base:
+        def test(self): assert self.x is None or fee(self.x) == self.want
+    class TestIdle(Base): x = None
+    class TestKept(Base): x, want = 11, 16
+    class TestSame(TestKept): pass
+    class TestOwn(TestKept):
+        def test(self): assert fee(11) == 16
+    class Base:
+        def test(self): pass
+    class TestNamesake(Base): pass
+    def test(): pass
+    """
+  expected = """
+    Redundant (5):
+      TestIdle::test      catches nothing; keep its code for TestKept::test
+      TestSame::test      catches the same bugs as TestKept::test; keep its code for TestKept::test
+      TestOwn::test       catches the same bugs as TestKept::test
+      TestNamesake::test  catches nothing
+      test                catches nothing
+
+    """
+  expect report_on([("fee.py", fee), ("test_fee.py", tests)]).contains(expected)
+}
+
+test "a redundant test says if a patched subclass has its code" {
+  module = """
+    import os
+
+    def gross(net):
+        if os.environ.get("REGION") == "EU":
+            return net + 20
+        return net
+    """
+  tests = """
+    import os, unittest
+    from unittest import mock
+    from vat import gross
+
+    class TestHome(unittest.TestCase):
+        expected = 100
+
+        def test_gross(self):
+            self.assertEqual(gross(100), self.expected)
+
+    @mock.patch.dict(os.environ, REGION="EU")
+    class TestEU(TestHome):
+        expected = 120
+
+    @mock.patch.dict(os.environ, REGION="US")
+    class TestUS(TestHome):
+        def test_gross(self):
+            self.assertEqual(gross(50), 50)
+    """
+  expected = """
+    The full suite catches 3 of 3 bugs, with 3 tests and 6 steps.
+    The smaller suite catches the same, with 1 test and 2 steps.
+
+    Keep (1):
+      TestEU::test_gross  catches 3 bugs  dropping it loses #1 #2 #3
+
+    Redundant (2):
+      TestHome::test_gross  is covered by TestEU::test_gross; keep its code for TestEU::test_gross
+      TestUS::test_gross    catches the same bugs as TestHome::test_gross
+    """
+  expect report_on([("vat.py", module), ("test_vat.py", tests)]) == expected
 }
