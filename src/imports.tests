@@ -115,3 +115,93 @@ test "a line isn't named if it only fails in the mess that another test left" {
   text = report_on_sources([calc, other, main, ""])
   expect text.contains("main.py::test  catches 1 bug") and lines_to_keep(text).is_empty()
 }
+
+test "the report names the rows whose values catch bugs as they're imported" {
+  module = """
+    class Money:
+        def __init__(self, cents):
+            if cents < 0:
+                raise ValueError("negative")
+            self.cents = cents
+
+        def doubled(self):
+            return self.cents * 2
+    """
+  tests = """
+    import pytest
+    from money import Money
+
+    @pytest.mark.parametrize("money, expected", [
+        (Money(5), 10),
+        (Money(0), 0),
+    ])
+    def test_doubled(money, expected):
+        assert money.doubled() == expected
+    """
+  expected = """
+    The full suite catches 5 of 5 bugs, with 2 tests and 4 steps.
+    The smaller suite catches the same, with 1 test and 2 steps.
+
+    Keep (1):
+      test_doubled[money0-10]  catches 5 bugs  dropping it loses #1 #2 #3 #4 #5
+
+    Lines to keep, for what they catch on import (2):
+      test_money.py:5  catches #2
+      test_money.py:6  catches #1 #3
+
+    Redundant (1):
+      test_doubled[money1-0]  is covered by test_doubled[money0-10]; keep its code for test_doubled[money0-10]
+    """
+  expect report_on([("money.py", module), ("test_money.py", tests)]) == expected
+}
+
+test "the report names the line of a class that catches bugs as it's imported" {
+  module = """
+    class Money:
+        def __init__(self, cents):
+            if cents < 0:
+                raise ValueError("negative")
+            self.cents = cents
+
+        def doubled(self):
+            return self.cents * 2
+
+    FEE = Money(9)
+    """
+  tests = """
+    import unittest
+    from money import Money
+
+    def cents(n):
+        return Money(n)
+
+    class TestFive(unittest.TestCase):
+        money = cents(5)
+
+        def test_doubled(self):
+            self.assertEqual(self.money.doubled(), 10)
+
+    class TestZero(unittest.TestCase):
+        money = cents(0)
+
+        def test_doubled(self):
+            self.assertEqual(self.money.doubled(), 0)
+    """
+  expected = """
+    The full suite catches 5 of 6 bugs, with 2 tests and 4 steps.
+    The smaller suite catches the same, with 1 test and 2 steps.
+
+    Keep (1):
+      TestFive::test_doubled  catches 5 bugs  dropping it loses #1 #2 #3 #4 #5
+
+    Lines to keep, for what they catch on import (1):
+      test_money.py:14  catches #1 #3
+
+    Redundant (1):
+      TestZero::test_doubled  is covered by TestFive::test_doubled
+
+    Bugs that nothing caught (1):
+      #6  money.py:10:13  `9` -> `10` in `FEE = Money(9)`
+    """
+  expect report_on([("money.py", module), ("test_money.py", tests)]) == expected
+}

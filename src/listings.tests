@@ -1,4 +1,5 @@
 // Tests of listing folders. Python runs in this project's own folder, which it may not list.
+import ./helpers/command { fee, report_on, run_on }
 import ./helpers/samples { endings }
 
 const imports = "import glob, os, pathlib, pkgutil, posix, sys, threading\n"
@@ -69,4 +70,70 @@ test "a refused listing is noticed while the test has patched other things" {
       finally: {patched} = usual
     """
   expect endings(checks) == ["needs a folder listing"]
+}
+
+// Python runs in this project's own folder, so src/ stands for the folder of cases.
+test "a test that loops over a folder of cases needs a listing" {
+  module = """
+    def fee(n):
+        return 5 if n > 10 else 0
+    """
+  tests = """
+    import glob, os, pathlib
+    from fee import fee
+
+    def check(path):
+        n, expected = map(int, pathlib.Path(path).read_text().split())
+        assert fee(n) == expected
+
+    def test_recorded():
+        for path in (pathlib.Path(__file__).parent / "src").glob("*.txt"):
+            check(path)
+
+    def test_pattern():
+        for path in glob.glob("src/*.txt"):
+            check(path)
+
+    def test_listed():
+        for name in os.listdir("src"):
+            check("src/" + name)
+
+    def test_zero():
+        import xml.dom.minidom
+        assert fee(0) == 0
+    """
+  expected = """
+    The full suite catches 2 of 5 bugs, with 4 tests and 2 steps.
+    The smaller suite catches the same, with 1 test and 2 steps.
+
+    Keep (1):
+      test_zero  catches 2 bugs  dropping it loses #3 #5
+
+    No credit, for failing on the original (3):
+      test_recorded  needs a folder listing, which isn't available
+      test_pattern   needs a folder listing, which isn't available
+      test_listed    needs a folder listing, which isn't available
+
+    Bugs that nothing caught (3):
+      #1  fee.py:2:12  `5` -> `6` in `return 5 if n > 10 else 0`
+      #2  fee.py:2:17  `n > 10` -> `n >= 10` in `return 5 if n > 10 else 0`
+      #4  fee.py:2:21  `10` -> `11` in `return 5 if n > 10 else 0`
+    """
+  expect report_on([("fee.py", module), ("test_fee.py", tests)]) == expected
+}
+
+test "a file that lists a folder as it's imported is refused" {
+  tests = """
+    import glob
+    from fee import fee
+
+    PATHS = glob.glob("src/*.txt")
+
+    def test_recorded():
+        for path in PATHS:
+            n, expected = map(int, open(path).read().split())
+            assert fee(n) == expected
+    """
+  expect run_on([("fee.py", fee), ("test_fee.py", tests)]).refusal()
+    == "earn-keep: can't import test_fee.py: it needs a folder listing, which isn't available"
 }

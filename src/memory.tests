@@ -1,4 +1,5 @@
 // Tests of the limit on memory, when tests share a process.
+import ./helpers/command { report_on }
 import ./helpers/builders { project_of }
 import ./projects { Project }
 import ./runner { Module, Outcome, Runner, Test }
@@ -53,4 +54,104 @@ test "tests only go on in a new process if much of their memory can't be freed" 
   tests = List.filled(6, Test { module: 0, name: "test" })
   expect passes(project.run_together(project.modules[0].source, tests)) == List.filled(6, true)
   expect Runner.run.calls.size == processes
+}
+
+test "rows that each fit in the memory all have credit" {
+  module = """
+    def is_small(n):
+        return n < 10
+    """
+  tests = """
+    import pytest
+    from size import is_small
+
+    DATA = bytearray(40_000_000)
+
+    @pytest.mark.parametrize("n", range(3, 12))
+    def test_small(n):
+        assert is_small(DATA[n] + n) == (n < 10)
+    """
+  expected = """
+    The full suite catches 3 of 3 bugs, with 9 tests and 18 steps.
+    The smaller suite catches the same, with 1 test and 2 steps.
+
+    Keep (1):
+      test_small[10]  catches 3 bugs  dropping it loses #1 #2 #3
+
+    Redundant (8):
+      test_small[3]   is covered by test_small[10]; keep its code for test_small[10]
+      test_small[4]   catches the same bugs as test_small[3]; keep its code for test_small[10]
+      test_small[5]   catches the same bugs as test_small[3]; keep its code for test_small[10]
+      test_small[6]   catches the same bugs as test_small[3]; keep its code for test_small[10]
+      test_small[7]   catches the same bugs as test_small[3]; keep its code for test_small[10]
+      test_small[8]   catches the same bugs as test_small[3]; keep its code for test_small[10]
+      test_small[9]   catches the same bugs as test_small[3]; keep its code for test_small[10]
+      test_small[11]  catches the same bugs as test_small[3]; keep its code for test_small[10]
+    """
+  expect report_on([("size.py", module), ("test_size.py", tests)], ["--memory", "200"]) == expected
+}
+
+test "what a set-up made doesn't count against later tests, but a test can need too much" {
+  module = """
+    def is_small(n):
+        return n < 10
+    """
+  tests = """
+    import unittest
+    from size import is_small
+
+    class Check:
+        def setUp(self):
+            self.data = bytearray(40_000_000)
+
+        def test_small(self):
+            self.assertEqual(is_small(self.data[0] + self.n), self.n < 10)
+
+    class Test3(Check, unittest.TestCase):
+        n = 3
+
+    class Test4(Check, unittest.TestCase):
+        n = 4
+
+    class Test5(Check, unittest.TestCase):
+        n = 5
+
+    class Test6(Check, unittest.TestCase):
+        n = 6
+
+    class Test7(Check, unittest.TestCase):
+        n = 7
+
+    class Test8(Check, unittest.TestCase):
+        n = 8
+
+    class Test9(Check, unittest.TestCase):
+        n = 9
+
+    class Test10(Check, unittest.TestCase):
+        n = 10
+
+    def test_huge():
+        assert is_small(bytearray(400_000_000)[0])
+    """
+  expected = """
+    The full suite catches 3 of 3 bugs, with 9 tests and 24 steps.
+    The smaller suite catches the same, with 1 test and 3 steps.
+
+    Keep (1):
+      Test10::test_small  catches 3 bugs  dropping it loses #1 #2 #3
+
+    Redundant (7):
+      Test3::test_small  is covered by Test10::test_small; keep its code for Test10::test_small
+      Test4::test_small  catches the same bugs as Test3::test_small; keep its code for Test10::test_small
+      Test5::test_small  catches the same bugs as Test3::test_small; keep its code for Test10::test_small
+      Test6::test_small  catches the same bugs as Test3::test_small; keep its code for Test10::test_small
+      Test7::test_small  catches the same bugs as Test3::test_small; keep its code for Test10::test_small
+      Test8::test_small  catches the same bugs as Test3::test_small; keep its code for Test10::test_small
+      Test9::test_small  catches the same bugs as Test3::test_small; keep its code for Test10::test_small
+
+    No credit, for failing on the original (1):
+      test_huge  MemoryError (test_size.py, line 36)
+    """
+  expect report_on([("size.py", module), ("test_size.py", tests)], ["--memory", "200"]) == expected
 }

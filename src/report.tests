@@ -1,4 +1,6 @@
+// Tests of the warning that a kept test fails when only the smaller suite runs.
 import sim
+import ./helpers/command { report_on }
 import ./helpers/builders { project_of }
 import ./runner { Budget, Pause, Runner, Test }
 import ./trial
@@ -105,4 +107,58 @@ test "the warning lists just the kept tests that don't pass when they're run in 
     expect text.contains(title) == not rows.is_empty()
     expect rows.is_empty() or text.contains("\n{title} ({rows.size}):\n{rows.join("")}\nRedundant")
   }
+}
+
+const sums = "def add(x):\n    return x + 5\ndef double(x):\n    return x * 2\n"
+
+test "a tear-down tidies up for the next test" {
+  tests = """
+    import math, calc
+    def test_add():
+        math.busy = True
+        assert calc.add(20) == 25
+    def teardown_function():
+        math.busy = False
+    def test_double():
+        assert not getattr(math, "busy", False)
+        assert calc.double(10) == 20
+    """
+  expected = """
+    The full suite catches 4 of 4 bugs, with 2 tests and 6 steps.
+    The smaller suite catches the same, with 2 tests and 6 steps.
+
+    Keep (2):
+      test_add     catches 2 bugs  dropping it loses #1 #2
+      test_double  catches 2 bugs  dropping it loses #3 #4
+    """
+  expect report_on([("calc.py", sums), ("test_calc.py", tests)]) == expected
+}
+
+test "the report warns of a kept test that needs a redundant one" {
+  tests = """
+    import math, calc
+    def test_add():
+        math.busy = True
+        assert calc.add(20) == 25
+    def test_tidy():
+        math.busy = False
+    def test_double():
+        assert not getattr(math, "busy", False)
+        assert calc.double(10) == 20
+    """
+  expected = """
+    The full suite catches 4 of 4 bugs, with 3 tests and 5 steps.
+    The smaller suite catches the same, with 2 tests and 4 steps.
+
+    Keep (2):
+      test_add     catches 2 bugs  dropping it loses #1 #2
+      test_double  catches 2 bugs  dropping it loses #3 #4
+
+    Kept, but failing when only the smaller suite runs (1):
+      test_double  AssertionError (test_calc.py, line 8)
+
+    Redundant (1):
+      test_tidy  catches nothing
+    """
+  expect report_on([("calc.py", sums), ("test_calc.py", tests)]) == expected
 }

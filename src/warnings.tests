@@ -1,4 +1,5 @@
 // Tests of the warnings that a test sees.
+import ./helpers/command { report_on }
 import ./helpers/samples { endings }
 
 const start = """
@@ -61,4 +62,50 @@ test "a warning is repeated and shown as under the test's usual runner" {
 test "a test sees no warning about a file that an earlier run's import left open" {
   body = "with warnings.catch_warnings(record=True) as seen: gc.collect()\n  assert seen == []"
   expect_to_pass("log = open(os.devnull)\ndef test_a(): pass\n" + as_function.replace("BODY", body))
+}
+
+test "a test that records warnings sees a deprecation" {
+  module = """
+    import warnings
+
+    def fee(n, old=False):
+        if old:
+            warnings.warn("old is going", DeprecationWarning)
+        return n
+    """
+  tests = """
+    import unittest, warnings
+    from fee import fee
+
+    class TestFee(unittest.TestCase):
+        def test_no_warning(self):
+            with warnings.catch_warnings(record=True) as seen:
+                fee(3)
+            self.assertEqual(seen, [])
+
+        def test_unwatched(self):
+            self.assertEqual(fee(3, old=True), 3)
+
+        def test_warning(self):
+            with warnings.catch_warnings(record=True) as seen:
+                fee(3, old=True)
+            self.assertEqual(len(seen), 1)
+    """
+  expected = """
+    The full suite catches 1 of 1 bug, with 3 tests and 6 steps.
+    The smaller suite catches the same, with 1 test and 2 steps.
+
+    Keep (1):
+      TestFee::test_no_warning  catches 1 bug  dropping it loses #1
+
+    Redundant (2):
+      TestFee::test_unwatched  catches nothing
+      TestFee::test_warning    catches nothing
+    """
+  expect report_on([("fee.py", module), ("test_fee.py", tests)]) == expected
+}
+
+test "a module may be named warnings" {
+  tests = "import warnings\ndef test_level(): assert warnings.LEVEL == 2"
+  expect report_on([("warnings.py", "LEVEL = 2"), ("test_it.py", tests)]).contains("1 of 1 bug")
 }
