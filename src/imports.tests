@@ -205,3 +205,34 @@ test "the report names the line of a class that catches bugs as it's imported" {
     """
   expect report_on([("money.py", module), ("test_money.py", tests)]) == expected
 }
+
+test "the report names a line that runs out of steps as it's imported" {
+  module = """
+    def wrap(day):
+        while day > 7:
+            day -= 7
+        return day
+    """
+  tests = """
+    from days import wrap
+
+    EIGHTH = wrap(8)
+
+    def test_eighth():
+        assert EIGHTH == 1
+    """
+  expected = """
+    The full suite catches 4 of 5 bugs, with 1 test and 1 step.
+    The smaller suite catches the same, with 1 test and 1 step.
+
+    Keep (1):
+      test_eighth  catches 4 bugs  dropping it loses #2 #3 #4 #5
+
+    Lines to keep, for what they catch on import (1):
+      test_days.py:3  catches #4
+
+    Bugs that nothing caught (1):
+      #1  days.py:2:11  `day > 7` -> `day >= 7` in `while day > 7:`
+    """
+  expect report_on([("days.py", module), ("test_days.py", tests)]) == expected
+}

@@ -1,5 +1,5 @@
 // Tests of the command line, and of the report's layout. The other subjects each have a file.
-import ./helpers/command { Finished, disk_with, run_command }
+import ./helpers/command { Finished, disk_with, report_on, run_command, run_on }
 import ./runner { Runner }
 
 const calc = "def is_small(n):\n  return n < 5 or n == 9\n"
@@ -133,4 +133,109 @@ test "input that can't be used is refused, with the reason" {
 
 test "a wrong command line exits with 2" {
   expect run_with(each("calc.py", "a.py b.py --steps 0", "a.py b.py --timeout 0s")).exit_code == 2
+}
+
+test "a script's own block isn't altered, and a bug that never ends is caught" {
+  module = """
+    def boxes(n):
+        count = 0
+        while n > 0:
+            n -= 6
+            count += 1
+        return max(count, 1)
+
+    if __name__ == "__main__":
+        print(boxes(7) + 1)
+    """
+  tests = """
+    from boxes import boxes
+
+    def test_seven():
+        assert boxes(7) == 2
+
+    def test_none():
+        assert boxes(0) == 1
+    """
+  expected = """
+    The full suite catches 9 of 10 bugs, with 2 tests and 6 steps.
+    The smaller suite catches the same, with 2 tests and 6 steps.
+
+    Keep (2):
+      test_seven  catches 8 bugs  dropping it loses #1 #4 #5 #6 #7 #8
+      test_none   catches 3 bugs  dropping it loses #10
+
+    Bugs that nothing caught (1):
+      #2  boxes.py:3:11  `n > 0` -> `n >= 0` in `while n > 0:`
+    """
+  expect report_on([("boxes.py", module), ("test_boxes.py", tests)]) == expected
+}
+
+test "a change that would repeat a pattern's key is left out" {
+  module = """
+    def price(order):
+        match order:
+            case \{1: small, 2: large}:
+                return small + large
+    """
+  tests = """
+    from price import price
+
+    def test_both():
+        assert price(\{1: 5, 2: 7}) == 12
+    """
+  expected = """
+    The full suite catches 2 of 2 bugs, with 1 test and 2 steps.
+    The smaller suite catches the same, with 1 test and 2 steps.
+    Left out: 1 change that didn't make a valid version.
+
+    Keep (1):
+      test_both  catches 2 bugs  dropping it loses #1 #2
+    """
+  expect report_on([("price.py", module), ("test_price.py", tests)]) == expected
+}
+
+test "files are known by their paths, but the report only shows their names" {
+  module = """
+    def fee(n):
+        return n * 2
+    """
+  tests = """
+    from fee import fee
+
+    def test_double():
+        assert __file__ == "tests/test_fee.py"
+        assert fee(3) == 6
+
+    def test_wrong():
+        assert fee(3) == 9
+    """
+  retired = """
+    import pytest
+
+    pytest.skip("retired", allow_module_level=True)
+
+    def test_old():
+        pass
+    """
+  expected = """
+    The full suite catches 2 of 2 bugs, with 3 tests and 2 steps.
+    The smaller suite catches the same, with 1 test and 2 steps.
+
+    Keep (1):
+      test_fee.py::test_double  catches 2 bugs  dropping it loses #1 #2
+
+    No credit, for failing on the original (2):
+      test_fee.py::test_wrong    AssertionError (test_fee.py, line 8)
+      test_old.py::(whole file)  Skipped: retired (test_old.py, line 3)
+    """
+  expect report_on([
+    ("src/fee.py", module),
+    ("tests/test_fee.py", tests),
+    ("tests/test_old.py", retired),
+  ]) == expected
+}
+
+test "a file that runs out of steps as it's imported is refused" {
+  expect run_on([("calc.py", ""), ("t.py", "while True: pass")]).refusal()
+    == "earn-keep: can't import t.py: stet_glue.OutOfSteps: the step limit was reached (t.py, line 1)"
 }

@@ -263,3 +263,37 @@ test "a redundant test says if its code is a pinned test's, and names a kept one
     "test_fee[0]", "test_idle[1]", "test_old[1]",
   ])).contains(expected)
 }
+
+test "a pinned test's catches count first, even when it isn't on the Keep list" {
+  module = """
+    def fee(n):
+        return n * 2
+    """
+  tests = """
+    from fee import fee
+
+    def test_incident():
+        assert isinstance(fee(0), int)
+
+    def test_type():
+        assert type(fee(4)) is int
+
+    def test_double():
+        assert fee(3) == 6
+    """
+  expected = """
+    The full suite catches 2 of 2 bugs, with 3 tests and 6 steps.
+    The smaller suite catches the same, with 1 test and 2 steps.
+
+    Keep (1):
+      test_double  catches 2 bugs  dropping it loses #2
+
+    Pinned, to keep beside the smaller suite (1):
+      test_incident  catches 1 bug
+
+    Redundant (1):
+      test_type  catches the same bugs as test_incident
+    """
+  expect report_on([("fee.py", module), ("test_fee.py", tests)], ["--pin", "test_incident"])
+    == expected
+}

@@ -1,5 +1,5 @@
 // Tests of suites that are written for pytest.
-import ./helpers/command { fee, run_on }
+import ./helpers/command { fee, report_on, run_on }
 import ./helpers/samples { Sample, endings, noted, titles }
 
 // Runs one test, which has this body.
@@ -157,4 +157,42 @@ test "a file whose import needs something unavailable is refused, even if it swa
   )
   refusal = run_on([("fee.py", fee), ("test_fee.py", tests)]).refusal()
   expect refusal.contains("it needs pytest.importorskip, which isn't available")
+}
+
+test "a test that never ends, is async or needs pytest.exit with a bug has no credit" {
+  module = """
+    def fee(n):
+        return n * 2
+    """
+  tests = """
+    import pytest
+    from fee import fee
+
+    def test_double():
+        assert fee(3) == 6
+
+    def test_endless():
+        while True:
+            pass
+
+    async def test_later():
+        assert fee(1) == 2
+
+    def test_gives_up():
+        if fee(1) != 2:
+            pytest.exit("broken")
+    """
+  expected = """
+    The full suite catches 2 of 2 bugs, with 4 tests and 2 steps.
+    The smaller suite catches the same, with 1 test and 2 steps.
+
+    Keep (1):
+      test_double  catches 2 bugs  dropping it loses #1 #2
+
+    No credit, for failing on the original (3):
+      test_endless   ran out of steps (see --steps)
+      test_later     only a plain function can be run as a test
+      test_gives_up  needs pytest.exit, which isn't available
+    """
+  expect report_on([("fee.py", module), ("test_fee.py", tests)]) == expected
 }

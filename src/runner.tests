@@ -176,3 +176,9 @@ test "a test can print, whatever the one before did to the streams" {
     """
   expect outcomes("", checks) == [:passed(1), :passed(1)]
 }
+
+test "a test fails if an earlier one broke what resets the process, and the run goes on" {
+  checks = "import random\ndef test_a(): random.seed = None\ndef test_b(): pass"
+  expect outcomes("", checks)
+    == [:passed(1), :failed("TypeError: 'NoneType' object is not callable")]
+}

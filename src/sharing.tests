@@ -258,3 +258,46 @@ test "a redundant test says if a patched subclass has its code" {
     """
   expect report_on([("vat.py", module), ("test_vat.py", tests)]) == expected
 }
+
+test "a borrowed method shares its code, and another under the same decorator doesn't" {
+  module = """
+    def fee(n):
+        return n * 2
+    """
+  tests = """
+    import unittest
+    from fee import fee
+
+    def logged(method):
+        def wrapper(self):
+            return method(self)
+        return wrapper
+
+    class TestFree(unittest.TestCase):
+        n = 0
+
+        @logged
+        def test_fee(self):
+            self.assertEqual(fee(self.n), self.n + self.n)
+
+        @logged
+        def test_name(self):
+            self.assertEqual(fee.__name__, "fee")
+
+    class TestPaid(unittest.TestCase):
+        n = 3
+        test_fee = TestFree.test_fee
+    """
+  expected = """
+    The full suite catches 2 of 2 bugs, with 3 tests and 8 steps.
+    The smaller suite catches the same, with 1 test and 3 steps.
+
+    Keep (1):
+      TestPaid::test_fee  catches 2 bugs  dropping it loses #1 #2
+
+    Redundant (2):
+      TestFree::test_fee   catches nothing; keep its code for TestPaid::test_fee
+      TestFree::test_name  catches nothing
+    """
+  expect report_on([("fee.py", module), ("test_fee.py", tests)]) == expected
+}
