@@ -4,8 +4,8 @@ pub data Catch { test: Int, bug: Int }
 
 // What one test did.
 pub data Row {
-  passes_original: Bool,
-  steps: Int,  // This is the test's cost on the original.
+  has_credit: Bool,  // It passes on the original, and needs nothing unavailable, even with a bug.
+  steps: Int,        // This is the test's cost on the original.
   fails_on: Set<Int>,
   is_pinned: Bool = false,  // The user keeps this test, whatever it catches.
 }
@@ -15,17 +15,17 @@ pub type Table { pub readonly rows: List<Row>, pub readonly bug_count: Size }
 pub fn Table.new(take rows: List<Row>, bug_count: Size) -> Table { Table { rows, bug_count } }
 
 pub fn Table.catches(self, test: Int, bug: Int) -> Bool {
-  // A test that fails on the original earns no credit.
-  claim if result { @rows[test].passes_original }
+  // A test without credit catches nothing.
+  claim if result { @rows[test].has_credit }
 
   // Any other test catches just the bugs that it fails on.
-  claim if 0 <= test < @rows.size and 0 <= bug < @bug_count and @rows[test].passes_original {
+  claim if 0 <= test < @rows.size and 0 <= bug < @bug_count and @rows[test].has_credit {
     result == @rows[test].fails_on.has(bug)
   }
 
   0 <= bug < @bug_count
     and @rows.get(test) is some(row)
-    and row.passes_original
+    and row.has_credit
     and row.fails_on.has(bug)
 }
 
@@ -47,9 +47,9 @@ pub fn Table.caught_by(self, test: Int) -> List<Int> {
 }
 
 pub fn Table.uncaught(self) -> List<Int> {
-  // A bug is listed exactly if every test either passes with it or fails on the original too.
+  // A bug is listed exactly if every test either passes with it or has no credit.
   claim every bug in 0..@bug_count {
-    result.has(bug) == every row in @rows { not (row.passes_original and row.fails_on.has(bug)) }
+    result.has(bug) == every row in @rows { not (row.has_credit and row.fails_on.has(bug)) }
   }
 
   var bugs = List<Int>()

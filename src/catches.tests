@@ -7,7 +7,7 @@ test "the bugs that no test fails on are uncaught" {
 }
 
 test "a test that fails on the original catches nothing" {
-  results = Table([row([0, 1], passes_original: false), row([1])], 2)
+  results = Table([row([0, 1], has_credit: false), row([1])], 2)
   expect results.caught_by(0).is_empty() and results.caught_by(1) == [1]
   expect results.uncaught() == [0]
 }

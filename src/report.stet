@@ -9,7 +9,7 @@ import ./verdicts { Verdict, is_first_lost_with, kept_with_same_code, pinned_wit
 pub data Report { modules: [Module], found: read Bugs, trial: read Trial }
 
 pub fn Report.text(self) -> Text {
-  var kept = List<List<Text>>(), redundant = List<List<Text>>(), broken = List<List<Text>>()
+  var kept = List<List<Text>>(), redundant = List<List<Text>>(), no_credit = List<List<Text>>()
   var kept_but_failing = List<List<Text>>(), only_pinned = List<List<Text>>(), kept_steps = 0
   all = verdicts.judge(@trial.results)
   for test, verdict in all {
@@ -29,7 +29,7 @@ pub fn Report.text(self) -> Text {
       :covered_by(others) =>
         redundant.push(@redundant_row(all, test, "is covered by {@names(others)}"))
       :catches_nothing => redundant.push(@redundant_row(all, test, "catches nothing"))
-      :no_credit => broken.push([name, why_not_passed(@trial.on_original[test])])
+      :no_credit => no_credit.push([name, why_not_passed(@trial.standings[test])])
     }
   }
 
@@ -40,7 +40,7 @@ pub fn Report.text(self) -> Text {
     + section("Pinned, to keep beside the smaller suite", only_pinned)
     + section("Lines to keep, for what they catch on import", @line_rows(all))
     + section("Redundant", redundant)
-    + section("No credit, for failing on the original", broken)
+    + section("No credit, for failing on the original", no_credit)
     + section("Bugs that nothing caught", uncaught.map(bug => @bug_row(bug)))
 }
 
@@ -91,7 +91,7 @@ fn Report.summary(self, uncaught: Int, kept: Int, kept_steps: Int) -> Text {
 // Lists what each merged row catches, and then what each bug is.
 pub fn Report.table(self) -> Text {
   results = @trial.results
-  credited = results.tests().filter(test => results.rows[test].passes_original)
+  credited = results.tests().filter(test => results.rows[test].has_credit)
   groups =
     results.merged().map(leader => credited.filter(test => results.are_equivalent(test, leader)))
   rows = groups.filter(group => not group.is_empty()).sorted().map(group => @group_row(group))

@@ -14,7 +14,7 @@ pub data Test {
   module: Size,
   classes: List<Text> = [],  // These are the classes around a method, from the outside in.
   name: Text,
-  row: Row? = none,
+  row: ParametrizeRow? = none,
   home: Text = "",  // This stands for the written function or method that it comes from.
 }
 
@@ -26,7 +26,7 @@ pub fn Test.title(self) -> Text {
 }
 
 // One row of a parametrized test. It's found by its position, since a bug may change its id.
-pub data Row { position: Size, id: Text }
+pub data ParametrizeRow { position: Size, id: Text }
 
 // A step is one call of a function, or one turn of a loop, in any of the given modules.
 pub data Budget { steps: Int, megabytes: Int }

@@ -47,9 +47,9 @@ pub fn choose(results: Table) -> List<Int> {
     }
   }
 
-  // It has no test twice, and none that fails on the original.
+  // It has no test twice, and none without credit.
   claim every i in 1..result.size { result[i - 1] < result[i] }
-  claim every kept in result { results.rows[kept].passes_original }
+  claim every kept in result { results.rows[kept].has_credit }
 
   candidates = pinned_and_needed(results)
   suite = without_spares(results, candidates)  // Only pinned tests can still be spare.
@@ -116,10 +116,10 @@ fn pinned_and_needed(results: Table) -> List<Int> {
 pub fn pinned_beside(results: Table, kept: [Int]) -> List<Int> {
   claim every test: Int {
     result.has(test)
-      == (results.pinned().has(test) and results.rows[test].passes_original and not kept.has(test))
+      == (results.pinned().has(test) and results.rows[test].has_credit and not kept.has(test))
   }
 
-  results.pinned().filter(test => results.rows[test].passes_original and not kept.has(test))
+  results.pinned().filter(test => results.rows[test].has_credit and not kept.has(test))
 }
 
 // Starts from the candidates that nothing can replace, and adds others for the bugs that are left.

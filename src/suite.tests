@@ -33,7 +33,7 @@ test "the first pick is dropped when later picks make it unnecessary" {
 }
 
 test "a test that fails on the original doesn't replace one that works" {
-  broken = row([0, 1], steps: 0, passes_original: false)
+  broken = row([0, 1], steps: 0, has_credit: false)
   working = row([0], steps: 9)
   expect choose(Table([broken, working], 2)) == [1]
 }
@@ -58,7 +58,7 @@ test "of pinned tests that catch the same bugs, the cheaper is kept, and then th
 }
 
 test "a pinned test that fails on the original doesn't replace one that works" {
-  broken = pinned(row([0], steps: 0, passes_original: false))
+  broken = pinned(row([0], steps: 0, has_credit: false))
   working = row([0], steps: 9)
   expect choose(Table([broken, working], 1)) == [1]
 }

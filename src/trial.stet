@@ -15,16 +15,16 @@ import ./suite
 
 pub data Trial {
   tests: List<Test>,
-  on_original: List<Outcome>,  // A need that only a bug brought out is recorded here too.
+  standings: List<Outcome>,  // Each test's pass on the original, or else why it has no credit.
   results: Table,
   import_lines: Map<Catch, Line>,   // Where a test failed on import, in its latest catch of a bug.
   in_smaller_suite: List<Outcome>,  // Each kept test's, when only those run on the original.
 }
 
 // Whether the table has a row for each outcome, with credit for just the passes.
-spec fn has_rows_for(results: Table, on_original: [Outcome]) -> Bool {
-  results.rows.size == on_original.size
-    and every test, row in results.rows { row.passes_original == (on_original[test] is :passed(_)) }
+spec fn has_rows_for(results: Table, standings: [Outcome]) -> Bool {
+  results.rows.size == standings.size
+    and every test, row in results.rows { row.has_credit == (standings[test] is :passed(_)) }
 }
 
 pub fn run(project: Project, found: Bugs, pins: [Text] = []) -> Trial {
@@ -49,24 +49,24 @@ pub fn run(project: Project, found: Bugs, pins: [Text] = []) -> Trial {
 
   claim if succeeds {
     result.results.bug_count == found.edits.size
-      and result.on_original.size == result.tests.size
-      and has_rows_for(result.results, result.on_original)
+      and result.standings.size == result.tests.size
+      and has_rows_for(result.results, result.standings)
   }
 
   // A test only has credit if it passed alone on the original, and only lacks it for not passing
   // there, or for needing something unavailable with a bug.
   claim if succeeds {
     every at, test in result.tests {
-      if result.results.rows[at].passes_original {
+      if result.results.rows[at].has_credit {
         was_seen_alone(found.original, test, :pass)
       } else {
-        is_ground_for_no_credit(found, test, result.on_original[at])
+        is_ground_for_no_credit(found, test, result.standings[at])
       }
     }
   }
 
   claim if succeeds {
-    passed_together(found.original, result.tests, result.on_original)
+    passed_together(found.original, result.tests, result.standings)
   }
 
   // Each catch is entered under the test and the bug that it came from, and so is each miss. So a
@@ -77,7 +77,7 @@ pub fn run(project: Project, found: Bugs, pins: [Text] = []) -> Trial {
         if result.results.catches(test, bug) {
           was_caught(found, result.tests, test, bug)
         } else {
-          not row.passes_original or was_missed(found, result.tests, test, bug)
+          not row.has_credit or was_missed(found, result.tests, test, bug)
         }
       }
     }
@@ -113,13 +113,13 @@ pub fn run(project: Project, found: Bugs, pins: [Text] = []) -> Trial {
 
   tests = project.find_tests()
   pinned = names.find_all(project.modules, tests, pins)
-  var on_original = run_on_original(project, found.original, tests)
-  order = credited(on_original)
+  var standings = run_on_original(project, found.original, tests)
+  order = credited(standings)
   batches = List.filled_by(found.edits.size, bug => Batch { bug, order })
   var import_lines = Map<Catch, Line>()
-  catches = find_catches(project, found, tests, batches, edit on_original, edit import_lines)
+  catches = find_catches(project, found, tests, batches, edit standings, edit import_lines)
   results =
-    confirmed_table(project, found, tests, pinned, edit on_original, edit import_lines, catches)
+    confirmed_table(project, found, tests, pinned, edit standings, edit import_lines, catches)
   prove every test, row in results.rows {
     every bug in 0..found.edits.size {
       if row.fails_on.has(bug) { was_caught(found, tests, test, bug) }
@@ -128,38 +128,33 @@ pub fn run(project: Project, found: Bugs, pins: [Text] = []) -> Trial {
 
   smaller_suite = suite.choose(results).map(test => tests[test])
   in_smaller_suite = project.run_in_order(found.original, smaller_suite)
-  Trial { tests, on_original, results, import_lines, in_smaller_suite }
+  Trial { tests, standings, results, import_lines, in_smaller_suite }
 }
 
-fn credited(on_original: [Outcome]) -> List<Int> {
+fn credited(standings: [Outcome]) -> List<Int> {
   claim every test: Int {
-    result.has(test) == (0 <= test < on_original.size and on_original[test] is :passed(_))
+    result.has(test) == (0 <= test < standings.size and standings[test] is :passed(_))
   }
 
   var tests = List<Int>()
-  for test, outcome in on_original {
+  for test, outcome in standings {
     if outcome is :passed(_) { tests.push(test) }
   }
 
   tests
 }
 
-fn table_of(
-  on_original: [Outcome],
-  pinned: Set<Int>,
-  catches: Set<Catch>,
-  bug_count: Size,
-) -> Table {
-  claim result.bug_count == bug_count and has_rows_for(result, on_original)
+fn table_of(standings: [Outcome], pinned: Set<Int>, catches: Set<Catch>, bug_count: Size) -> Table {
+  claim result.bug_count == bug_count and has_rows_for(result, standings)
   claim every test, row in result.rows { row.is_pinned == pinned.has(test) }
   claim every test, row in result.rows {
     every bug: Int { row.fails_on.has(bug) == catches.has(Catch { test, bug }) }
   }
 
-  var rows = List.filled_by(on_original.size, test => new_row(on_original[test], pinned.has(test)))
+  var rows = List.filled_by(standings.size, test => new_row(standings[test], pinned.has(test)))
   for each in catches {
-    invariant rows.size == on_original.size and every test, row in rows {
-      row.passes_original == (on_original[test] is :passed(_)) and every bug: Int {
+    invariant rows.size == standings.size and every test, row in rows {
+      row.has_credit == (standings[test] is :passed(_)) and every bug: Int {
         row.fails_on.has(bug)
           == (catches.has(Catch { test, bug }) and not _rest.has(Catch { test, bug }))
       }
@@ -181,16 +176,16 @@ fn find_catches(
   found: Bugs,
   tests: [Test],
   batches: [Batch],
-  edit on_original: List<Outcome>,
+  edit standings: List<Outcome>,
   edit import_lines: Map<Catch, Line>,
 ) -> Set<Catch> {
-  claim only_loses_credit(found, tests, old on_original, on_original)
+  claim only_loses_credit(found, tests, old standings, standings)
   claim every each in result { was_caught(found, tests, each.test, each.bug) }
   claim every batch in batches {
     every test in batch.order {
       result.has(Catch { test, bug: batch.bug })
         or (was_missed_among(found, tests, batch.order, test, batch.bug)
-          and (was_missed(found, tests, test, batch.bug) or not has_credit(on_original, test)))
+          and (was_missed(found, tests, test, batch.bug) or not has_credit(standings, test)))
     }
   }
 
@@ -215,10 +210,10 @@ fn find_catches(
     every need in each.needs { has_need(needs, need.test) }
   }
 
-  withdraw_credit(needs, edit on_original)
+  withdraw_credit(needs, edit standings)
   prove every at in 0..runs.size {
     every test: Int {
-      if has_need(runs[at].needs, test) { not has_credit(on_original, test) }
+      if has_need(runs[at].needs, test) { not has_credit(standings, test) }
     }
   }
 
@@ -226,7 +221,7 @@ fn find_catches(
     every test in batch.order {
       runs[at].failed.has(test)
         or (was_missed_among(found, tests, batch.order, test, batch.bug)
-          and (was_missed(found, tests, test, batch.bug) or not has_credit(on_original, test)))
+          and (was_missed(found, tests, test, batch.bug) or not has_credit(standings, test)))
     }
   }
 
@@ -259,8 +254,8 @@ fn note_line(edit import_lines: Map<Catch, Line>, latest: Catch, line: Line?) {
 data BatchRun { failed: List<Int>, import_lines: Map<Int, Line>, needs: List<Need> }
 data Need { test: Int, name: Text }
 
-spec fn has_credit(on_original: [Outcome], test: Int) -> Bool {
-  0 <= test < on_original.size and on_original[test] is :passed(_)
+spec fn has_credit(standings: [Outcome], test: Int) -> Bool {
+  0 <= test < standings.size and standings[test] is :passed(_)
 }
 
 spec fn has_need(needs: [Need], test: Int) -> Bool {
@@ -293,17 +288,17 @@ fn run_batch(project: Project, found: Bugs, tests: [Test], batch: Batch) -> Batc
   BatchRun { failed, import_lines, needs }
 }
 
-fn withdraw_credit(needs: [Need], edit on_original: List<Outcome>) {
-  claim on_original.size == old on_original.size
-  claim every test in 0..on_original.size {
+fn withdraw_credit(needs: [Need], edit standings: List<Outcome>) {
+  claim standings.size == old standings.size
+  claim every test in 0..standings.size {
     if has_need(needs, test) {
-      on_original[test] is :unavailable(_)
+      standings[test] is :unavailable(_)
     } else {
-      on_original[test] == (old on_original)[test]
+      standings[test] == (old standings)[test]
     }
   }
 
-  for need in needs { on_original[need.test] = :unavailable(need.name) }
+  for need in needs { standings[need.test] = :unavailable(need.name) }
 }
 
 // Tests that share a process can still affect each other through the standard library, and then
@@ -320,14 +315,14 @@ fn confirmed_table(
   found: Bugs,
   tests: [Test],
   pinned: Set<Int>,
-  edit on_original: List<Outcome>,
+  edit standings: List<Outcome>,
   edit import_lines: Map<Catch, Line>,
   first_catches: Set<Catch>,
 ) -> Table {
-  proved require on_original.size == tests.size
-  claim result.bug_count == found.edits.size and has_rows_for(result, on_original)
+  proved require standings.size == tests.size
+  claim result.bug_count == found.edits.size and has_rows_for(result, standings)
   claim every test, row in result.rows { row.is_pinned == pinned.has(test) }
-  claim only_loses_credit(found, tests, old on_original, on_original)
+  claim only_loses_credit(found, tests, old standings, standings)
   claim every test, row in result.rows {
     every bug in 0..found.edits.size {
       was_there = first_catches.has(Catch { test, bug })
@@ -353,16 +348,15 @@ fn confirmed_table(
   var catches = copy first_catches, pinned_so_far = Set<Int>()
   var confirmed = Set<Catch>(), suspect_bugs = Set<Int>(), done = Set<Batch>()
   loop {
-    invariant only_loses_credit(found, tests, old on_original, on_original)
+    invariant only_loses_credit(found, tests, old standings, standings)
     invariant only_follows_runs(found, tests, first_catches, catches)
     invariant every each in confirmed { was_confirmed(found, tests, each.test, each.bug) }
     invariant are_entered(found, tests, done, catches)
 
-    results = table_of(on_original, pinned_so_far, catches, found.edits.size)
+    results = table_of(standings, pinned_so_far, catches, found.edits.size)
     doubts = catches_to_repeat(results, confirmed, suspect_bugs)
     if doubts.is_empty() {
-      reruns =
-        misses_to_rerun(results, credited(on_original), done) + pinned_to_rerun(results, done)
+      reruns = misses_to_rerun(results, credited(standings), done) + pinned_to_rerun(results, done)
       if reruns.is_empty() {
         if pinned_so_far != pinned {
           pinned_so_far = pinned
@@ -390,7 +384,7 @@ fn confirmed_table(
         return results
       }
 
-      hidden = find_catches(project, found, tests, reruns, edit on_original, edit import_lines)
+      hidden = find_catches(project, found, tests, reruns, edit standings, edit import_lines)
       catches.add_all(hidden)
       done.extend(reruns)
       for each in hidden { suspect_bugs.add(each.bug) }
@@ -399,7 +393,7 @@ fn confirmed_table(
 
     repeats = repeat_all(project, found, tests, doubts)
     for at, doubt in doubts {
-      invariant only_loses_credit(found, tests, old on_original, on_original)
+      invariant only_loses_credit(found, tests, old standings, standings)
       invariant only_follows_runs(found, tests, first_catches, catches)
       invariant every each in confirmed { was_confirmed(found, tests, each.test, each.bug) }
       invariant are_entered(found, tests, done, catches)
@@ -414,7 +408,7 @@ fn confirmed_table(
           suspect_bugs.add(doubt.bug)
         }
         :loses_credit(outcome) => {
-          on_original[doubt.test] = outcome
+          standings[doubt.test] = outcome
           suspect_bugs.add(doubt.bug)
         }
       }
@@ -478,7 +472,7 @@ spec fn has_batch_for_each_loss(results: Table, done: Set<Batch>) -> Bool {
   }
 }
 
-// An outcome on the original is only ever replaced by one that was seen, and isn't a pass.
+// A standing is only ever replaced by one that was seen, and isn't a pass.
 spec fn only_loses_credit(found: Bugs, tests: [Test], before: [Outcome], after: [Outcome]) -> Bool {
   after.size == before.size and every test in 0..after.size {
     after[test] == before[test]
@@ -626,12 +620,12 @@ fn doubts_about(
   [Catch { test, bug }]
 }
 
-fn new_row(on_original: Outcome, is_pinned: Bool) -> Row {
-  claim result.passes_original == (on_original is :passed(_))
+fn new_row(standing: Outcome, is_pinned: Bool) -> Row {
+  claim result.has_credit == (standing is :passed(_))
 
-  match on_original {
-    :passed(steps) => Row { passes_original: true, steps, fails_on: Set(), is_pinned }
-    else => Row { passes_original: false, steps: 0, fails_on: Set(), is_pinned }
+  match standing {
+    :passed(steps) => Row { has_credit: true, steps, fails_on: Set(), is_pinned }
+    else => Row { has_credit: false, steps: 0, fails_on: Set(), is_pinned }
   }
 }
 

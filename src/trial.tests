@@ -39,7 +39,7 @@ test "a test that fails on the original catches nothing, wherever it stands" {
     """
   trial = trial_of(small, checks)
   expect trial.catches() == [[], [1], []]
-  expect trial.on_original is [:failed(_), :passed(2), :out_of_steps]
+  expect trial.standings is [:failed(_), :passed(2), :out_of_steps]
 }
 
 test "a test earns no credit if it needs another, or is broken by another" {
@@ -50,7 +50,7 @@ test "a test earns no credit if it needs another, or is broken by another" {
     def test_broken_by_that(): assert math.pi > 3
     """
   trial = trial_of(small, checks)
-  expect trial.on_original is [:passed(_), :failed(_), :failed(_)]
+  expect trial.standings is [:passed(_), :failed(_), :failed(_)]
   expect trial.results.uncaught() == [0, 1, 2]
 }
 
@@ -188,7 +188,7 @@ test "a test that fails on the original when its catch is repeated loses all its
   Runner.run_twice.answer_next(:ok((failure, failure)))
   Runner.run_twice.answer_next(:ok((each(failure, :passed(2)), :passed(2))))
   trial = trial_of("def rate(): return 2", "def test(): assert rate() == 2")
-  expect trial.on_original == [failure] and trial.results.uncaught() == [0]
+  expect trial.standings == [failure] and trial.results.uncaught() == [0]
 }
 
 test "a test keeps its credit if it only fails on the original in its own mess" {
@@ -236,12 +236,12 @@ const optional_tests: List<Text> = [
 test "a test catches nothing if the bug keeps it from running" {
   checks = each(optional_tests + ["if not RUNS: raise unittest.SkipTest('no')\ndef test(): pass"])
   trial = trial_of("RUNS = True", "import unittest\n{checks}")
-  expect trial.results.rows[0].passes_original and trial.results.uncaught() == [0]
+  expect trial.results.rows[0].has_credit and trial.results.uncaught() == [0]
 }
 
 test "a test has no credit if it doesn't run on the original" {
   trial = trial_of("RUNS = False", "import unittest\n{each(optional_tests)}")
-  expect trial.results.rows.all(row => not row.passes_original)
+  expect trial.results.rows.all(row => not row.has_credit)
 }
 
 test "a test loses its credit if it needs something unavailable with a bug" {
@@ -253,14 +253,14 @@ test "a test loses its credit if it needs something unavailable with a bug" {
     def test_far(): assert is_small(0) and is_small(1)
     """
   trial = trial_of(small, checks)
-  expect trial.on_original == [:unavailable("pytest.exit"), :passed(3)]
+  expect trial.standings == [:unavailable("pytest.exit"), :passed(3)]
   expect trial.catches() == [[], [1]]
 }
 
 test "a test loses its credit if it needs something unavailable when its catch is repeated" {
   need = Outcome.unavailable("pytest.exit")
   Runner.run_twice.answer_next(:ok((need, :passed(2))))
-  expect trial_of("def rate(): return 2", "def test(): assert rate() == 2").on_original == [need]
+  expect trial_of("def rate(): return 2", "def test(): assert rate() == 2").standings == [need]
 }
 
 test "an idle test doesn't catch a change to a huge number" {
@@ -286,7 +286,7 @@ test "a test has Python's usual limits" {
     import sys
     def test(): assert (sys.getrecursionlimit(), sys.get_int_max_str_digits()) == (1000, 4300)
     """
-  expect trial_of("", checks).on_original == [:passed(1)]
+  expect trial_of("", checks).standings == [:passed(1)]
 }
 
 test "a bug that loops forever is caught" {
@@ -381,7 +381,7 @@ test "the kept tests catch what any test would alone, however the runs overlap" 
     trial = simulate(only: [], () => run(calc_project(small, ""), found))
     kept = suite.choose(trial.results)
     for test, made_up in tests {
-      has_credit = trial.results.rows[test].passes_original
+      has_credit = trial.results.rows[test].has_credit
       if made_up.deeds[0] is not :passes { expect not has_credit }
       if not made_up.deeds.has(:needs) { expect has_credit == (made_up.deeds[0] is :passes) }
 
@@ -393,7 +393,7 @@ test "the kept tests catch what any test would alone, however the runs overlap" 
 
     for bug in 0..3 {
       catchers = trial.results.tests().filter(
-        test => trial.results.rows[test].passes_original
+        test => trial.results.rows[test].has_credit
           and tests[test].deeds[bug + 1] is not :passes | :skips | :needs
       )
       expect catchers.all(test => trial.results.catches(test, bug))

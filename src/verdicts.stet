@@ -1,4 +1,5 @@
-// Says why each test is in the smaller suite, or isn't.
+// Says what the user should keep: why each test is in the smaller suite or isn't, which lines catch
+// bugs as they're imported, and which redundant tests have code that another test needs.
 import ./catches { Catch, Table }
 import ./runner { Line, Test }
 import ./suite
@@ -97,19 +98,18 @@ pub fn judge(results: Table) -> List<Verdict> {
     }
   }
 
-  // "Catches nothing" is said of just the unpinned tests that pass on the original and with every
-  // bug.
+  // "Catches nothing" is said of just the unpinned tests that have credit and fail with no bug.
   claim every test in 0..result.size {
     row = results.rows[test]
     (result[test] is :catches_nothing)
       == (not row.is_pinned
-        and row.passes_original
+        and row.has_credit
         and every bug in 0..results.bug_count { not row.fails_on.has(bug) })
   }
 
-  // A test that fails on the original is never kept or called redundant.
+  // A test without credit is never kept or called redundant.
   claim every test in 0..result.size {
-    (result[test] is :no_credit) == not results.rows[test].passes_original
+    (result[test] is :no_credit) == not results.rows[test].has_credit
   }
 
   kept = suite.choose(results)
@@ -175,13 +175,13 @@ fn verdict(results: Table, kept: [Int], leaders: [Int], test: Int) -> Verdict {
     }
   }
 
-  claim (result is :no_credit) == (not kept.has(test) and not results.rows[test].passes_original)
+  claim (result is :no_credit) == (not kept.has(test) and not results.rows[test].has_credit)
   claim (result is :only_pinned)
-    == (not kept.has(test) and results.rows[test].passes_original and results.rows[test].is_pinned)
+    == (not kept.has(test) and results.rows[test].has_credit and results.rows[test].is_pinned)
   claim (result is :catches_nothing)
     == (not kept.has(test)
       and not results.rows[test].is_pinned
-      and results.rows[test].passes_original
+      and results.rows[test].has_credit
       and every bug in 0..results.bug_count { not results.catches(test, bug) })
 
   caught = results.caught_by(test)
@@ -189,7 +189,7 @@ fn verdict(results: Table, kept: [Int], leaders: [Int], test: Int) -> Verdict {
     return :keep(caught.filter(bug => suite.is_kept_for(results, kept, test, bug)))
   }
 
-  if not results.rows[test].passes_original { return :no_credit }
+  if not results.rows[test].has_credit { return :no_credit }
   if results.rows[test].is_pinned { return :only_pinned }
   if caught.is_empty() { return :catches_nothing }
 

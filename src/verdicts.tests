@@ -10,7 +10,7 @@ test "each test gets its reason" {
     row([0, 3]),
     row([4]),
     row([]),
-    row([5], passes_original: false),
+    row([5], has_credit: false),
   ]
   expect judge(Table(rows, 6)) == [
     :same_as(1),
@@ -34,7 +34,7 @@ test "a pinned test is never redundant, and stands for those that catch the same
     row([2, 3]),
     pinned(row([])),
     row([]),
-    pinned(row([3], passes_original: false)),
+    pinned(row([3], has_credit: false)),
   ]
   expect judge(Table(rows, 4)) == [
     :same_as(2),

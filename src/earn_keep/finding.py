@@ -1,7 +1,7 @@
 """Finds the tests in a module that has been imported."""
 import sys
 
-from stet import Row, Test
+from stet import ParametrizeRow, Test
 
 from .cases import is_case
 from .layers import is_fixture
@@ -25,7 +25,9 @@ def find_tests(module, position, positions):
 
 def rows_of(module, classes, name):
     axes = axes_of(marks_of(module, classes, getattr([module, *classes][-1], name)))
-    return [Row(position=at, id=id) for at, id in enumerate(row_ids(axes))] if axes else [None]
+    if not axes:
+        return [None]
+    return [ParametrizeRow(position=at, id=id) for at, id in enumerate(row_ids(axes))]
 
 
 def home_of(module, classes, name, positions):

@@ -7,8 +7,8 @@ pub fn project_of(take modules: List<Module>, steps: Int = 100, megabytes: Int =
   Project { modules, limits: Limits { budget: Budget { steps, megabytes }, time: 30s } }
 }
 
-pub fn row(fails_on: [Int], steps: Int = 1, passes_original: Bool = true) -> Row {
-  Row { passes_original, steps, fails_on: Set.of(fails_on) }
+pub fn row(fails_on: [Int], steps: Int = 1, has_credit: Bool = true) -> Row {
+  Row { has_credit, steps, fails_on: Set.of(fails_on) }
 }
 
 pub fn pinned(take plain: Row) -> Row { Row { ..plain, is_pinned: true } }
