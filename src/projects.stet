@@ -56,8 +56,7 @@ pub spec fn ending_of(outcome: Outcome) -> Ending {
     :passed(_) => :pass
     :not_run(_) => :no_run
     :unavailable(_) => :unmet_need
-    :failed(_) | :out_of_steps | :out_of_time | :crashed => :failure
-    :failed_on_import(_, _) | :out_of_steps_on_import(_) => :failure
+    :failed(_, _) | :out_of_steps(_) | :out_of_time | :crashed => :failure
   }
 }
 

@@ -23,6 +23,6 @@ test "a crash counts only for the test that it happened in" {
 }
 
 test "a run that pauses goes on where it stopped" {
-  Runner.run.answer_next(:ok([:out_of_steps]))
-  expect run_two_tests() == [:out_of_steps, :passed(2)]
+  Runner.run.answer_next(:ok([:out_of_steps(none)]))
+  expect run_two_tests() == [:out_of_steps(none), :passed(2)]
 }

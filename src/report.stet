@@ -124,9 +124,9 @@ fn numbers(positions: [Int]) -> Text { positions.map(bug => "#{bug + 1}").join("
 
 fn why_not_passed(outcome: Outcome) -> Text {
   match outcome {
-    :failed(reason) | :failed_on_import(reason, _) | :not_run(reason) => reason
+    :failed(reason, _) | :not_run(reason) => reason
     :unavailable(name) => "needs {name}, which isn't available"
-    :out_of_steps | :out_of_steps_on_import(_) => "ran out of steps (see --steps)"
+    :out_of_steps(_) => "ran out of steps (see --steps)"
     :out_of_time => "ran out of time (see --timeout)"
     :crashed => "crashed Python"
     :passed(_) => panic("only a test that didn't pass is given a reason")

@@ -32,7 +32,7 @@ shared type FakeRunner { tests: List<MadeUp> }
 
 fn alone(source: Str, test: Test) -> Outcome {
   is_caught = test.name.to_int() is some(at) and source.lines()[at] != calc.lines()[at]
-  if is_caught { :failed("caught") } else { :passed(1) }
+  if is_caught { :failed("caught", none) } else { :passed(1) }
 }
 
 FakeRunner is Runner {
@@ -64,7 +64,7 @@ FakeRunner is Runner {
       outcomes.push(match deed {
         :passes | :hangs | :crashes => alone(modules[0].source, test)
         :skips => :not_run(deed.reason)
-        :fails_plainly => :failed(deed.reason)
+        :fails_plainly => :failed(deed.reason, none)
       })
 
       if made_up.leaves is not :as_found { is_messy = made_up.leaves is :messy }

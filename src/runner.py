@@ -286,7 +286,7 @@ class Attempt:
         is_loading = self.plan is None
         if self.session.is_out_of_steps():
             line = self.session.import_line(self.session.overrun, is_loading)
-            return Outcome.out_of_steps if line is None else Outcome.out_of_steps_on_import(line)
+            return Outcome.out_of_steps(line)
         if isinstance(error, NotRun):
             return Outcome.not_run(error.args[0])
         reason = self.session.describe(error)
@@ -294,7 +294,7 @@ class Attempt:
             return Outcome.not_run(reason)
         places = places_in(traceback.walk_tb(error.__traceback__))[::-1]
         line = self.session.import_line(places, is_loading)
-        return Outcome.failed(reason) if line is None else Outcome.failed_on_import(reason, line)
+        return Outcome.failed(reason, line)
 
 
 def list_tests(modules, module, budget):

@@ -38,15 +38,13 @@ pub data Pause { after: Duration, if_cluttered: Bool = false }
 // A line of the module at this position.
 pub data Line { module: Size, number: Size }
 
-// For trouble during an import, the line is the innermost that was running outside any function.
+// Only trouble during an import has a line, the innermost that was running outside any function.
 pub type Outcome =
   | passed(steps: Size)
   | not_run(reason: Text)    // It was skipped or missing, or isn't a plain function.
   | unavailable(name: Text)  // It needs this, which is pytest's, is refused or nothing supplies.
-  | failed(reason: Text)
-  | failed_on_import(reason: Text, line: Line)
-  | out_of_steps
-  | out_of_steps_on_import(line: Line)
+  | failed(reason: Text, import_line: Line?)
+  | out_of_steps(import_line: Line?)
   | out_of_time
   | crashed
 
@@ -54,7 +52,7 @@ pub type Outcome =
 pub fn Outcome.is_failure(self) -> Bool { self is not :passed(_) | :not_run(_) | :unavailable(_) }
 
 pub fn Outcome.import_line(self) -> Line? {
-  if self is :failed_on_import(_, line) | :out_of_steps_on_import(line) { line } else { none }
+  if self is :failed(_, line) | :out_of_steps(line) { line } else { none }
 }
 
 pub port Runner {

@@ -28,9 +28,10 @@ test "a test file that can't be imported says why" {
 }
 
 test "any exception fails a test" {
-  expect outcome("assert 1 == 2, 'no'") == :failed("AssertionError: no (checks.py, line 2)")
-  expect outcome("raise SystemExit(0)") == :failed("SystemExit: 0 (checks.py, line 2)")
-  expect outcome(`raise OSError('a\n\ud800')`) == :failed(`OSError: a \ud800 (checks.py, line 2)`)
+  expect outcome("assert 1 == 2, 'no'") == :failed("AssertionError: no (checks.py, line 2)", none)
+  expect outcome("raise SystemExit(0)") == :failed("SystemExit: 0 (checks.py, line 2)", none)
+  expect outcome(`raise OSError('a\n\ud800')`)
+    == :failed(`OSError: a \ud800 (checks.py, line 2)`, none)
 }
 
 test "a test whose body wouldn't run doesn't pass" {
@@ -50,7 +51,7 @@ test "each call and each turn of a loop is a step" {
   expect outcome("assert [(lambda: 0)() for _ in 'abc' if False] == []") == :passed(4)
   expect outcome("assert (lambda: 0)() == 0") == :passed(2)
   expect outcome("for _ in range(99): pass") == :passed(100)
-  expect outcome("for _ in range(100): pass") == :out_of_steps
+  expect outcome("for _ in range(100): pass") == :out_of_steps(none)
 }
 
 test "no endless loop gets past the step limit" {
@@ -64,7 +65,7 @@ test "no endless loop gets past the step limit" {
       "while True:\n try: test()\n except: pass",
       "try: test()\nexcept BaseException: pass",
     )
-  ) == :out_of_steps
+  ) == :out_of_steps(none)
 }
 
 test "no test sees an environment variable that an earlier one set or removed" {
@@ -95,9 +96,9 @@ test "no test sees what an earlier one did to the module, to decimal or to rando
 }
 
 test "a test can't write a file, or take all the memory" {
-  expect outcome("open('planted', 'w')") is :failed(denied)
+  expect outcome("open('planted', 'w')") is :failed(denied, none)
     and denied.starts_with("PermissionError")
-  expect outcome("[0] * 10**8") == :failed("MemoryError (checks.py, line 2)")
+  expect outcome("[0] * 10**8") == :failed("MemoryError (checks.py, line 2)", none)
 }
 
 test "a test can be run with two sources in one process" {
@@ -110,7 +111,7 @@ test "a test can be run with two sources in one process" {
   test = Test { module: 1, name: "test" }
   modules = Sample { calc: "letter = 'a'", checks }.modules()
   expect Runner.run_twice(modules, test, "letter = 'b'", budget)
-    == :ok((:passed(1), :failed("AssertionError: ab (checks.py, line 4)")))
+    == :ok((:passed(1), :failed("AssertionError: ab (checks.py, line 4)", none)))
 }
 
 test "a run that's out of time still answers for its first test" {
@@ -138,9 +139,9 @@ test "importing and testing each have the whole step limit, wherever the import 
   }
 
   expected: Outcome = if to_import > 100 {
-    :out_of_steps_on_import(Line { module: 0, number: 1 })
+    :out_of_steps(Line { module: 0, number: 1 })
   } else if to_test + 1 > 100 {
-    :out_of_steps
+    :out_of_steps(none)
   } else {
     :passed(to_test + 1)
   }
@@ -180,5 +181,5 @@ test "a test can print, whatever the one before did to the streams" {
 test "a test fails if an earlier one broke what resets the process, and the run goes on" {
   checks = "import random\ndef test_a(): random.seed = None\ndef test_b(): pass"
   expect outcomes("", checks)
-    == [:passed(1), :failed("TypeError: 'NoneType' object is not callable")]
+    == [:passed(1), :failed("TypeError: 'NoneType' object is not callable", none)]
 }

@@ -76,7 +76,8 @@ fn expect_as_modeled(around: [Part?; 4], test: Part) {
   // This runs next, and is in a file that has no set-up.
   reader = "import math\ndef test(): raise KeyError(math.noted)"
   tests = [1, 0].map(module => Test { module, name: "test" })
-  [ran, :failed(noted)] = Sample { calc: reader, checks }.run(tests) else panic("it should run")
+  [ran, :failed(noted, none)] =
+    Sample { calc: reader, checks }.run(tests) else panic("it should run")
   expect summary(ran) == (model.troubles.first() else "passed in {counted}")
   expect noted == "KeyError: '{model.noted}' (calc.py, line 2)"
 }
@@ -101,14 +102,15 @@ test "setUpModule and tearDownModule each take the place of the other name" {
   expect outcomes("", checks) == [:passed(1)]
 
   mixed = "def setUpModule(): pass\ndef teardown_module(): 1 / 0\ndef test(): pass"
-  expect outcomes("", mixed) == [:failed("ZeroDivisionError: division by zero (checks.py, line 2)")]
+  expect outcomes("", mixed)
+    == [:failed("ZeroDivisionError: division by zero (checks.py, line 2)", none)]
 }
 
 test "a set-up is only called if the test's file defines or imports it" {
   calc = "def setup_module(): raise KeyError"
   expect outcomes(calc, "import calc\nsetup_function = None\ndef test(): pass") == [:passed(1)]
   expect outcomes(calc, "from calc import setup_module\ndef test(): pass")
-    == [:failed("KeyError (calc.py, line 1)")]
+    == [:failed("KeyError (calc.py, line 1)", none)]
 }
 
 test "a set-up gets its argument if it can take one, however it's made" {
@@ -150,7 +152,7 @@ test "what a set-up does to decimal and the environment lasts until its tear-dow
 
 test "a failure is described as it was before the tear-down" {
   checks = "cases = [1]\ndef test(): assert False, cases\ndef teardown_function(): cases.clear()"
-  expect outcomes("", checks) == [:failed("AssertionError: [1] (checks.py, line 2)")]
+  expect outcomes("", checks) == [:failed("AssertionError: [1] (checks.py, line 2)", none)]
 }
 
 test "a test that fails while a built-in is patched is still described and torn down" {
@@ -163,7 +165,7 @@ test "a test that fails while a built-in is patched is still described and torn 
     def test_a(): raise KeyError(1)
     def test_b(): pass
     """
-  expect outcomes("", checks) == [:failed("KeyError: 1 (checks.py, line 5)"), :passed(3)]
+  expect outcomes("", checks) == [:failed("KeyError: 1 (checks.py, line 5)", none), :passed(3)]
 }
 
 test "a test that needs its set-up is run with it" {

@@ -39,7 +39,7 @@ test "a test that fails on the original catches nothing, wherever it stands" {
     """
   trial = trial_of(small, checks)
   expect trial.catches() == [[], [1], []]
-  expect trial.standings is [:failed(_), :passed(2), :out_of_steps]
+  expect trial.standings is [:failed(_, none), :passed(2), :out_of_steps(none)]
 }
 
 test "a test earns no credit if it needs another, or is broken by another" {
@@ -50,7 +50,7 @@ test "a test earns no credit if it needs another, or is broken by another" {
     def test_broken_by_that(): assert math.pi > 3
     """
   trial = trial_of(small, checks)
-  expect trial.standings is [:passed(_), :failed(_), :failed(_)]
+  expect trial.standings is [:passed(_), :failed(_, none), :failed(_, none)]
   expect trial.results.uncaught() == [0, 1, 2]
 }
 
@@ -184,7 +184,7 @@ test "a test that depends on the order of a set of strings catches nothing by th
 }
 
 test "a test that fails on the original when its catch is repeated loses all its credit" {
-  failure = Outcome.failed("by chance")
+  failure = Outcome.failed("by chance", none)
   Runner.run_twice.answer_next(:ok((failure, failure)))
   Runner.run_twice.answer_next(:ok((each(failure, :passed(2)), :passed(2))))
   trial = trial_of("def rate(): return 2", "def test(): assert rate() == 2")
@@ -327,7 +327,7 @@ fn outcome_of(deed: Deed) -> Outcome {
     :passes => :passed(1)
     :skips => :not_run("no")
     :needs => :unavailable("it")
-    else => :failed("no")
+    else => :failed("no", none)
   }
 }
 

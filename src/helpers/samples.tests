@@ -39,10 +39,10 @@ pub fn Sample.endings(self, tests: [Test]) -> List<Text> {
 pub fn summary(outcome: Outcome) -> Text {
   match outcome {
     :passed(steps) => "passed in {steps}"
-    :failed(reason) | :failed_on_import(reason, _) => "failed: {reason.cut_text(" (checks.py").0}"
+    :failed(reason, _) => "failed: {reason.cut_text(" (checks.py").0}"
     :not_run(reason) => "not run: {reason.cut_text(" (checks.py").0}"
     :unavailable(name) => "needs {name}"
-    :out_of_steps | :out_of_steps_on_import(_) => "out of steps"
+    :out_of_steps(_) => "out of steps"
     :out_of_time | :crashed => panic("Python can't answer that")
   }
 }
