@@ -62,14 +62,14 @@ pub spec fn ending_of(outcome: Outcome) -> Ending {
 
 // Whether a process was given the test with this source, and the test ended in this way.
 pub spec fn was_seen(source: Str, test: Test, ending: Ending) -> Bool {
-  any Project.run_in_one_process(_, given, tests, _, _) returned process {
+  any Project.run_in_one_process(_, given, tests, _, _, _) returned process {
     given == source and shows(process, tests, test, ending)
   }
 }
 
 // The same, of a process that ran no other test.
 pub spec fn was_seen_alone(source: Str, test: Test, ending: Ending) -> Bool {
-  any Project.run_in_one_process(_, given, tests, _, _) returned process {
+  any Project.run_in_one_process(_, given, tests, _, _, _) returned process {
     given == source and tests.size == 1 and shows(process, tests, test, ending)
   }
 }
@@ -102,14 +102,13 @@ pub fn Project.run_together(self, source: Str, tests: [Test]) -> List<Outcome> {
 
   // The first process is offered all of them.
   claim tests.is_empty()
-    or any Project.run_in_one_process(_, given, offered, _, _) returned _ {
+    or any Project.run_in_one_process(_, given, offered, _, _, _) returned _ {
       given == source and offered == tests
     }
 
   var outcomes = List<Outcome>()
   while outcomes.size < tests.size {
-    :answered(first_few) =
-      @run_in_one_process(source, tests[outcomes.size..], @usual_pace()) else break
+    :answered(first_few) = @run_until_pause(source, tests[outcomes.size..]) else break
     outcomes.append(first_few)
   }
 
@@ -121,19 +120,22 @@ pub fn Project.run_together(self, source: Str, tests: [Test]) -> List<Outcome> {
 pub fn Project.run_alone(self, source: Str, test: Test) -> Outcome {
   claim was_seen_alone(source, test, ending_of(result))
 
-  process = @run_in_one_process(source, [test], @usual_pace())
+  process = @run_until_pause(source, [test])
   if process is :answered(outcomes) { return outcomes[0] }
 
-  if not @may_tear_down() { return first_trouble(process, process) }
-  first_trouble(process, @run_in_one_process(source, [test], @usual_pace(), stops_at_trouble: true))
+  @first_trouble(process, () => @run_until_pause(source, [test], stops_at_trouble: true))
 }
 
-// A hang or a crash in a tear-down takes with it whatever had gone wrong with the test before. So
-// the run is made again, just as far as the last test's first trouble.
-fn first_trouble(stopped: Process, again: Process) -> Outcome {
+// Returns the outcome of a test that hung or crashed its process. If that happened in a tear-down,
+// it took with it whatever had gone wrong before. So the run is made again by `run_to_trouble`,
+// which has to end with that test, and stop at its first trouble.
+fn Project.first_trouble(self, stopped: Process, run_to_trouble: fn() -> Process) -> Outcome {
   claim result is not :passed(_)
 
-  if again is :answered(outcomes) and outcomes.last() is some(last) and last is not :passed(_) {
+  if @may_tear_down()
+      and run_to_trouble() is :answered(outcomes)
+      and outcomes.last() is some(last)
+      and last is not :passed(_) {
     return last
   }
 
@@ -153,7 +155,7 @@ fn Project.may_tear_down(self) -> Bool {
 // Whether one process was given just these tests, in this order. Either these outcomes are its
 // whole answer, or it hung or crashed, and then one of them isn't a pass.
 pub spec fn ran_in_order(source: Str, tests: [Test], outcomes: [Outcome]) -> Bool {
-  any Project.run_in_one_process(_, given, offered, _, stops_at_trouble) returned process {
+  any Project.run_in_one_process(_, given, offered, _, _, stops_at_trouble) returned process {
     given == source
       and offered == tests
       and not stops_at_trouble
@@ -190,14 +192,10 @@ pub fn Project.run_in_order(
     break
   }
 
-  again = if @may_tear_down() {
-    @run_to_end(source, tests[..culprit + 1], stops_at_trouble: true)
-  } else {
-    process
-  }
-
+  trouble =
+    @first_trouble(process, () => @run_to_end(source, tests[..culprit + 1], stops_at_trouble: true))
   var outcomes = @run_in_order(source, tests[..culprit] + tests[culprit + 1..], culprit)
-  outcomes.insert(culprit, first_trouble(process, again))
+  outcomes.insert(culprit, trouble)
   outcomes
 }
 
@@ -205,35 +203,44 @@ pub fn Project.run_in_order(
 // hang.
 fn Project.run_to_end(self, source: Str, tests: [Test], stops_at_trouble: Bool = false) -> Process {
   claim if result is :answered(outcomes) { outcomes.size == tests.size }
-  claim any Project.run_in_one_process(_, given, offered, _, stops) returned process {
+  claim any Project.run_in_one_process(_, given, offered, _, _, stops) returned process {
     given == source and offered == tests and stops == stops_at_trouble and process == result
   }
 
-  var pause_after = @usual_pace().pause.after
+  var pause_after = @usual_time_to_pause()
   loop {
-    pace = Pace { pause: Pause { after: pause_after }, time: pause_after + @limits.time }
-    process = @run_in_one_process(source, tests, pace, stops_at_trouble)
+    pause = Pause { after: pause_after }
+    time_limit = pause_after + @limits.time
+    process = @run_in_one_process(source, tests, pause, time_limit, stops_at_trouble)
     if not (process is :answered(outcomes) and outcomes.size < tests.size) { return process }
     pause_after = pause_after * 2
   }
 }
 
-// A process starts no test after its pause, and is taken to have hung after `time`.
-data Pace { pause: Pause, time: Duration }
+// The answer may be for just the first few tests.
+fn Project.run_until_pause(
+  self,
+  source: Str,
+  tests: [Test],
+  stops_at_trouble: Bool = false,
+) -> Process {
+  pause = Pause { after: @usual_time_to_pause(), if_cluttered: true }
+  @run_in_one_process(source, tests, pause, @limits.time, stops_at_trouble)
+}
 
 // Pausing early keeps a long suite of quick tests within the time limit.
-fn Project.usual_pace(self) -> Pace {
-  Pace { pause: Pause { after: @limits.time / 4, if_cluttered: true }, time: @limits.time }
-}
+fn Project.usual_time_to_pause(self) -> Duration { @limits.time / 4 }
 
 type Process = answered(List<Outcome>) | hung | crashed
 
+// The process starts no test after its pause, and is taken to have hung at the time limit.
 fn Project.run_in_one_process(
   self,
   source: Str,
   tests: [Test],
-  pace: Pace,
-  stops_at_trouble: Bool = false,
+  pause: Pause,
+  time_limit: Duration,
+  stops_at_trouble: Bool,
 ) -> Process {
   claim if result is :answered(outcomes) { 1 <= outcomes.size <= tests.size }
 
@@ -247,7 +254,9 @@ fn Project.run_in_one_process(
 
   claim if result is :answered(outcomes) { Runner.run returned :ok(outcomes) }
 
-  tasks.isolated(() => @ask_to_run(source, tests, pace, stops_at_trouble)) catch _ { :crashed }
+  tasks.isolated(() => @ask_to_run(source, tests, pause, time_limit, stops_at_trouble)) catch _ {
+    :crashed
+  }
 }
 
 // Panics if Python crashes.
@@ -255,7 +264,8 @@ fn Project.ask_to_run(
   self,
   source: Str,
   tests: [Test],
-  pace: Pace,
+  pause: Pause,
+  time_limit: Duration,
   stops_at_trouble: Bool,
 ) -> Process {
   // A proper answer is never taken for a hang or a crash, which would count as a catch.
@@ -267,8 +277,8 @@ fn Project.ask_to_run(
   claim Runner.run called
 
   answer = tasks.limit_waits(
-    pace.time,
-    () => Runner.run(@modules_with(source), tests, @limits.budget, pace.pause, stops_at_trouble),
+    time_limit,
+    () => Runner.run(@modules_with(source), tests, @limits.budget, pause, stops_at_trouble),
   )
 
   match answer {

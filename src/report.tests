@@ -9,7 +9,7 @@ const calc = "A = 1\nB = 1\nC = 1\nD = 1"
 
 // The made-up test at each position catches just the bug on that line of `calc`, so it's kept. In
 // the full suite each is followed by a test that only tidies up.
-data MadeUp { leaves: Leaves, in_a_mess: Deed, pace: Pace }
+data MadeUp { leaves: Leaves, in_a_mess: Deed, speed: Speed }
 type MadeUpSuite = List<MadeUp> where it.size <= 4
 type Leaves = as_found | messy | tidy
 
@@ -22,10 +22,10 @@ table Deed      | reason: Str {
 }
 
 // These are around the point at which a run pauses, and within the time limit of 30 s.
-table Pace | ms: Int {
-  quick    | 0
-  medium   | 7000
-  slow     | 29_000
+table Speed | ms: Int {
+  quick     | 0
+  medium    | 7000
+  slow      | 29_000
 }
 
 shared type FakeRunner { tests: List<MadeUp> }
@@ -54,10 +54,10 @@ FakeRunner is Runner {
       made_up = if test.name.to_int() is some(at) {
         @tests[at]
       } else {
-        MadeUp { leaves: :tidy, in_a_mess: :passes, pace: :quick }
+        MadeUp { leaves: :tidy, in_a_mess: :passes, speed: :quick }
       }
 
-      ms += made_up.pace.ms
+      ms += made_up.speed.ms
       deed: Deed = if is_messy { made_up.in_a_mess } else { :passes }
       if deed is :crashes { return :malformed }
       if deed is :hangs { ms += 3_600_000 }
