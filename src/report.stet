@@ -29,7 +29,7 @@ pub fn Report.text(self) -> Text {
       :covered_by(others) =>
         redundant.push(@redundant_row(all, test, "is covered by {@names(others)}"))
       :catches_nothing => redundant.push(@redundant_row(all, test, "catches nothing"))
-      :no_credit => no_credit.push([name, why_not_passed(@trial.standings[test])])
+      :no_credit => no_credit.push([name, why_not_passed(@trial.ledger.standings[test])])
     }
   }
 
@@ -49,7 +49,7 @@ fn Report.catch_count(self, test: Int) -> Text {
 }
 
 fn Report.line_rows(self, all: [Verdict]) -> List<List<Text>> {
-  in_order = verdicts.lines_to_keep(@trial.results, all, @trial.import_lines)
+  in_order = verdicts.lines_to_keep(@trial.results, all, @trial.ledger.catches)
     .keys()
     .sorted_by(each => (each.line.module, each.line.number, each.bug))
   in_order.chunks_by(each => each.line).map(same_line => {

@@ -1,13 +1,15 @@
 // Runs the tests on the original module and on each altered version, to fill in the table.
 import cores
 import tasks
+import ./batches { Batch, run_batches }
 import ./bugs { Bugs }
-import ./catches { Catch, Row, Table }
+import ./catches { Catch, Table }
 import ./evidence {
-  passed_together, is_allowed, is_ground_for_no_credit, was_need_seen, is_original_or_version,
-  was_caught, was_confirmed, was_missed, was_missed_alone, was_missed_among, was_missed_by_all,
+  passed_together, is_allowed, is_ground_for_no_credit, is_original_or_version, was_caught,
+  was_confirmed, was_missed, was_missed_alone, was_missed_among, was_missed_by_all,
   were_losses_tried,
 }
+import ./ledger { Ledger, credited, has_rows_for }
 import ./names
 import ./projects { Project, ending_of, ran_in_order, was_seen, was_seen_alone }
 import ./runner { Line, Outcome, Runner, Test }
@@ -15,16 +17,9 @@ import ./suite
 
 pub data Trial {
   tests: List<Test>,
-  standings: List<Outcome>,  // Each test's pass on the original, or else why it has no credit.
+  ledger: Ledger,
   results: Table,
-  import_lines: Map<Catch, Line>,   // Where a test failed on import, in its latest catch of a bug.
   in_smaller_suite: List<Outcome>,  // Each kept test's, when only those run on the original.
-}
-
-// Whether the table has a row for each outcome, with credit for just the passes.
-spec fn has_rows_for(results: Table, standings: [Outcome]) -> Bool {
-  results.rows.size == standings.size
-    and every test, row in results.rows { row.has_credit == (standings[test] is :passed(_)) }
 }
 
 pub fn run(project: Project, found: Bugs, pins: [Text] = []) -> Trial {
@@ -49,8 +44,8 @@ pub fn run(project: Project, found: Bugs, pins: [Text] = []) -> Trial {
 
   claim if succeeds {
     result.results.bug_count == found.edits.size
-      and result.standings.size == result.tests.size
-      and has_rows_for(result.results, result.standings)
+      and result.ledger.standings.size == result.tests.size
+      and has_rows_for(result.results, result.ledger.standings)
   }
 
   // A test only has credit if it passed alone on the original, and only lacks it for not passing
@@ -60,13 +55,13 @@ pub fn run(project: Project, found: Bugs, pins: [Text] = []) -> Trial {
       if result.results.rows[at].has_credit {
         was_seen_alone(found.original, test, :pass)
       } else {
-        is_ground_for_no_credit(found, test, result.standings[at])
+        is_ground_for_no_credit(found, test, result.ledger.standings[at])
       }
     }
   }
 
   claim if succeeds {
-    passed_together(found.original, result.tests, result.standings)
+    passed_together(found.original, result.tests, result.ledger.standings)
   }
 
   // Each catch is entered under the test and the bug that it came from, and so is each miss. So a
@@ -113,13 +108,11 @@ pub fn run(project: Project, found: Bugs, pins: [Text] = []) -> Trial {
 
   tests = project.find_tests()
   pinned = names.find_all(project.modules, tests, pins)
-  var standings = run_on_original(project, found.original, tests)
-  order = credited(standings)
+  var ledger = Ledger(run_on_original(project, found.original, tests))
+  order = credited(ledger.standings)
   batches = List.filled_by(found.edits.size, bug => Batch { bug, order })
-  var import_lines = Map<Catch, Line>()
-  catches = find_catches(project, found, tests, batches, edit standings, edit import_lines)
-  results =
-    confirmed_table(project, found, tests, pinned, edit standings, edit import_lines, catches)
+  ledger.enter(run_batches(project, found, tests, batches))
+  results = confirmed_table(project, found, tests, pinned, edit ledger)
   prove every test, row in results.rows {
     every bug in 0..found.edits.size {
       if row.fails_on.has(bug) { was_caught(found, tests, test, bug) }
@@ -128,177 +121,7 @@ pub fn run(project: Project, found: Bugs, pins: [Text] = []) -> Trial {
 
   smaller_suite = suite.choose(results).map(test => tests[test])
   in_smaller_suite = project.run_in_order(found.original, smaller_suite)
-  Trial { tests, standings, results, import_lines, in_smaller_suite }
-}
-
-fn credited(standings: [Outcome]) -> List<Int> {
-  claim every test: Int {
-    result.has(test) == (0 <= test < standings.size and standings[test] is :passed(_))
-  }
-
-  var tests = List<Int>()
-  for test, outcome in standings {
-    if outcome is :passed(_) { tests.push(test) }
-  }
-
-  tests
-}
-
-fn table_of(standings: [Outcome], pinned: Set<Int>, catches: Set<Catch>, bug_count: Size) -> Table {
-  claim result.bug_count == bug_count and has_rows_for(result, standings)
-  claim every test, row in result.rows { row.is_pinned == pinned.has(test) }
-  claim every test, row in result.rows {
-    every bug: Int { row.fails_on.has(bug) == catches.has(Catch { test, bug }) }
-  }
-
-  var rows = List.filled_by(standings.size, test => new_row(standings[test], pinned.has(test)))
-  for each in catches {
-    invariant rows.size == standings.size and every test, row in rows {
-      row.has_credit == (standings[test] is :passed(_)) and every bug: Int {
-        row.fails_on.has(bug)
-          == (catches.has(Catch { test, bug }) and not _rest.has(Catch { test, bug }))
-      }
-    }
-
-    rows[each.test].fails_on.add(each.bug)
-  }
-
-  Table(rows, bug_count)
-}
-
-// The tests at the positions in `order`, run together with one bug.
-data Batch { bug: Int, order: List<Int> }
-
-// A test that needs something unavailable with a bug loses its credit, since there's no telling
-// whether it would have caught that bug.
-fn find_catches(
-  project: Project,
-  found: Bugs,
-  tests: [Test],
-  batches: [Batch],
-  edit standings: List<Outcome>,
-  edit import_lines: Map<Catch, Line>,
-) -> Set<Catch> {
-  claim only_loses_credit(found, tests, old standings, standings)
-  claim every each in result { was_caught(found, tests, each.test, each.bug) }
-  claim every batch in batches {
-    every test in batch.order {
-      result.has(Catch { test, bug: batch.bug })
-        or (was_missed_among(found, tests, batch.order, test, batch.bug)
-          and (was_missed(found, tests, test, batch.bug) or not has_credit(standings, test)))
-    }
-  }
-
-  runs =
-    tasks.map(batches, max_tasks: cores.count(), batch => run_batch(project, found, tests, batch))
-  prove every at, batch in batches {
-    every test in runs[at].failed { was_caught(found, tests, test, batch.bug) }
-  }
-
-  prove every at, batch in batches {
-    every test in batch.order {
-      runs[at].failed.has(test)
-        or (was_missed_among(found, tests, batch.order, test, batch.bug)
-          and (was_missed(found, tests, test, batch.bug) or has_need(runs[at].needs, test)))
-    }
-  }
-
-  prove every each in runs { were_seen(found, tests, each.needs) }
-  needs = runs.flat_map(each => each.needs)
-  prove were_seen(found, tests, needs)
-  prove every each in runs {
-    every need in each.needs { has_need(needs, need.test) }
-  }
-
-  withdraw_credit(needs, edit standings)
-  prove every at in 0..runs.size {
-    every test: Int {
-      if has_need(runs[at].needs, test) { not has_credit(standings, test) }
-    }
-  }
-
-  prove every at, batch in batches {
-    every test in batch.order {
-      runs[at].failed.has(test)
-        or (was_missed_among(found, tests, batch.order, test, batch.bug)
-          and (was_missed(found, tests, test, batch.bug) or not has_credit(standings, test)))
-    }
-  }
-
-  var catches = Set<Catch>()
-  for at, batch in batches {
-    invariant every each in catches { was_caught(found, tests, each.test, each.bug) }
-    invariant every done in 0..at {
-      every test in runs[done].failed { catches.has(Catch { test, bug: batches[done].bug }) }
-    }
-
-    catches.extend(runs[at].failed.map(test => Catch { test, bug: batch.bug }))
-    for test in runs[at].failed {
-      note_line(edit import_lines, Catch { test, bug: batch.bug }, runs[at].import_lines.get(test))
-    }
-  }
-
-  catches
-}
-
-fn note_line(edit import_lines: Map<Catch, Line>, latest: Catch, line: Line?) {
-  if line is some(known) {
-    import_lines[latest] = known
-  } else {
-    _ = import_lines.swap_remove(latest)
-  }
-}
-
-// The positions of the tests that failed, where any did so on import, and what others needed in
-// vain.
-data BatchRun { failed: List<Int>, import_lines: Map<Int, Line>, needs: List<Need> }
-data Need { test: Int, name: Text }
-
-spec fn has_credit(standings: [Outcome], test: Int) -> Bool {
-  0 <= test < standings.size and standings[test] is :passed(_)
-}
-
-spec fn has_need(needs: [Need], test: Int) -> Bool {
-  any need in needs { need.test == test }
-}
-
-spec fn were_seen(found: Bugs, tests: [Test], needs: [Need]) -> Bool {
-  every need in needs {
-    0 <= need.test < tests.size and was_need_seen(found, tests[need.test])
-  }
-}
-
-fn run_batch(project: Project, found: Bugs, tests: [Test], batch: Batch) -> BatchRun {
-  claim every test in result.failed { was_caught(found, tests, test, batch.bug) }
-  claim were_seen(found, tests, result.needs)
-  claim every test in batch.order {
-    result.failed.has(test)
-      or (was_missed_among(found, tests, batch.order, test, batch.bug)
-        and (was_missed(found, tests, test, batch.bug) or has_need(result.needs, test)))
-  }
-
-  outcomes = project.run_together(found.version(batch.bug), batch.order.map(test => tests[test]))
-  var failed = List<Int>(), import_lines = Map<Int, Line>(), needs = List<Need>()
-  for at, test in batch.order {
-    if outcomes[at].is_failure() { failed.push(test) }
-    if outcomes[at].import_line() is some(line) { import_lines[test] = line }
-    if outcomes[at] is :unavailable(name) { needs.push(Need { test, name }) }
-  }
-
-  BatchRun { failed, import_lines, needs }
-}
-
-fn withdraw_credit(needs: [Need], edit standings: List<Outcome>) {
-  claim standings.size == old standings.size
-  claim every test in 0..standings.size {
-    if has_need(needs, test) {
-      standings[test] is :unavailable(_)
-    } else {
-      standings[test] == (old standings)[test]
-    }
-  }
-
-  for need in needs { standings[need.test] = :unavailable(need.name) }
+  Trial { tests, ledger, results, in_smaller_suite }
 }
 
 // Tests that share a process can still affect each other through the standard library, and then
@@ -315,17 +138,15 @@ fn confirmed_table(
   found: Bugs,
   tests: [Test],
   pinned: Set<Int>,
-  edit standings: List<Outcome>,
-  edit import_lines: Map<Catch, Line>,
-  first_catches: Set<Catch>,
+  edit ledger: Ledger,
 ) -> Table {
-  proved require standings.size == tests.size
-  claim result.bug_count == found.edits.size and has_rows_for(result, standings)
+  proved require ledger.standings.size == tests.size
+  claim result.bug_count == found.edits.size and has_rows_for(result, ledger.standings)
   claim every test, row in result.rows { row.is_pinned == pinned.has(test) }
-  claim only_loses_credit(found, tests, old standings, standings)
+  claim only_loses_credit(found, tests, old ledger.standings, ledger.standings)
   claim every test, row in result.rows {
     every bug in 0..found.edits.size {
-      was_there = first_catches.has(Catch { test, bug })
+      was_there = (old ledger.catches).has(Catch { test, bug })
       if row.fails_on.has(bug) {
         was_there or was_caught(found, tests, test, bug)
       } else {
@@ -345,18 +166,19 @@ fn confirmed_table(
 
   claim were_losses_tried(found, tests, result)
 
-  var catches = copy first_catches, pinned_so_far = Set<Int>()
+  var pinned_so_far = Set<Int>()
   var confirmed = Set<Catch>(), suspect_bugs = Set<Int>(), done = Set<Batch>()
   loop {
-    invariant only_loses_credit(found, tests, old standings, standings)
-    invariant only_follows_runs(found, tests, first_catches, catches)
+    invariant only_loses_credit(found, tests, old ledger.standings, ledger.standings)
+    invariant only_follows_runs(found, tests, old ledger.catches, ledger.catches)
     invariant every each in confirmed { was_confirmed(found, tests, each.test, each.bug) }
-    invariant are_entered(found, tests, done, catches)
+    invariant are_entered(found, tests, done, ledger.catches)
 
-    results = table_of(standings, pinned_so_far, catches, found.edits.size)
+    results = ledger.table(pinned_so_far, found.edits.size)
     doubts = catches_to_repeat(results, confirmed, suspect_bugs)
     if doubts.is_empty() {
-      reruns = misses_to_rerun(results, credited(standings), done) + pinned_to_rerun(results, done)
+      reruns =
+        misses_to_rerun(results, credited(ledger.standings), done) + pinned_to_rerun(results, done)
       if reruns.is_empty() {
         if pinned_so_far != pinned {
           pinned_so_far = pinned
@@ -377,38 +199,38 @@ fn confirmed_table(
           }
 
           prove if suite.depends_on(results, kept, dropped, bug) {
-            every test in rest { not catches.has(Catch { test, bug }) }
+            every test in rest { not ledger.catches.has(Catch { test, bug }) }
           }
         }
 
         return results
       }
 
-      hidden = find_catches(project, found, tests, reruns, edit standings, edit import_lines)
-      catches.add_all(hidden)
+      hidden = run_batches(project, found, tests, reruns)
+      ledger.enter(hidden)
       done.extend(reruns)
-      for each in hidden { suspect_bugs.add(each.bug) }
+      for each, _ in hidden.catches { suspect_bugs.add(each.bug) }
       continue
     }
 
     repeats = repeat_all(project, found, tests, doubts)
     for at, doubt in doubts {
-      invariant only_loses_credit(found, tests, old standings, standings)
-      invariant only_follows_runs(found, tests, first_catches, catches)
+      invariant only_loses_credit(found, tests, old ledger.standings, ledger.standings)
+      invariant only_follows_runs(found, tests, old ledger.catches, ledger.catches)
       invariant every each in confirmed { was_confirmed(found, tests, each.test, each.bug) }
-      invariant are_entered(found, tests, done, catches)
+      invariant are_entered(found, tests, done, ledger.catches)
 
       match repeats[at] {
         :caught(line) => {
           confirmed.add(doubt)
-          note_line(edit import_lines, doubt, line)
+          ledger.add_catch(doubt, line)
         }
         :missed => {
-          catches.swap_remove(doubt)
+          ledger.strike(doubt)
           suspect_bugs.add(doubt.bug)
         }
         :loses_credit(outcome) => {
-          standings[doubt.test] = outcome
+          ledger.withdraw_credit(doubt.test, outcome)
           suspect_bugs.add(doubt.bug)
         }
       }
@@ -484,19 +306,24 @@ spec fn only_loses_credit(found: Bugs, tests: [Test], before: [Outcome], after: 
 spec fn only_follows_runs(
   found: Bugs,
   tests: [Test],
-  before: Set<Catch>,
-  after: Set<Catch>,
+  before: Map<Catch, Line?>,
+  after: Map<Catch, Line?>,
 ) -> Bool {
-  (every each in after {
+  (every each, _ in after {
     before.has(each) or was_caught(found, tests, each.test, each.bug)
   })
-    and every each in before {
+    and every each, _ in before {
       after.has(each) or was_missed(found, tests, each.test, each.bug)
     }
 }
 
 // Each failure in these batches is among the catches, unless the test then missed the bug alone.
-spec fn are_entered(found: Bugs, tests: [Test], done: Set<Batch>, catches: Set<Catch>) -> Bool {
+spec fn are_entered(
+  found: Bugs,
+  tests: [Test],
+  done: Set<Batch>,
+  catches: Map<Catch, Line?>,
+) -> Bool {
   every batch in done {
     every test in batch.order {
       catches.has(Catch { test, bug: batch.bug })
@@ -618,15 +445,6 @@ fn doubts_about(
 
   test = kept.first_where(test => results.catches(test, bug)) else return []
   [Catch { test, bug }]
-}
-
-fn new_row(standing: Outcome, is_pinned: Bool) -> Row {
-  claim result.has_credit == (standing is :passed(_))
-
-  match standing {
-    :passed(steps) => Row { has_credit: true, steps, fails_on: Set(), is_pinned }
-    else => Row { has_credit: false, steps: 0, fails_on: Set(), is_pinned }
-  }
 }
 
 // A test has to pass both alone and beside the others. Otherwise its failure in one of those

@@ -39,7 +39,7 @@ test "a test that fails on the original catches nothing, wherever it stands" {
     """
   trial = trial_of(small, checks)
   expect trial.catches() == [[], [1], []]
-  expect trial.standings is [:failed(_, none), :passed(2), :out_of_steps(none)]
+  expect trial.ledger.standings is [:failed(_, none), :passed(2), :out_of_steps(none)]
 }
 
 test "a test earns no credit if it needs another, or is broken by another" {
@@ -50,7 +50,7 @@ test "a test earns no credit if it needs another, or is broken by another" {
     def test_broken_by_that(): assert math.pi > 3
     """
   trial = trial_of(small, checks)
-  expect trial.standings is [:passed(_), :failed(_, none), :failed(_, none)]
+  expect trial.ledger.standings is [:passed(_), :failed(_, none), :failed(_, none)]
   expect trial.results.uncaught() == [0, 1, 2]
 }
 
@@ -188,7 +188,7 @@ test "a test that fails on the original when its catch is repeated loses all its
   Runner.run_twice.answer_next(:ok((failure, failure)))
   Runner.run_twice.answer_next(:ok((each(failure, :passed(2)), :passed(2))))
   trial = trial_of("def rate(): return 2", "def test(): assert rate() == 2")
-  expect trial.standings == [failure] and trial.results.uncaught() == [0]
+  expect trial.ledger.standings == [failure] and trial.results.uncaught() == [0]
 }
 
 test "a test keeps its credit if it only fails on the original in its own mess" {
@@ -253,14 +253,15 @@ test "a test loses its credit if it needs something unavailable with a bug" {
     def test_far(): assert is_small(0) and is_small(1)
     """
   trial = trial_of(small, checks)
-  expect trial.standings == [:unavailable("pytest.exit"), :passed(3)]
+  expect trial.ledger.standings == [:unavailable("pytest.exit"), :passed(3)]
   expect trial.catches() == [[], [1]]
 }
 
 test "a test loses its credit if it needs something unavailable when its catch is repeated" {
   need = Outcome.unavailable("pytest.exit")
   Runner.run_twice.answer_next(:ok((need, :passed(2))))
-  expect trial_of("def rate(): return 2", "def test(): assert rate() == 2").standings == [need]
+  expect trial_of("def rate(): return 2", "def test(): assert rate() == 2").ledger.standings
+    == [need]
 }
 
 test "an idle test doesn't catch a change to a huge number" {
@@ -286,7 +287,7 @@ test "a test has Python's usual limits" {
     import sys
     def test(): assert (sys.getrecursionlimit(), sys.get_int_max_str_digits()) == (1000, 4300)
     """
-  expect trial_of("", checks).standings == [:passed(1)]
+  expect trial_of("", checks).ledger.standings == [:passed(1)]
 }
 
 test "a bug that loops forever is caught" {

@@ -210,27 +210,28 @@ pub data LineCatch { line: Line, bug: Int }
 pub fn lines_to_keep(
   results: Table,
   verdicts: [Verdict],
-  import_lines: Map<Catch, Line>,
+  catches: Map<Catch, Line?>,
 ) -> Set<LineCatch> {
   require verdicts.size == results.rows.size
 
   // No line is left out on which a kept test catches a bug, unless it's in the altered module.
-  claim every each, line in import_lines {
-    if is_kept_catch(results, verdicts, each) and line.module != 0 {
+  claim every each, import_line in catches {
+    if is_kept_catch(results, verdicts, each) and import_line is some(line) and line.module != 0 {
       result.has(LineCatch { line, bug: each.bug })
     }
   }
 
   // No other line is named, and no other bug.
   claim every named in result {
-    named.line.module != 0 and any each, line in import_lines {
-      is_kept_catch(results, verdicts, each) and each.bug == named.bug and line == named.line
+    named.line.module != 0 and any each, import_line in catches {
+      is_kept_catch(results, verdicts, each) and each.bug == named.bug and import_line == named.line
     }
   }
 
   var lines = Set<LineCatch>()
-  for each, line in import_lines {
-    if results.catches(each.test, each.bug)
+  for each, import_line in catches {
+    if import_line is some(line)
+        and results.catches(each.test, each.bug)
         and verdicts[each.test] is :keep(_)
         and line.module > 0 {
       lines.add(LineCatch { line, bug: each.bug })
