@@ -1,6 +1,5 @@
 // Runs the tests on the original module and on each altered version, to fill in the table.
-import cores
-import tasks
+import ./baseline { run_on_original }
 import ./batches { Batch, run_batches }
 import ./bugs { Bugs }
 import ./catches { Catch, Table }
@@ -11,7 +10,8 @@ import ./evidence {
 }
 import ./ledger { Ledger, credited, has_rows_for }
 import ./names
-import ./projects { Project, ending_of, ran_in_order, was_seen, was_seen_alone }
+import ./projects { Project, ran_in_order, was_seen_alone }
+import ./repeats { repeat_all }
 import ./runner { Line, Outcome, Runner, Test }
 import ./suite
 
@@ -333,70 +333,6 @@ spec fn are_entered(
   }
 }
 
-type Repeat = caught(import_line: Line?) | missed | loses_credit(Outcome)
-
-spec fn is_borne_out(found: Bugs, tests: [Test], doubt: Catch, repeated: Repeat) -> Bool {
-  0 <= doubt.test < tests.size and match repeated {
-    :caught(_) => was_confirmed(found, tests, doubt.test, doubt.bug)
-    :missed => was_missed(found, tests, doubt.test, doubt.bug)
-      and was_missed_alone(found, tests, doubt.test, doubt.bug)
-    :loses_credit(outcome) => is_ground_for_no_credit(found, tests[doubt.test], outcome)
-  }
-}
-
-fn repeat_all(project: Project, found: Bugs, tests: [Test], doubts: [Catch]) -> List<Repeat> {
-  claim result.size == doubts.size
-  claim every at, doubt in doubts { is_borne_out(found, tests, doubt, result[at]) }
-
-  repeats =
-    tasks.map(doubts, max_tasks: cores.count(), doubt => repeat(project, found, tests, doubt))
-  prove every doubt in doubts { 0 <= doubt.test < tests.size }
-  prove every at, doubt in doubts {
-    if repeats[at] is :caught(_) { was_confirmed(found, tests, doubt.test, doubt.bug) }
-  }
-
-  prove every at, doubt in doubts {
-    if repeats[at] is :missed { was_missed_alone(found, tests, doubt.test, doubt.bug) }
-  }
-
-  prove every at, doubt in doubts {
-    if repeats[at] is :loses_credit(outcome) {
-      is_ground_for_no_credit(found, tests[doubt.test], outcome)
-    }
-  }
-
-  repeats
-}
-
-// Runs a test with a bug in a new process, and then on the original in that same process. Each
-// process orders sets of strings in its own way, so a test can fail in one with or without the bug.
-fn repeat(project: Project, found: Bugs, tests: [Test], doubt: Catch) -> Repeat {
-  claim is_borne_out(found, tests, doubt, result)
-
-  test = tests[doubt.test]
-  version = found.version(doubt.bug)
-  (with_bug, on_original) = project.run_twice(version, found.original, test)
-    else return taken_alone(project.run_alone(version, test))
-
-  if not with_bug.is_failure() { return taken_alone(with_bug) }
-  if on_original is :passed(_) { return :caught(with_bug.import_line()) }
-
-  // The first failure may have left a mess that caused the second, so try the original first.
-  if project.run_twice(found.original, version, test) is some((before, after))
-      and before is :passed(_)
-      and after.is_failure() {
-    return :caught(with_bug.import_line())
-  }
-
-  :loses_credit(on_original)
-}
-
-// What a run with the bug shows, with no run on the original to compare it with.
-fn taken_alone(with_bug: Outcome) -> Repeat {
-  if with_bug is :unavailable(_) { return :loses_credit(with_bug) }
-  if with_bug.is_failure() { :caught(with_bug.import_line()) } else { :missed }
-}
-
 // Whether the bug, if the kept tests catch it at all, has a confirmed catch by one of them.
 spec fn is_settled(results: Table, kept: [Int], confirmed: Set<Catch>, bug: Int) -> Bool {
   not suite.is_caught(results, kept, bug) or any test in kept {
@@ -445,38 +381,4 @@ fn doubts_about(
 
   test = kept.first_where(test => results.catches(test, bug)) else return []
   [Catch { test, bug }]
-}
-
-// A test has to pass both alone and beside the others. Otherwise its failure in one of those
-// settings would later be taken for a catch.
-fn run_on_original(project: Project, original: Str, tests: [Test]) -> List<Outcome> {
-  claim result.size == tests.size
-  claim every at, test in tests {
-    if result[at] is :passed(_) {
-      was_seen_alone(original, test, :pass)
-    } else {
-      was_seen(original, test, ending_of(result[at]))
-    }
-  }
-
-  claim passed_together(original, tests, result)
-
-  var outcomes =
-    tasks.map(tests, max_tasks: cores.count(), test => project.run_alone(original, test))
-  passing = credited(outcomes)
-  candidates = passing.map(test => tests[test])
-  beside = project.run_together(original, candidates)
-  for at, outcome in beside {
-    invariant every test in 0..tests.size {
-      if outcomes[test] is :passed(_) { passing.has(test) }
-    }
-
-    invariant every done in 0..at {
-      beside[done] is :passed(_) or outcomes[passing[done]] is not :passed(_)
-    }
-
-    if outcome is not :passed(_) { outcomes[passing[at]] = outcome }
-  }
-
-  outcomes
 }
