@@ -37,7 +37,21 @@ pub fn run_batches(project: Project, found: Bugs, tests: [Test], batches: [Batch
   prove every each in runs { were_seen(found, tests, each) }
   prove every at, batch in batches { accounts_for(found, tests, runs[at], batch) }
 
-  combined(runs)
+  all = combined(runs)
+  prove every at in 0..runs.size {
+    every test: Int {
+      if has_need(runs[at].needs, test) { has_need(all.needs, test) }
+    }
+  }
+
+  prove every at in 0..runs.size {
+    every each: Catch {
+      if runs[at].catches.has(each) { all.catches.has(each) }
+    }
+  }
+
+  prove every batch in batches { accounts_for(found, tests, all, batch) }
+  all
 }
 
 fn run_batch(project: Project, found: Bugs, tests: [Test], batch: Batch) -> Findings {

@@ -1,5 +1,4 @@
-// The terms in which trial.stet's claims say which runs lie behind the table. None of this is
-// built.
+// The terms in which claims say which runs lie behind the table. None of this is built.
 import ./bugs { Bugs }
 import ./catches { Table }
 import ./projects { Ending, Project, ending_of, was_seen, was_seen_alone }
@@ -45,6 +44,19 @@ pub spec fn is_ground_for_no_credit(found: Bugs, test: Test, outcome: Outcome) -
   outcome is not :passed(_)
     and (was_ever_seen(found.original, test, ending_of(outcome))
       or (outcome is :unavailable(_) and was_need_seen(found, test)))
+}
+
+// A standing is only ever replaced by one that was seen, and isn't a pass.
+pub spec fn only_loses_credit(
+  found: Bugs,
+  tests: [Test],
+  before: [Outcome],
+  after: [Outcome],
+) -> Bool {
+  after.size == before.size and every test in 0..after.size {
+    after[test] == before[test]
+      or (test < tests.size and is_ground_for_no_credit(found, tests[test], after[test]))
+  }
 }
 
 pub spec fn was_need_seen(found: Bugs, test: Test) -> Bool {

@@ -16,8 +16,9 @@ pub fn Ledger.new(take on_original: List<Outcome>) -> Ledger {
   Ledger { standings: on_original, catches: Map() }
 }
 
-pub fn Ledger.add_catch(edit self, latest: Catch, import_line: Line?) {
-  @catches[latest] = import_line
+pub fn Ledger.set_line(edit self, repeated: Catch, import_line: Line?) {
+  edit line = @catches.get(repeated) else panic("only a catch in the ledger is repeated")
+  line = import_line
 }
 
 pub fn Ledger.strike(edit self, false_catch: Catch) { _ = @catches.swap_remove(false_catch) }
@@ -42,7 +43,7 @@ pub fn Ledger.enter(edit self, findings: Findings) {
     }
   }
 
-  for each, line in findings.catches { @add_catch(each, line) }
+  for each, line in findings.catches { @catches[each] = line }
   for need in findings.needs { @withdraw_credit(need.test, :unavailable(need.name)) }
 }
 
@@ -70,12 +71,18 @@ pub spec fn has_rows_for(results: Table, standings: [Outcome]) -> Bool {
     and every test, row in results.rows { row.has_credit == (standings[test] is :passed(_)) }
 }
 
+// Whether the table has just these standings, catches and pins.
+pub spec fn Ledger.has_table(self, results: Table, pinned: Set<Int>, bug_count: Int) -> Bool {
+  results.bug_count == bug_count
+    and has_rows_for(results, @standings)
+    and every test, row in results.rows {
+      row.is_pinned == pinned.has(test)
+        and every bug: Int { row.fails_on.has(bug) == @catches.has(Catch { test, bug }) }
+    }
+}
+
 pub fn Ledger.table(self, pinned: Set<Int>, bug_count: Size) -> Table {
-  claim result.bug_count == bug_count and has_rows_for(result, @standings)
-  claim every test, row in result.rows { row.is_pinned == pinned.has(test) }
-  claim every test, row in result.rows {
-    every bug: Int { row.fails_on.has(bug) == @catches.has(Catch { test, bug }) }
-  }
+  claim @has_table(result, pinned, bug_count)
 
   var rows = List.filled_by(@standings.size, test => new_row(@standings[test], pinned.has(test)))
   for each, _ in @catches {

@@ -2,8 +2,9 @@ const first = Catch { test: 0, bug: 1 }
 const line = Line { module: 1, number: 3 }
 
 fn ledger_with_line() -> Ledger {
-  var ledger = Ledger([:passed(4), :passed(2)])
-  ledger.add_catch(first, line)
+  var ledger = Ledger([:passed(4), :passed(2)]), findings = Findings {}
+  findings.catches[first] = line
+  ledger.enter(findings)
   ledger
 }
 
@@ -14,6 +15,9 @@ test "a catch has the line of its latest run, or none if that had none" {
   findings.catches[first] = none
   ledger.enter(findings)
   expect ledger.catches[first] is none and ledger.table(Set(), 2).caught_by(0) == [1]
+
+  ledger.set_line(first, line)
+  expect ledger.catches[first] == line
 }
 
 test "a catch that's struck takes its line with it" {

@@ -1,19 +1,17 @@
 // Runs the tests on the original module and on each altered version, to fill in the table.
 import ./baseline { run_on_original }
-import ./batches { Batch, run_batches }
+import ./batches { Batch, accounts_for, run_batches }
 import ./bugs { Bugs }
 import ./catches { Catch, Table }
-import ./doubts { catches_to_repeat, misses_to_rerun, pinned_to_rerun }
+import ./confirming { confirm }
 import ./evidence {
-  passed_together, is_allowed, is_ground_for_no_credit, is_original_or_version, was_caught,
-  was_confirmed, was_missed, was_missed_alone, was_missed_among, was_missed_by_all,
-  were_losses_tried,
+  is_allowed, is_ground_for_no_credit, is_original_or_version, only_loses_credit, passed_together,
+  was_caught, was_confirmed, was_missed, were_losses_tried,
 }
 import ./ledger { Ledger, credited, has_rows_for }
 import ./names
 import ./projects { Project, ran_in_order, was_seen_alone }
-import ./repeats { repeat_all }
-import ./runner { Line, Outcome, Runner, Test }
+import ./runner { Outcome, Runner, Test }
 import ./suite
 
 pub data Trial {
@@ -109,14 +107,17 @@ pub fn run(project: Project, found: Bugs, pins: [Text] = []) -> Trial {
 
   tests = project.find_tests()
   pinned = names.find_all(project.modules, tests, pins)
-  var ledger = Ledger(run_on_original(project, found.original, tests))
-  order = credited(ledger.standings)
-  batches = List.filled_by(found.edits.size, bug => Batch { bug, order })
-  ledger.enter(run_batches(project, found, tests, batches))
-  results = confirmed_table(project, found, tests, pinned, edit ledger)
+  on_original = run_on_original(project, found.original, tests)
+  first = run_with_each_bug(project, found, tests, on_original)
+  (ledger, results) = confirm(project, found, tests, pinned, first)
+  prove is_complete(found, tests, ledger)
   prove every test, row in results.rows {
     every bug in 0..found.edits.size {
-      if row.fails_on.has(bug) { was_caught(found, tests, test, bug) }
+      if row.fails_on.has(bug) {
+        was_caught(found, tests, test, bug)
+      } else {
+        not row.has_credit or was_missed(found, tests, test, bug)
+      }
     }
   }
 
@@ -125,155 +126,38 @@ pub fn run(project: Project, found: Bugs, pins: [Text] = []) -> Trial {
   Trial { tests, ledger, results, in_smaller_suite }
 }
 
-// Tests that share a process can still affect each other through the standard library, and then
-// one gets credit for what another did. So each bug's catch by the smaller suite is repeated with
-// the test alone, and the ones that don't repeat are struck from the table.
-//
-// One test can also hide another's catch. Repeating each miss alone would take a process for each
-// test and bug, so the misses that decide the report get one more run, in other company.
-//
-// Which runs those are depends on the smaller suite. So that pinning skips none of them, the table
-// is first settled as if nothing were pinned.
-fn confirmed_table(
+// With each bug, runs all the tests that pass on the original.
+fn run_with_each_bug(
   project: Project,
   found: Bugs,
   tests: [Test],
-  pinned: Set<Int>,
-  edit ledger: Ledger,
-) -> Table {
-  proved require ledger.standings.size == tests.size
-  claim result.bug_count == found.edits.size and has_rows_for(result, ledger.standings)
-  claim every test, row in result.rows { row.is_pinned == pinned.has(test) }
-  claim only_loses_credit(found, tests, old ledger.standings, ledger.standings)
-  claim every test, row in result.rows {
-    every bug in 0..found.edits.size {
-      was_there = (old ledger.catches).has(Catch { test, bug })
-      if row.fails_on.has(bug) {
-        was_there or was_caught(found, tests, test, bug)
-      } else {
-        not was_there or was_missed(found, tests, test, bug)
-      }
-    }
+  on_original: [Outcome],
+) -> Ledger {
+  claim only_loses_credit(found, tests, on_original, result.standings)
+  claim is_complete(found, tests, result)
+
+  order = credited(on_original)
+  batches = List.filled_by(found.edits.size, bug => Batch { bug, order })
+  findings = run_batches(project, found, tests, batches)
+  prove every bug in 0..found.edits.size {
+    accounts_for(found, tests, findings, Batch { bug, order })
+  } by {
+    prove batches[bug] == Batch { bug, order }
   }
 
-  claim every bug in 0..found.edits.size {
-    kept = suite.choose(result)
-    if suite.is_caught(result, kept, bug) {
-      any test in kept {
-        result.catches(test, bug) and was_confirmed(found, tests, test, bug)
-      }
-    }
-  }
-
-  claim were_losses_tried(found, tests, result)
-
-  var pinned_so_far = Set<Int>()
-  var confirmed = Set<Catch>(), suspect_bugs = Set<Int>(), done = Set<Batch>()
-  loop {
-    invariant only_loses_credit(found, tests, old ledger.standings, ledger.standings)
-    invariant only_follows_runs(found, tests, old ledger.catches, ledger.catches)
-    invariant every each in confirmed { was_confirmed(found, tests, each.test, each.bug) }
-    invariant are_entered(found, tests, done, ledger.catches)
-
-    results = ledger.table(pinned_so_far, found.edits.size)
-    doubts = catches_to_repeat(results, confirmed, suspect_bugs)
-    if doubts.is_empty() {
-      reruns =
-        misses_to_rerun(results, credited(ledger.standings), done) + pinned_to_rerun(results, done)
-      if reruns.is_empty() {
-        if pinned_so_far != pinned {
-          pinned_so_far = pinned
-          continue
-        }
-
-        spec kept = suite.choose(results)
-        prove every dropped in kept {
-          every bug in 0..found.edits.size {
-            if suite.depends_on(results, kept, dropped, bug) {
-              was_missed_by_all(found, tests, kept.filter(test => test != dropped), bug)
-            }
-          }
-        } by {
-          spec rest = kept.filter(test => test != dropped)
-          prove if suite.depends_on(results, kept, dropped, bug) {
-            done.has(Batch { bug, order: rest })
-          }
-
-          prove if suite.depends_on(results, kept, dropped, bug) {
-            every test in rest { not ledger.catches.has(Catch { test, bug }) }
-          }
-        }
-
-        return results
-      }
-
-      hidden = run_batches(project, found, tests, reruns)
-      ledger.enter(hidden)
-      done.extend(reruns)
-      for each, _ in hidden.catches { suspect_bugs.add(each.bug) }
-      continue
-    }
-
-    repeats = repeat_all(project, found, tests, doubts)
-    for at, doubt in doubts {
-      invariant only_loses_credit(found, tests, old ledger.standings, ledger.standings)
-      invariant only_follows_runs(found, tests, old ledger.catches, ledger.catches)
-      invariant every each in confirmed { was_confirmed(found, tests, each.test, each.bug) }
-      invariant are_entered(found, tests, done, ledger.catches)
-
-      match repeats[at] {
-        :caught(line) => {
-          confirmed.add(doubt)
-          ledger.add_catch(doubt, line)
-        }
-        :missed => {
-          ledger.strike(doubt)
-          suspect_bugs.add(doubt.bug)
-        }
-        :loses_credit(outcome) => {
-          ledger.withdraw_credit(doubt.test, outcome)
-          suspect_bugs.add(doubt.bug)
-        }
-      }
-    }
-  }
+  var ledger = Ledger(on_original)
+  ledger.enter(findings)
+  ledger
 }
 
-// A standing is only ever replaced by one that was seen, and isn't a pass.
-spec fn only_loses_credit(found: Bugs, tests: [Test], before: [Outcome], after: [Outcome]) -> Bool {
-  after.size == before.size and every test in 0..after.size {
-    after[test] == before[test]
-      or (test < tests.size and is_ground_for_no_credit(found, tests[test], after[test]))
-  }
-}
-
-// A catch is only added if the test was seen to fail, and only struck if it was seen not to.
-spec fn only_follows_runs(
-  found: Bugs,
-  tests: [Test],
-  before: Map<Catch, Line?>,
-  after: Map<Catch, Line?>,
-) -> Bool {
-  (every each, _ in after {
-    before.has(each) or was_caught(found, tests, each.test, each.bug)
-  })
-    and every each, _ in before {
-      after.has(each) or was_missed(found, tests, each.test, each.bug)
+// Whether each catch was seen, and each test with credit was seen to miss all the other bugs.
+spec fn is_complete(found: Bugs, tests: [Test], ledger: Ledger) -> Bool {
+  (every each, _ in ledger.catches { was_caught(found, tests, each.test, each.bug) })
+    and every test, standing in ledger.standings {
+      every bug in 0..found.edits.size {
+        standing is not :passed(_)
+          or ledger.catches.has(Catch { test, bug })
+          or was_missed(found, tests, test, bug)
+      }
     }
-}
-
-// Each failure in these batches is among the catches, unless the test then missed the bug alone.
-spec fn are_entered(
-  found: Bugs,
-  tests: [Test],
-  done: Set<Batch>,
-  catches: Map<Catch, Line?>,
-) -> Bool {
-  every batch in done {
-    every test in batch.order {
-      catches.has(Catch { test, bug: batch.bug })
-        or was_missed_among(found, tests, batch.order, test, batch.bug)
-        or was_missed_alone(found, tests, test, batch.bug)
-    }
-  }
 }
