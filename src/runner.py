@@ -1,7 +1,5 @@
 """The Python side of runner.stet."""
-import ast
 import builtins
-import contextlib
 import contextvars
 import importlib
 import importlib.util
@@ -13,73 +11,18 @@ import time
 import traceback
 
 from earn_keep.cases import module_clean_ups
+from earn_keep.errors import describe, import_line, places_in
 from earn_keep.layers import NotRun, Skipped, is_skip
 from earn_keep.listings import notice_listing
 from earn_keep.memory import Memory
 from earn_keep.needs import need, needed
 from earn_keep.plans import Plan
+from earn_keep.steps import OutOfSteps, StepCounter, compile_with_steps
 from earn_keep.warning_filters import as_under_runner, show_every_kind
-from stet import Line, Outcome, Test
+from stet import Outcome, Test
 
 BUILTINS = vars(builtins)
 USUAL_BUILTINS = BUILTINS.copy()
-CO_OPTIMIZED = 1  # This is inspect's, but importing that would slow down each process.
-
-
-class OutOfSteps(BaseException):
-    pass
-
-
-@contextlib.contextmanager
-def wider_limits():
-    """These are syntax.py's. A version that only compiled there would fail every test here."""
-    depth, digits = sys.getrecursionlimit(), sys.get_int_max_str_digits()
-    sys.setrecursionlimit(5000)
-    sys.set_int_max_str_digits(0)
-    try:
-        yield
-    finally:
-        sys.setrecursionlimit(depth)
-        sys.set_int_max_str_digits(digits)
-
-
-@wider_limits()
-def compile_with_steps(source, filename, prepare):
-    """Compiles a module so that each call and each turn of a loop begins with __step__().
-
-    sys.settrace would be shorter, but Python turns it off once it raises, so a loop around a bare
-    `except:` could go on forever.
-    """
-    tree = ast.parse(source, filename)
-    prepare(tree)
-
-    def step(place):
-        call = ast.Call(ast.copy_location(ast.Name("__step__", ast.Load()), place), [], [])
-        return ast.copy_location(call, place)
-
-    for node in list(ast.walk(tree)):
-        match node:
-            case ast.For() | ast.AsyncFor() | ast.While():
-                node.body.insert(0, ast.copy_location(ast.Expr(step(node)), node))
-            case ast.FunctionDef() | ast.AsyncFunctionDef():
-                at = 0 if ast.get_docstring(node) is None else 1
-                node.body.insert(at, ast.copy_location(ast.Expr(step(node)), node))
-            case ast.Lambda():
-                node.body = ast.copy_location(ast.BoolOp(ast.And(), [step(node), node.body]), node)
-            case ast.comprehension():
-                node.ifs.insert(0, step(node.iter))
-    return compile(tree, filename, "exec", dont_inherit=True, optimize=0)
-
-
-def is_outside_functions(code):
-    """Whether it's a module's own code, or that of a class or a comprehension in no function."""
-    is_comprehension = code.co_name.startswith("<") and code.co_name != "<lambda>"
-    is_function = code.co_flags & CO_OPTIMIZED and not is_comprehension
-    return not is_function and "<locals>" not in code.co_qualname
-
-
-def places_in(frames):
-    return [(frame.f_code, line) for frame, line in frames]
 
 
 class Session:
@@ -92,9 +35,7 @@ class Session:
         self.paths = {module.name: f"{module.folder}{module.name}.py" for module in modules}
         self.positions = {path: at for at, path in enumerate(self.paths.values())}
         self.compiled = {}
-        self.step_limit = budget.steps
-        self.steps = 0
-        self.overrun = []  # This is what was running, innermost first, when the steps ran out.
+        self.counter = StepCounter(budget.steps)
         self.nowhere = os.open(os.devnull, os.O_WRONLY)
         self.environ, self.variables = os.environ, dict(os.environ)
         sys.meta_path.insert(0, self)
@@ -119,32 +60,22 @@ class Session:
             return stand_in.fill(module)
 
         module.__file__ = self.paths[name]
-        module.__step__ = self.step
+        module.__step__ = self.counter.step
         if name not in self.compiled:
             source = self.sources[name]
             self.compiled[name] = compile_with_steps(source, module.__file__, self.prepare)
 
         # An import has a budget of its own, and isn't part of a test's cost unless it runs out.
-        outside, self.steps = self.steps, 0
+        outside, self.counter.steps = self.counter.steps, 0
         try:
             exec(self.compiled[name], vars(module))
         finally:
-            if not self.is_out_of_steps():
-                self.steps = outside
+            if not self.counter.is_out_of_steps():
+                self.counter.steps = outside
 
     def replace_source(self, name, source):
         self.sources[name] = source
         self.compiled.pop(name, None)
-
-    def step(self):
-        self.steps += 1
-        if self.steps > self.step_limit:
-            self.overrun = self.overrun or places_in(traceback.walk_stack(sys._getframe()))
-            raise OutOfSteps("the step limit was reached")
-        return True
-
-    def is_out_of_steps(self):
-        return self.steps > self.step_limit
 
     def drop_output(self):
         """Covers sys.__stdout__ and os.write too. An earlier test may have closed any of them."""
@@ -166,7 +97,7 @@ class Session:
     def clear_away(self):
         """Comes between runs, so that one isn't charged for what the last has finished with."""
         self.forget_modules()
-        self.steps = 0  # Freeing an object can run its __del__.
+        self.counter.reset()  # Freeing an object can run its __del__.
         self.memory.reclaim()
 
     def import_afresh(self, position):
@@ -177,38 +108,17 @@ class Session:
         self.restore_environment()
         show_every_kind()
         random.seed(0)
-        self.steps, self.overrun = 0, []
+        self.counter.reset()
         name = self.modules[position].name
         names = ["conftest", name] if "conftest" in self.sources and name != "conftest" else [name]
         return [importlib.import_module(name) for name in names]
-
-    def describe(self, error):
-        message = "".join(traceback.format_exception_only(error)).strip()
-        for frame, line in reversed(list(traceback.walk_tb(error.__traceback__))):
-            if (at := self.positions.get(frame.f_code.co_filename)) is not None:
-                message += f" ({self.modules[at].name}.py, line {line})"
-                break
-        return " ".join(message.split()).encode(errors="backslashreplace").decode()
-
-    def import_line(self, places, is_loading):
-        """Returns the first of these places that's in a given file and outside any function.
-
-        Returns None unless a file was being imported, since a generator's code may run later. One
-        that gives a test its rows runs while the test is loading, and that counts as its import.
-        """
-        own = [(code, line) for code, line in places if code.co_filename in self.positions]
-        if is_loading or any(code.co_name == "<module>" for code, _ in own):
-            for code, line in own:
-                if line is not None and is_outside_functions(code):
-                    return Line(module=self.positions[code.co_filename], number=line)
-        return None
 
 
 class Attempt:
     """One run of a test, from its imports to its last tear-down."""
 
     def __init__(self, session, stops_at_trouble=False):
-        self.session = session
+        self.session, self.counter = session, session.counter
         self.stops_at_trouble = stops_at_trouble
         self.plan = None
         self.troubles = []  # These are the things that went wrong, of which the first decides.
@@ -230,9 +140,9 @@ class Attempt:
         self.plan = Plan(self.session.import_afresh(test.module), test)
 
     def run_counted(self):
-        self.session.steps = 0
+        self.counter.steps = 0
         self.run_layers(self.plan.inner, self.run_inner, lambda: self.plan.run_test(self))
-        self.steps = self.session.steps
+        self.steps = self.counter.steps
 
     def run_layers(self, layers, run_part, run_inside):
         """This calls no built-in function, since a set-up may have patched any of them."""
@@ -252,12 +162,12 @@ class Attempt:
                 run_part(clean_up)
 
     def run_outer(self, part):
-        self.session.steps = 0
+        self.counter.steps = 0
         return self.goes_well(part)
 
     def run_inner(self, part, *arguments):
-        if self.session.is_out_of_steps():  # Only tear-downs are left, and they get a fresh limit.
-            self.session.steps = 0
+        if self.counter.is_out_of_steps():  # Only tear-downs are left, and they get a fresh limit.
+            self.counter.steps = 0
         return self.goes_well(part, *arguments)
 
     def goes_well(self, part, *arguments):
@@ -270,7 +180,7 @@ class Attempt:
         except BaseException as error:
             self.note(error)
 
-        if self.session.is_out_of_steps():  # The part may have caught OutOfSteps.
+        if self.counter.is_out_of_steps():  # The part may have caught OutOfSteps.
             self.note(OutOfSteps())
         return self.troubles == earlier
 
@@ -283,18 +193,16 @@ class Attempt:
             BUILTINS.update(patched)
 
     def outcome_of(self, error):
-        is_loading = self.plan is None
-        if self.session.is_out_of_steps():
-            line = self.session.import_line(self.session.overrun, is_loading)
-            return Outcome.out_of_steps(line)
+        positions, is_loading = self.session.positions, self.plan is None
+        if self.counter.is_out_of_steps():
+            return Outcome.out_of_steps(import_line(self.counter.overrun, positions, is_loading))
         if isinstance(error, NotRun):
             return Outcome.not_run(error.args[0])
-        reason = self.session.describe(error)
+        reason = describe(error, positions)
         if is_skip(error):
             return Outcome.not_run(reason)
         places = places_in(traceback.walk_tb(error.__traceback__))[::-1]
-        line = self.session.import_line(places, is_loading)
-        return Outcome.failed(reason, line)
+        return Outcome.failed(reason, import_line(places, positions, is_loading))
 
 
 def list_tests(modules, module, budget):
@@ -308,7 +216,7 @@ def list_tests(modules, module, budget):
         if isinstance(error, Skipped) and error.allow_module_level:
             tests = [Test(module=module, classes=[], name="(whole file)")]
         else:
-            reason = session.describe(error)
+            reason = describe(error, session.positions)
 
     if needed:
         raise ImportError(f"it needs {needed[0]}, which isn't available")
