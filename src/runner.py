@@ -1,24 +1,21 @@
-"""The Python side of runner.stet."""
+"""The Python side of runner.stet. Its parts are in earn_keep/."""
 import builtins
 import contextvars
 import importlib
-import importlib.util
-import io
-import os
-import random
-import sys
 import time
 import traceback
 
 from earn_keep.cases import module_clean_ups
 from earn_keep.errors import describe, import_line, places_in
+from earn_keep.importer import Importer
 from earn_keep.layers import NotRun, Skipped, is_skip
-from earn_keep.listings import notice_listing
+from earn_keep.listings import watch_listings
 from earn_keep.memory import Memory
-from earn_keep.needs import need, needed
+from earn_keep.needs import needed
 from earn_keep.plans import Plan
-from earn_keep.steps import OutOfSteps, StepCounter, compile_with_steps
-from earn_keep.warning_filters import as_under_runner, show_every_kind
+from earn_keep.steps import OutOfSteps, StepCounter
+from earn_keep.surroundings import Surroundings
+from earn_keep.warning_filters import as_under_runner
 from stet import Outcome, Test
 
 BUILTINS = vars(builtins)
@@ -26,92 +23,37 @@ USUAL_BUILTINS = BUILTINS.copy()
 
 
 class Session:
-    """Imports the given modules from memory, and counts the steps that they take."""
+    """What the runs in one process share, and the reset that keeps them apart."""
 
     def __init__(self, modules, budget, prepare=lambda tree: None):
-        self.modules = modules
-        self.prepare = prepare  # This may change each module's syntax tree before it's compiled.
-        self.sources = {module.name: module.source for module in modules}
-        self.paths = {module.name: f"{module.folder}{module.name}.py" for module in modules}
-        self.positions = {path: at for at, path in enumerate(self.paths.values())}
-        self.compiled = {}
         self.counter = StepCounter(budget.steps)
-        self.nowhere = os.open(os.devnull, os.O_WRONLY)
-        self.environ, self.variables = os.environ, dict(os.environ)
-        sys.meta_path.insert(0, self)
-        sys.addaudithook(notice_listing)
+        self.importer = Importer(modules, self.counter, prepare)
+        self.surroundings = Surroundings()
+        watch_listings()
         self.memory = Memory(budget.megabytes)
+        self.has_run, self.reset_error = False, None
 
-    def find_spec(self, name, path, target=None):
-        if name in self.sources or name == "pytest":
-            return importlib.util.spec_from_loader(name, self)
-        if name == "_pytest":
-            need(name)
-        return None
+    def reset(self):
+        """Comes before each run, and undoes all that it can of an earlier one."""
+        if self.has_run:
+            self.importer.forget_modules()
+            self.counter.reset()
+            self.memory.reclaim()  # This can run any __del__, so the rest has to come after it.
 
-    def create_module(self, spec):
-        return None
-
-    def exec_module(self, module):
-        name = module.__spec__.name
-        if name not in self.sources:
-            from earn_keep import stand_in  # At the top, this would slow down each process.
-
-            return stand_in.fill(module)
-
-        module.__file__ = self.paths[name]
-        module.__step__ = self.counter.step
-        if name not in self.compiled:
-            source = self.sources[name]
-            self.compiled[name] = compile_with_steps(source, module.__file__, self.prepare)
-
-        # An import has a budget of its own, and isn't part of a test's cost unless it runs out.
-        outside, self.counter.steps = self.counter.steps, 0
+        self.has_run, self.reset_error = True, None
         try:
-            exec(self.compiled[name], vars(module))
-        finally:
-            if not self.counter.is_out_of_steps():
-                self.counter.steps = outside
+            needed.clear()
+            self.importer.forget_modules()
+            self.surroundings.reset()
+            self.counter.reset()
+        except BaseException as error:  # An earlier test may have replaced random.seed, say.
+            self.reset_error = error  # That fails the next run, and isn't a crash of this process.
 
-    def replace_source(self, name, source):
-        self.sources[name] = source
-        self.compiled.pop(name, None)
-
-    def drop_output(self):
-        """Covers sys.__stdout__ and os.write too. An earlier test may have closed any of them."""
-        sys.stdout = sys.stderr = None  # Dropping a test's own stream can close its descriptor.
-        os.dup2(self.nowhere, 1)
-        os.dup2(self.nowhere, 2)
-        sys.stdout, sys.stderr = (io.open(n, "w", errors="ignore", closefd=False) for n in (1, 2))
-
-    def restore_environment(self):
-        os.environ = self.environ
-        if os.environ != self.variables:
-            os.environ.clear()
-            os.environ.update(self.variables)
-
-    def forget_modules(self):
-        for name in [*self.sources, "pytest"]:
-            sys.modules.pop(name, None)
-
-    def clear_away(self):
-        """Comes between runs, so that one isn't charged for what the last has finished with."""
-        self.forget_modules()
-        self.counter.reset()  # Freeing an object can run its __del__.
-        self.memory.reclaim()
-
-    def import_afresh(self, position):
+    def import_files(self, position):
         """Returns any conftest.py, and then the module at this position."""
-        needed.clear()
-        self.forget_modules()
-        self.drop_output()
-        self.restore_environment()
-        show_every_kind()
-        random.seed(0)
-        self.counter.reset()
-        name = self.modules[position].name
-        names = ["conftest", name] if "conftest" in self.sources and name != "conftest" else [name]
-        return [importlib.import_module(name) for name in names]
+        if self.reset_error is not None:
+            raise self.reset_error
+        return [importlib.import_module(name) for name in self.importer.names_for(position)]
 
 
 class Attempt:
@@ -137,7 +79,7 @@ class Attempt:
             self.run_outer(clean_up)
 
     def load(self, test):
-        self.plan = Plan(self.session.import_afresh(test.module), test)
+        self.plan = Plan(self.session.import_files(test.module), test)
 
     def run_counted(self):
         self.counter.steps = 0
@@ -193,7 +135,7 @@ class Attempt:
             BUILTINS.update(patched)
 
     def outcome_of(self, error):
-        positions, is_loading = self.session.positions, self.plan is None
+        positions, is_loading = self.session.importer.positions, self.plan is None
         if self.counter.is_out_of_steps():
             return Outcome.out_of_steps(import_line(self.counter.overrun, positions, is_loading))
         if isinstance(error, NotRun):
@@ -210,13 +152,15 @@ def list_tests(modules, module, budget):
     from earn_keep.origins import watch_decorators
 
     session, tests, reason = Session(modules, budget, watch_decorators), [], None
+    positions = session.importer.positions
+    session.reset()
     try:
-        tests = find_tests(session.import_afresh(module)[-1], module, session.positions)
+        tests = find_tests(session.import_files(module)[-1], module, positions)
     except BaseException as error:
         if isinstance(error, Skipped) and error.allow_module_level:
             tests = [Test(module=module, classes=[], name="(whole file)")]
         else:
-            reason = describe(error, session.positions)
+            reason = describe(error, positions)
 
     if needed:
         raise ImportError(f"it needs {needed[0]}, which isn't available")
@@ -231,17 +175,17 @@ def run(modules, tests, budget, pause, stops_at_trouble):
     pause_at = now() + pause.after.total_seconds()
     outcomes, count = [], len(tests)
     for number, test in enumerate(tests, 1):
-        outcomes.append(Attempt(session, stops_at_trouble and number == count).run(test))
-        if number < count:
-            session.clear_away()
-        if now() >= pause_at or (pause.if_cluttered and session.memory.is_cluttered()):
+        session.reset()  # Only this shows how much memory can't be freed.
+        if outcomes and (now() >= pause_at or pause.if_cluttered and session.memory.is_cluttered()):
             break
+        outcomes.append(Attempt(session, stops_at_trouble and number == count).run(test))
     return outcomes
 
 
 def run_twice(modules, test, second_source, budget):
     session = Session(modules, budget)
+    session.reset()
     first = Attempt(session).run(test)
-    session.clear_away()
-    session.replace_source(modules[0].name, second_source)
+    session.reset()
+    session.importer.replace_source(modules[0].name, second_source)
     return first, Attempt(session).run(test)

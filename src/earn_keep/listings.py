@@ -5,9 +5,14 @@ This calls nothing that a test may have patched.
 from importlib import _bootstrap_external as module_search
 from os import O_ACCMODE, O_DIRECTORY, O_RDONLY, close
 from os import open as open_descriptor
-from sys import _getframe
+from sys import _getframe, addaudithook
 
 from .needs import need
+
+
+def watch_listings():
+    """This lasts for the rest of the process."""
+    addaudithook(notice_listing)
 
 
 def notice_listing(event, arguments):
