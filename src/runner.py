@@ -8,10 +8,10 @@ import traceback
 from earn_keep.cases import module_clean_ups
 from earn_keep.errors import describe, import_line, places_in
 from earn_keep.importer import Importer
-from earn_keep.layers import NotRun, Skipped, is_skip
 from earn_keep.listings import watch_listings
 from earn_keep.memory import Memory
 from earn_keep.needs import needed
+from earn_keep.not_run import NotRun, Skipped, is_skip
 from earn_keep.plans import Plan
 from earn_keep.steps import OutOfSteps, StepCounter
 from earn_keep.surroundings import Surroundings

@@ -1,4 +1,4 @@
-"""Finds the arguments that a function asks for by name."""
+"""Finds the arguments that a test, a fixture or a set-up asks for."""
 import sys
 import types
 
@@ -16,19 +16,49 @@ def arguments_of(function):
     if is_bare(function):
         return [], False
 
+    def passes_on(parameters):
+        return hasattr(function, "__wrapped__") and any(map(is_variadic, parameters))
+
+    signature, is_unwrapped = signature_of(function, passes_on)
+    if signature is None:
+        return [], False
+
+    required = [each for each in signature.parameters.values() if each.default is each.empty]
+    names = [each.name for each in required if not is_variadic(each)]
+    return (names[count_mocks(function) :], True) if is_unwrapped else (names, False)
+
+
+def takes_argument(function):
+    """Whether it can be given just one argument, by position, which only *args would pass on."""
+
+    def passes_on(parameters):
+        return any(each.kind is each.VAR_POSITIONAL for each in parameters)
+
+    signature, _ = signature_of(function, passes_on)
+    if signature is None:
+        return False
+    try:
+        signature.bind(None)
+    except TypeError:
+        return False
+    return True
+
+
+def signature_of(function, passes_on):
+    """Returns its signature, or None if it has none, and whether that was unwrapped.
+
+    If `passes_on` says of its parameters that they just pass arguments on, as a decorator's may,
+    the signature is that of the function that it wraps.
+    """
     import inspect  # At the top, this would slow down each process.
 
     try:
-        parameters = inspect.signature(function, follow_wrapped=False).parameters.values()
-        passes_on = hasattr(function, "__wrapped__") and any(map(is_variadic, parameters))
-        if passes_on:
-            parameters = inspect.signature(function).parameters.values()
+        own = inspect.signature(function, follow_wrapped=False)
+        if passes_on(own.parameters.values()):
+            return inspect.signature(function), True
+        return own, False
     except (TypeError, ValueError):  # Some built-in functions have no signature.
-        return [], False
-
-    required = [each for each in parameters if each.default is each.empty]
-    names = [each.name for each in required if not is_variadic(each)]
-    return (names[count_mocks(function) :], True) if passes_on else (names, False)
+        return None, False
 
 
 def is_variadic(parameter):

@@ -3,7 +3,7 @@ import contextlib
 import functools
 import sys
 
-from .layers import NotRun, call_plain, is_skip
+from .not_run import NotRun, call_plain, is_skip, not_plain
 
 
 def is_case(cls):
@@ -26,7 +26,7 @@ def refuse_async_hooks(case):
     if isinstance(case, usual):
         for name in ["asyncSetUp", "asyncTearDown"]:
             if getattr(type(case), name) is not getattr(usual, name):
-                raise NotRun(f"only a plain function can be run as {name}")
+                raise not_plain(name)
 
 
 def run_case(case, attempt, call_test):

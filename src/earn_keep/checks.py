@@ -2,8 +2,8 @@
 import re
 import traceback
 
-from .layers import Skipped
 from .needs import need_attribute
+from .not_run import Skipped
 
 
 class Failed(BaseException):

@@ -4,7 +4,7 @@ import sys
 from stet import ParametrizeRow, Test
 
 from .cases import is_case
-from .layers import is_fixture
+from .fixtures import is_fixture
 from .marks import marks_of
 from .origins import origin_of
 from .rows import axes_of, row_ids

@@ -4,8 +4,9 @@ import sys
 import types
 
 from .arguments import arguments_of
-from .layers import Layer, NotRun, is_fixture
+from .layers import Layer
 from .needs import need
+from .not_run import not_plain
 
 SCOPES = ["session", "package", "module", "class", "function"]
 
@@ -33,6 +34,11 @@ def fixture(function=None, *, scope="function", params=None, autouse=False, ids=
         return declared
 
     return decorate if function is None else decorate(function)
+
+
+def is_fixture(value):
+    is_function = type(value) in (types.FunctionType, types.MethodType)
+    return is_function and hasattr(value, "earn_keep_fixture")
 
 
 def fixtures_in(place):
@@ -66,7 +72,7 @@ class Use(Layer):
         import inspect  # At the top, this would slow down each process.
 
         if inspect.iscoroutinefunction(function) or inspect.isasyncgenfunction(function):
-            raise NotRun(f"only a plain function can be run as {name}")
+            raise not_plain(name)
         super().__init__(self.make, self.finish)
         self.name, self.function, self.sources = name, function, sources
         self.yields = inspect.isgeneratorfunction(function)

@@ -3,8 +3,9 @@ import os
 import sys
 
 from .cases import is_case
-from .layers import NotRun, attribute
 from .needs import need
+from .not_run import NotRun
+from .set_ups import attribute
 
 
 class Mark:

@@ -1,13 +1,12 @@
 """Works out all that one run of a test will call, before any of it is called."""
-import types
-
 from .arguments import arguments_of, is_bare, missing_argument
-from .cases import drain, is_case, refuse_async_hooks, run_case
+from .cases import is_case, refuse_async_hooks, run_case
 from .fixtures import Supply, refuse_hooks, uses_pytest, values_of
-from .layers import NotRun, call_plain, layer_of
 from .marks import marks_of, refuse_if_marked
 from .needs import need
+from .not_run import NotRun, call_plain, not_plain
 from .rows import axes_of, pick_row
+from .set_ups import class_layers, function_layer, module_layer
 
 
 class Plan:
@@ -17,8 +16,7 @@ class Plan:
         """The modules are any conftest.py, and then the test's own."""
         module = modules[-1]
         classes, function = locate(module, test)
-        names = ["setUpModule", "setup_module"], ["tearDownModule", "teardown_module"]
-        self.outer = [layer_of(module, *names, module)]
+        self.outer = [module_layer(module)]
         self.function, self.case, self.sources, self.unsupplied = function, None, {}, []
 
         if not classes and test.row is None and is_bare(function) and not uses_pytest(modules):
@@ -91,23 +89,5 @@ def locate(module, test):
     if not callable(function):
         raise NotRun("there is no such function")
     if isinstance(function, type):
-        raise NotRun("only a plain function can be run as a test")
+        raise not_plain("a test")
     return classes, function
-
-
-def class_layers(cls):
-    if not is_case(cls):
-        names = ["setup_class", "setUpClass"], ["teardown_class", "tearDownClass"]
-        return [layer_of(cls, *names, cls)]
-
-    own = layer_of(cls, ["setUpClass"], ["tearDownClass"], cls)
-    own.clean_ups = lambda: drain(cls._class_cleanups)
-    return [own, layer_of(cls, ["setup_class"], ["teardown_class"], cls)]
-
-
-def function_layer(place, function):
-    if isinstance(place, types.ModuleType):
-        return layer_of(place, ["setup_function"], ["teardown_function"], function)
-    if is_case(type(place)):  # It calls its own setUp, inside all the layers.
-        return layer_of(place, ["setup_method"], ["teardown_method"], function)
-    return layer_of(place, ["setup_method", "setUp"], ["teardown_method", "tearDown"], function)

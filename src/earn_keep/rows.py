@@ -4,8 +4,8 @@ import enum
 import itertools
 import re
 
-from .layers import NotRun
 from .marks import Mark
+from .not_run import NotRun
 
 
 class Param:
