@@ -149,7 +149,7 @@ class Attempt:
 
 def list_tests(modules, module, budget):
     from earn_keep.finding import find_tests  # At the top, these would slow down each process.
-    from earn_keep.origins import watch_decorators
+    from earn_keep.homes import watch_decorators
 
     session, tests, reason = Session(modules, budget, watch_decorators), [], None
     positions = session.importer.positions

@@ -52,8 +52,8 @@ table Wrapper | code: Str {
 }
 
 // Each step adds a class with one test, which is written there or comes from an earlier class.
-data Step { origin: Origin, earlier: Earlier, wrappers: Wrappers }
-type Origin = written | overridden | inherited | patched | rewrapped | borrowed | renamed
+data Step { way: Way, earlier: Earlier, wrappers: Wrappers }
+type Way = written | overridden | inherited | patched | rewrapped | borrowed | renamed
 type Earlier = Int where 0 <= it < 8
 type Wrappers = List<Wrapper> where it.size <= 2
 type Steps = List<Step> where it.size <= 8
@@ -68,10 +68,10 @@ test "tests share their code just if they come from one written method" (steps: 
   set_time_limit(120s)  // Each run starts a process.
   var checks = "", names = List<Text>(), written_in = List<Int>()
   for at, step in steps {
-    origin: Origin = if at == 0 { :written } else { step.origin }
+    way: Way = if at == 0 { :written } else { step.way }
     earlier = step.earlier % max(at, 1)
-    old_name = if origin is :written { "test_it" } else { names[earlier] }
-    name = if origin is :renamed { "test_{at}" } else { old_name }
+    old_name = if way is :written { "test_it" } else { names[earlier] }
+    name = if way is :renamed { "test_{at}" } else { old_name }
 
     var value = "Test{earlier}.{old_name}", method = ""
     for wrapper in step.wrappers {
@@ -80,7 +80,7 @@ test "tests share their code just if they come from one written method" (steps: 
     }
 
     method.add("  def {name}(self): pass")
-    checks.add(match origin {
+    checks.add(match way {
       :written => "class Test{at}:\n{method}\n"
       :overridden => "class Test{at}(Test{earlier}):\n{method}\n"
       :inherited => "class Test{at}(Test{earlier}): pass\n"
@@ -90,7 +90,7 @@ test "tests share their code just if they come from one written method" (steps: 
     })
 
     names.push(name)
-    written_in.push(if origin is :written | :overridden { at } else { written_in[earlier] })
+    written_in.push(if way is :written | :overridden { at } else { written_in[earlier] })
   }
 
   expect first_sharers(checks) == written_in

@@ -5,8 +5,8 @@ from stet import ParametrizeRow, Test
 
 from .cases import is_case
 from .fixtures import is_fixture
+from .homes import home_of
 from .marks import marks_of
-from .origins import origin_of
 from .rows import axes_of, row_ids
 
 
@@ -17,7 +17,7 @@ def find_tests(module, position, positions):
     tests = []
     for around, name in walk(own, {}):
         classes, names = list(around), list(around.values())
-        home = home_of(module, classes, name, positions)
+        home = home_of(owner(classes[-1], name) if classes else module, name, positions)
         for row in rows_of(module, classes, name):
             tests.append(Test(module=position, classes=names, name=name, row=row, home=home))
     return tests
@@ -30,17 +30,9 @@ def rows_of(module, classes, name):
     return [ParametrizeRow(position=at, id=id) for at, id in enumerate(row_ids(axes))]
 
 
-def home_of(module, classes, name, positions):
-    """Each file is searched in a process of its own, so this has to be the same in all of them."""
-    if not classes:
-        return origin_of(vars(module)[name], positions) or f"{module.__name__}.{name}"
-    cls = owner(classes[-1], name)
-    return origin_of(vars(cls)[name], positions) or f"{cls.__module__}.{cls.__qualname__}.{name}"
-
-
 def was_imported(module, name, value):
-    home = sys.modules.get(getattr(value, "__module__", None), module)
-    return home is not module and getattr(home, name, None) is value
+    written_in = sys.modules.get(getattr(value, "__module__", None), module)
+    return written_in is not module and getattr(written_in, name, None) is value
 
 
 def walk(members, around):

@@ -1,4 +1,7 @@
-"""Finds the written function that a test comes from, however it's wrapped."""
+"""Finds a test's home: the written function that it comes from, however it's wrapped.
+
+Tests with the same home share their code.
+"""
 import ast
 import builtins
 import gc
@@ -34,30 +37,41 @@ def watch_decorators(tree):
             node.decorator_list = [outer, *node.decorator_list, inner]
 
 
-def origin_of(test, positions):
-    """Returns where the test's function is written, or None if that's in no given file.
+def home_of(place, name, positions):
+    """Returns a text that stands for the home of a test that this module or class defines.
 
+    Each file is searched in a process of its own, so it has to be the same in all of them.
     `positions` has each file's position, and the first is the module that's altered.
     """
+    held = functions_in(vars(place)[name])
+    own = [(each, depth) for each, depth in held if each.__code__.co_filename in positions]
+    if not own:  # It's written in no given file, as a mock isn't, so it goes by its name.
+        if isinstance(place, type):
+            return f"{place.__module__}.{place.__qualname__}.{name}"
+        return f"{place.__name__}.{name}"
 
-    def likelihood(found):
-        function, depth = found
-        code = function.__code__
-        return (
-            is_written_as_test(code),
-            positions[code.co_filename] > 0,
-            not is_wrapper(function, positions),
-            code.co_name.startswith("test"),
-            -depth,
-            code.co_firstlineno,  # A decorator's helpers tend to come before what it's used on.
-        )
-
-    own = [each for each in functions_in(test) if each[0].__code__.co_filename in positions]
-    if not own:
-        return None
-    code = max(own, key=likelihood)[0].__code__
+    code = max(own, key=lambda each: likelihood(*each, positions))[0].__code__
     span = next((each for each in code.co_positions() if each[3]), None)  # Lambdas share lines.
     return f"{code.co_filename}:{code.co_firstlineno}:{span}"
+
+
+def likelihood(function, depth, positions):
+    """Ranks a function that a test holds as its home. Each item only breaks ties in those above."""
+    code = function.__code__
+    return (
+        # One that's written as a test is the test, whatever is wrapped around it.
+        is_written_as_test(code),
+        # A function of the altered module is what's being tested, as in make(calc.fee).
+        positions[code.co_filename] > 0,
+        # A wrapper is shared by all that it wraps, and those tests are written separately.
+        not is_wrapper(function, positions),
+        # A factory tends to name the function that it makes as a test, unlike its helpers.
+        code.co_name.startswith("test"),
+        # The outermost is what runs as the test, and those inside are what it was given to use.
+        -depth,
+        # A decorator's helpers tend to come before what it's used on.
+        code.co_firstlineno,
+    )
 
 
 def functions_in(test):
