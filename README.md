@@ -202,9 +202,9 @@ one skips only itself.
   `setup_class`). Each has a step limit of its own, and isn't counted in the report.
 - The inner ones are `setup_function` and `teardown_function` for a function, a method's own
   (`setUp`, `setup_method`) for a method, and fixtures. They count towards the test's steps.
-- Each may take no argument, or one, which is the module, class or function that it's for. Each
-  set-up has its tear-down and its registered clean-ups, and all of them come under the test's
-  limits on time and memory.
+- Apart from fixtures, each may take no argument, or one, which is the module, class or function
+  that it's for. Each set-up has its tear-down and its registered clean-ups, and all of them come
+  under the test's limits on time and memory.
 - A failure or a skip in any of them is the test's own. If several things go wrong, the first
   decides, and is the reason shown.
 - If a set-up fails or skips, nothing inside it runs, and neither does its own tear-down. Otherwise,

@@ -1,3 +1,4 @@
+// Tests of whole trials: who has credit, and which catches survive the runs that confirm them.
 import sim
 import ./helpers/builders { project_of }
 import ./helpers/command { report_on }
@@ -103,6 +104,39 @@ test "a hidden catch is found after a false one is struck" {
     def test_hidden(): assert math.pi == 3 or rate() == 2
     """
   expect trial_of("def rate(): return 2", checks).catches() == [[], [], [0]]
+}
+
+test "the report has a catch that a mess hid, and not one that it caused" {
+  module = """
+    def rate():
+        return 2
+    """
+  tests = """
+    import math
+    from rate import rate
+
+    def test_messy():
+        if rate() != 2:
+            math.pi = 3
+
+    def test_bystander():
+        assert math.pi > 3
+
+    def test_hidden():
+        assert math.pi == 3 or rate() == 2
+    """
+  expected = """
+    The full suite catches 1 of 1 bug, with 3 tests and 5 steps.
+    The smaller suite catches the same, with 1 test and 2 steps.
+
+    Keep (1):
+      test_hidden  catches 1 bug  dropping it loses #1
+
+    Redundant (2):
+      test_messy      catches nothing
+      test_bystander  catches nothing
+    """
+  expect report_on([("rate.py", module), ("test_rate.py", tests)]) == expected
 }
 
 test "a test doesn't catch a bug by failing in the other order" {
@@ -432,37 +466,4 @@ test "dropping a kept test loses the bugs that it's kept for" (tests: UntidySuit
       }
     }
   }
-}
-
-test "the report has a catch that a mess hid, and not one that it caused" {
-  module = """
-    def rate():
-        return 2
-    """
-  tests = """
-    import math
-    from rate import rate
-
-    def test_messy():
-        if rate() != 2:
-            math.pi = 3
-
-    def test_bystander():
-        assert math.pi > 3
-
-    def test_hidden():
-        assert math.pi == 3 or rate() == 2
-    """
-  expected = """
-    The full suite catches 1 of 1 bug, with 3 tests and 5 steps.
-    The smaller suite catches the same, with 1 test and 2 steps.
-
-    Keep (1):
-      test_hidden  catches 1 bug  dropping it loses #1
-
-    Redundant (2):
-      test_messy      catches nothing
-      test_bystander  catches nothing
-    """
-  expect report_on([("rate.py", module), ("test_rate.py", tests)]) == expected
 }
